@@ -1,0 +1,62 @@
+// Positions along the line, in whole meters.
+import json { Json }
+
+// This bound is only here so that sums of positions and distances can't overflow.
+const max_meters = 1_000_000_000_000_000_000
+
+// A position may be negative, since some lines begin before their zero post.
+pub type Meter = Int where -max_meters <= it <= max_meters
+pub type Distance = Int where 0 <= it <= max_meters
+
+// Both ends are included, so a stretch from 7 to 7 is one meter of track.
+pub data Stretch { from: Meter, to: Meter } where from <= to, "ends before it begins"
+
+pub Stretch is Json
+
+pub Stretch is Shown {
+  fn text(self) -> Text { "{@from} to {@to} m" }
+}
+
+pub fn Stretch.has(self, meter: Int) -> Bool { @from <= meter <= @to }
+
+pub fn Stretch.overlaps(self, other: Stretch) -> Bool { @from <= other.to and other.from <= @to }
+
+pub fn Stretch.distance_to(self, meter: Meter) -> Int {
+  claim result >= 0 and (result == 0) == @has(meter)
+
+  max(0, max(@from - meter, meter - @to))
+}
+
+// Returns the part of this stretch that's within `reach` of `center`.
+pub fn Stretch.around(self, center: Stretch, reach: Distance) -> Stretch {
+  require @overlaps(center)
+  claim every meter: Int {
+    result.has(meter) == (@has(meter) and center.from - reach <= meter <= center.to + reach)
+  }
+
+  Stretch { from: max(@from, center.from - reach), to: min(@to, center.to + reach) }
+}
+
+pub spec fn is_covered(meter: Int, parts: [Stretch]) -> Bool {
+  any part in parts { part.from <= meter <= part.to }
+}
+
+// Returns the first meter of this stretch that none of the parts has. The parts may touch or
+// overlap, and have to be in order of their starts.
+pub fn Stretch.first_gap(self, parts: [Stretch]) -> Meter? {
+  proved require parts.is_sorted_by(part => part.from)
+  claim if result is some(gap) { @has(gap) and not is_covered(gap, parts) }
+  claim if result is none {
+    every meter in @from..=@to { is_covered(meter, parts) }
+  }
+
+  var next: Int = @from
+  for part in parts {
+    invariant every meter in @from..next { is_covered(meter, parts) }
+
+    if part.from > next { break }
+    next = max(next, part.to + 1)
+  }
+
+  if next <= @to { next } else { none }
+}
