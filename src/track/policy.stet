@@ -1,0 +1,95 @@
+// What the technicians decide: tolerances, severity bands, speeds and repair deadlines.
+import json { Json }
+import ./stretch { Distance, Stretch }
+
+pub type Name = Text where not it.is_blank(), "can't be blank"
+
+// In km/h. At 0 the line is closed.
+pub type Speed = Int where it >= 0
+
+// How large a fault is, in whatever unit its kind is measured in. Larger is worse.
+pub type Reading = Decimal(3) where it >= 0
+
+pub type Days = Int where it >= 0
+
+// A grade's position in the policy's list, so a higher rank is worse.
+pub type Rank = Size
+
+pub data Grade {
+  name: Name,
+  speed: Speed?,  // A grade with no speed restricts nothing.
+  repair_days: Days,
+}
+
+pub data Kind {
+  tolerance: Distance,        // How far from a defect a finding of it may be reported.
+  bands: Map<Text, Reading>,  // For a grade's name, the smallest reading that earns it.
+  growth: Reading,            // A defect that has gained this much is growing.
+} where growth > 0, "its growth has to be above 0"
+
+// Defects are a cluster if `count` of them lie with the first and last `within` meters apart.
+pub data ClusterRule { count: Size, within: Distance }
+  where count >= 2, "a cluster needs at least 2 defects"
+
+pub data Policy {
+  line: Stretch,
+  line_speed: Speed,
+  margin: Distance,     // How far a restriction reaches beyond a defect's tolerance, on each side.
+  grades: List<Grade>,  // The mildest is first.
+  kinds: Map<Text, Kind>,
+  cluster: ClusterRule,
+  recurrence_days: Days,  // A fault that's found this soon after it cleared has returned.
+}
+  where line_speed > 0, "the line speed has to be above 0",
+    grades.size > 0, "at least one grade is needed",
+    has_unique_names(grades), "two grades have the same name",
+    is_mildest_first(grades), "a grade allows more speed or more days than a milder one",
+    kinds.all((_, kind) => kind.has_only(grades)), "a band names a grade that isn't listed",
+    kinds.all((_, kind) => kind.has_rising_bands(grades)), "bands have to rise with the grades"
+
+pub Policy is Json
+
+fn has_unique_names(grades: [Grade]) -> Bool {
+  Set.of(grades.map(grade => grade.name)).size == grades.size
+}
+
+// Without this, raising a defect's grade could let trains run faster over it.
+fn is_mildest_first(grades: [Grade]) -> Bool {
+  for rank in 1..grades.size {
+    if not grades[rank].is_as_strict_as(grades[rank - 1]) { return false }
+  }
+
+  true
+}
+
+fn Grade.is_as_strict_as(self, other: Grade) -> Bool {
+  if @repair_days > other.repair_days { return false }
+  limit = other.speed else return true
+  @speed is some(speed) and speed <= limit
+}
+
+fn Kind.has_only(self, grades: [Grade]) -> Bool {
+  @bands.all((name, _) => grades.any(grade => grade.name == name))
+}
+
+fn Kind.has_rising_bands(self, grades: [Grade]) -> Bool {
+  starts = grades.filter_map(grade => @bands.get(grade.name))
+  for at in 1..starts.size {
+    if starts[at] <= starts[at - 1] { return false }
+  }
+
+  true
+}
+
+fn Kind.reaches(self, grade: Grade, size: Reading) -> Bool {
+  @bands.get(grade.name) is some(least) and size >= least
+}
+
+// Returns the grade that a reading earns by its size alone. Below every band, that's the mildest.
+pub fn Policy.band(self, kind: Kind, size: Reading) -> Rank {
+  claim result < @grades.size
+  claim result == 0 or kind.reaches(@grades[result], size)
+  claim every rank in result + 1..@grades.size { not kind.reaches(@grades[rank], size) }
+
+  @grades.find_last_where(grade => kind.reaches(grade, size)) else 0
+}
