@@ -1,7 +1,27 @@
 // Values that the library's tests share.
 import json
-import ./policy { Policy }
+import ./policy { Policy, Reading }
+import ./records { Finding, Run }
+import ./stretch { Meter, Stretch }
 
 pub const policy_json: Str = embed "../../example/policy.json"
 
 pub fn sample_policy() -> Policy { json.decode_strict<Policy>(policy_json) }
+
+pub fn span(from: Meter, to: Meter) -> Stretch { Stretch { from, to } }
+
+pub fn day(number: Int) -> Moment { Moment.epoch() + 24h * number }
+
+pub fn crack(at: Meter, size: Reading) -> Finding { Finding { kind: "crack", at, size } }
+pub fn twist(at: Meter, size: Reading) -> Finding { Finding { kind: "twist", at, size } }
+
+// A run that measures everything, along the whole line.
+pub fn run_on(number: Int, findings: [Finding]) -> Run {
+  Run {
+    id: "R{number}",
+    time: day(number),
+    measures: ["crack", "twist"],
+    covered: [span(0, 20_000)],
+    findings,
+  }
+}

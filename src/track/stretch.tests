@@ -1,4 +1,4 @@
-fn span(from: Meter, to: Meter) -> Stretch { Stretch { from, to } }
+import ./samples { span }
 
 test "parts that touch leave no gap, and one missing meter is a gap" {
   expect span(5, 15).first_gap([span(0, 9), span(10, 20)]) is none
