@@ -1,6 +1,6 @@
 // What the technicians decide: tolerances, severity bands, speeds and repair deadlines.
 import json { Json }
-import ./stretch { Distance, Stretch }
+import ./stretch { Distance, Meter, Stretch }
 
 pub type Name = Text where not it.is_blank(), "can't be blank"
 
@@ -92,4 +92,17 @@ pub fn Policy.band(self, kind: Kind, size: Reading) -> Rank {
   claim every rank in result + 1..@grades.size { not kind.reaches(@grades[rank], size) }
 
   @grades.find_last_where(grade => kind.reaches(grade, size)) else 0
+}
+
+internal fn Policy.kind(self, name: Str) -> read Kind {
+  @kinds.get(name) else panic("a record with an unknown kind is refused")
+}
+
+// Returns the part of the line where a finding may be of a defect that was first reported at `at`.
+internal fn Policy.window(self, kind: Str, at: Meter) -> Stretch {
+  @line.around(Stretch { from: at, to: at }, @kind(kind).tolerance)
+}
+
+internal fn Policy.deadline(self, grade: Rank, since: Moment) -> Moment {
+  since + 24h * @grades[grade].repair_days
 }

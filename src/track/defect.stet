@@ -1,0 +1,72 @@
+// One lasting defect, and all that can happen to it.
+import ./policy { Name, Policy, Rank, Reading }
+import ./records { Finding, Run }
+import ./stretch { Meter, Stretch }
+
+pub data Entry { time: Moment, record: Name, event: Event }
+
+pub type Event =
+  | found(index: Size, at: Meter, size: Reading)  // The index is among that run's findings.
+  | graded(Rank)
+
+pub type Defect {
+  pub readonly kind: Name,
+  // Where it was first reported. Following later reports would let it creep along the line.
+  pub readonly at: Meter,
+  // The part of the line that's within tolerance. The fault could be anywhere in it.
+  pub readonly window: Stretch,
+  pub readonly grade: Rank = 0,
+  pub readonly due: Moment,
+  pub readonly size: Reading,  // The latest reading.
+  pub readonly history: List<Entry> = [],
+}
+  // Each of its findings is within tolerance.
+  claim every entry in @history {
+    if entry.event is :found(_, at, _) { @window.has(at) }
+  }
+
+// Returns what a defect's history says of one of a run's findings.
+pub fn entry_for(run: Run, index: Size) -> Entry {
+  require index < run.findings.size
+
+  finding = run.findings[index]
+  Entry { time: run.time, record: run.id, event: :found(index, finding.at, finding.size) }
+}
+
+internal fn Defect.new(policy: Policy, run: Run, index: Size) -> Defect {
+  require index < run.findings.size
+
+  finding = run.findings[index]
+  Defect {
+    kind: finding.kind,
+    at: finding.at,
+    window: policy.window(finding.kind, finding.at),
+    due: policy.deadline(0, run.time),
+    size: finding.size,
+    history: [entry_for(run, index)],
+  }
+}
+
+pub fn Defect.could_be(self, finding: Finding) -> Bool {
+  finding.kind == @kind and @window.has(finding.at)
+}
+
+internal fn Defect.add_finding(edit self, run: Run, index: Size) {
+  require index < run.findings.size, @could_be(run.findings[index])
+  claim @history == old @history + [entry_for(run, index)]
+
+  @size = run.findings[index].size
+  @history.push(entry_for(run, index))
+}
+
+// Raises the grade if it's now earned a higher one.
+internal fn Defect.regrade(edit self, policy: Policy, run: Run) {
+  claim @grade >= old @grade and @due <= old @due
+
+  earned = policy.band(policy.kind(@kind), @size)
+  if earned <= @grade { return }
+
+  @grade = earned
+  @due = min(@due, policy.deadline(earned, run.time))
+  @history.push(Entry { time: run.time, record: run.id, event: :graded(earned) })
+}

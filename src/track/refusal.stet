@@ -1,0 +1,33 @@
+// Why a record can't go in the register.
+import ./policy { Name, Policy }
+import ./records { Run }
+import ./stretch { Meter }
+
+pub data Refusal { record: Name, reason: Reason }
+
+pub type Reason = repeated_id | out_of_order | unknown_kind(Name) | off_the_line(Meter)
+
+pub Refusal is Shown {
+  fn text(self) -> Text {
+    match @reason {
+      :repeated_id => "{@record}: another record has the same id"
+      :out_of_order => "{@record}: a later record is already in the register"
+      :unknown_kind(kind) => "{@record}: the policy has no kind called {kind}"
+      :off_the_line(at) => "{@record}: {at} m isn't on the line"
+    }
+  }
+}
+
+// A finding outside the run's own covered stretches is accepted, since it's still a fault.
+internal fn reason_against_run(policy: Policy, run: Run) -> Reason? {
+  for kind in run.measures {
+    if not policy.kinds.has(kind) { return :unknown_kind(kind) }
+  }
+
+  for finding in run.findings {
+    if not policy.kinds.has(finding.kind) { return :unknown_kind(finding.kind) }
+    if not policy.line.has(finding.at) { return :off_the_line(finding.at) }
+  }
+
+  none
+}

@@ -1,0 +1,79 @@
+// Keeps every defect of a line, and updates them as records arrive in order of time.
+import ./defect { Defect }
+import ./matching { Target }
+import ./policy { Name, Policy }
+import ./records { Run }
+import ./refusal { Refusal }
+
+pub type Register {
+  pub readonly policy: Policy,
+  // In the order that they were first found. None is ever removed, so an index names a defect.
+  pub readonly defects: List<Defect> = [],
+  record_ids: Set<Text> = Set(),
+  latest: Moment? = none,
+}
+
+pub fn Register.new(take policy: Policy) -> Register { Register { policy } }
+
+pub fn Register.record_run(edit self, run: Run) {
+  claim if fails { identical(self, old self) }
+
+  if refusal.reason_against_run(@policy, run) is some(reason) {
+    fail Refusal { record: run.id, reason }
+  }
+
+  @admit(run.id, run.time)
+  join_findings(edit @defects, @policy, run)
+  for edit defect in @defects { defect.regrade(@policy, run) }
+}
+
+fn Register.admit(edit self, record: Name, time: Moment) {
+  if @record_ids.has(record) { fail Refusal { record, reason: :repeated_id } }
+  if @latest is some(latest) and time < latest { fail Refusal { record, reason: :out_of_order } }
+
+  @record_ids.add(record)
+  @latest = time
+}
+
+// Adds each finding to the defect that it matches, or to a new one.
+fn join_findings(edit defects: List<Defect>, policy: Policy, run: Run) {
+  for index, owner in match_findings(defects, policy, run) {
+    if owner is some(known) {
+      defects[known].add_finding(run, index)
+    } else {
+      defects.push(Defect(policy, run, index))
+    }
+  }
+}
+
+// Returns the index of each finding's defect, or none if it's new.
+fn match_findings(defects: [Defect], policy: Policy, run: Run) -> List<Size?> {
+  claim result.size == run.findings.size
+
+  var owners = List<Size?>.filled(run.findings.size, none)
+  for name, kind in policy.kinds {
+    var found = indexes_where(run.findings, finding => finding.kind == name)
+    if found.is_empty() { continue }
+    found.sort_by_int(index => run.findings[index].at)
+
+    var known = indexes_where(defects, defect => defect.kind == name)
+    known.sort_by_int(index => defects[index].at)
+
+    positions = found.map(index => run.findings[index].at)
+    targets = known.map(index => Target { at: defects[index].at, is_cleared: false })
+    for finding, paired in matching.pair_up(positions, targets, kind.tolerance) {
+      if paired is some(target) { owners[found[finding]] = known[target] }
+    }
+  }
+
+  owners
+}
+
+fn indexes_where<T>(items: [T], is_wanted: fn(T) -> Bool) -> List<Size> {
+  var indexes = List<Size>()
+  for index, item in items {
+    if is_wanted(item) { indexes.push(index) }
+  }
+
+  indexes
+}
