@@ -1,13 +1,21 @@
 // One lasting defect, and all that can happen to it.
 import ./policy { Name, Policy, Rank, Reading }
-import ./records { Finding, Run }
-import ./stretch { Meter, Stretch }
+import ./records { Finding, Repair, Run }
+import ./stretch { Distance, Meter, Stretch }
+import ./survey { Survey, measured_clean }
+
+pub type Status =
+  | open
+  | repaired(Moment)  // It still restricts the line, until a run measures it clean.
+  | cleared(Moment)
 
 pub data Entry { time: Moment, record: Name, event: Event }
 
 pub type Event =
   | found(index: Size, at: Meter, size: Reading)  // The index is among that run's findings.
   | graded(Rank)
+  | repaired
+  | cleared
 
 pub type Defect {
   pub readonly kind: Name,
@@ -15,6 +23,7 @@ pub type Defect {
   pub readonly at: Meter,
   // The part of the line that's within tolerance. The fault could be anywhere in it.
   pub readonly window: Stretch,
+  pub readonly status: Status = :open,
   pub readonly grade: Rank = 0,
   pub readonly due: Moment,
   pub readonly size: Reading,  // The latest reading.
@@ -47,6 +56,8 @@ internal fn Defect.new(policy: Policy, run: Run, index: Size) -> Defect {
   }
 }
 
+pub fn Defect.is_cleared(self) -> Bool { @status is :cleared(_) }
+
 pub fn Defect.could_be(self, finding: Finding) -> Bool {
   finding.kind == @kind and @window.has(finding.at)
 }
@@ -55,12 +66,40 @@ internal fn Defect.add_finding(edit self, run: Run, index: Size) {
   require index < run.findings.size, @could_be(run.findings[index])
   claim @history == old @history + [entry_for(run, index)]
 
+  @status = :open
   @size = run.findings[index].size
   @history.push(entry_for(run, index))
 }
 
+internal fn Defect.is_in_reach_of(self, repair: Repair, tolerance: Distance) -> Bool {
+  repair.stretch.distance_to(@at) <= tolerance and @kind == repair.kind and not @is_cleared()
+}
+
+internal fn Defect.add_repair(edit self, repair: Repair) {
+  require not @is_cleared()
+
+  @status = :repaired(repair.time)
+  @history.push(Entry { time: repair.time, record: repair.id, event: :repaired })
+}
+
+// It was repaired before the run began, and the run measured all of its window clean.
+pub spec fn Defect.is_cleared_by(self, run: Run) -> Bool {
+  @status is :repaired(time) and time < run.time and measured_clean(run, @kind, @window)
+}
+
+internal fn Defect.clear_if_clean(edit self, survey: Survey) {
+  claim @is_cleared() == ((old self).is_cleared() or (old self).is_cleared_by(survey.run))
+
+  run = survey.run
+  if @status is :repaired(time) and time < run.time and survey.is_clean(@kind, @window) {
+    @status = :cleared(run.time)
+    @history.push(Entry { time: run.time, record: run.id, event: :cleared })
+  }
+}
+
 // Raises the grade if it's now earned a higher one.
 internal fn Defect.regrade(edit self, policy: Policy, run: Run) {
+  require not @is_cleared()
   claim @grade >= old @grade and @due <= old @due
 
   earned = policy.band(policy.kind(@kind), @size)

@@ -14,4 +14,13 @@ pub data Run {
   findings: List<Finding>,
 }
 
+// A repair names a place and not a defect, so it means the same if an earlier run is filed late.
+pub data Repair {
+  id: Name,
+  time: Moment,  // When the work was finished.
+  kind: Name,
+  stretch: Stretch,
+}
+
 pub Run is Json
+pub Repair is Json

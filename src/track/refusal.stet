@@ -1,6 +1,6 @@
 // Why a record can't go in the register.
 import ./policy { Name, Policy }
-import ./records { Run }
+import ./records { Repair, Run }
 import ./stretch { Meter }
 
 pub data Refusal { record: Name, reason: Reason }
@@ -27,6 +27,15 @@ internal fn reason_against_run(policy: Policy, run: Run) -> Reason? {
   for finding in run.findings {
     if not policy.kinds.has(finding.kind) { return :unknown_kind(finding.kind) }
     if not policy.line.has(finding.at) { return :off_the_line(finding.at) }
+  }
+
+  none
+}
+
+internal fn reason_against_repair(policy: Policy, repair: Repair) -> Reason? {
+  if not policy.kinds.has(repair.kind) { return :unknown_kind(repair.kind) }
+  for end in [repair.stretch.from, repair.stretch.to] {
+    if not policy.line.has(end) { return :off_the_line(end) }
   }
 
   none

@@ -2,13 +2,16 @@
 import ./defect { Defect }
 import ./matching { Target }
 import ./policy { Name, Policy }
-import ./records { Run }
+import ./records { Repair, Run }
 import ./refusal { Refusal }
+import ./survey { Survey }
 
 pub type Register {
   pub readonly policy: Policy,
   // In the order that they were first found. None is ever removed, so an index names a defect.
   pub readonly defects: List<Defect> = [],
+  // The repairs that had no defect to mend. They may have a wrong place, kind or time.
+  pub readonly unmatched_repairs: List<Repair> = [],
   record_ids: Set<Text> = Set(),
   latest: Moment? = none,
 }
@@ -24,7 +27,35 @@ pub fn Register.record_run(edit self, run: Run) {
 
   @admit(run.id, run.time)
   join_findings(edit @defects, @policy, run)
-  for edit defect in @defects { defect.regrade(@policy, run) }
+
+  survey = Survey(run)
+  for edit defect in @defects {
+    defect.clear_if_clean(survey)
+    if not defect.is_cleared() { defect.regrade(@policy, run) }
+  }
+}
+
+// A repair counts for each defect of its kind in its stretch. If there's none, it counts for the
+// nearest one within tolerance, since a crew's position differs from a train's.
+pub fn Register.record_repair(edit self, repair: Repair) {
+  claim if fails { identical(self, old self) }
+
+  if refusal.reason_against_repair(@policy, repair) is some(reason) {
+    fail Refusal { record: repair.id, reason }
+  }
+
+  @admit(repair.id, repair.time)
+  tolerance = @policy.kind(repair.kind).tolerance
+  nearby = indexes_where(@defects, defect => defect.is_in_reach_of(repair, tolerance))
+  nearest = nearby.map(index => repair.stretch.distance_to(@defects[index].at)).min() else {
+    @unmatched_repairs.push(repair)
+    return
+  }
+
+  for index in nearby {
+    edit defect = @defects[index]
+    if repair.stretch.distance_to(defect.at) == nearest { defect.add_repair(repair) }
+  }
 }
 
 fn Register.admit(edit self, record: Name, time: Moment) {
@@ -56,7 +87,7 @@ fn match_findings(defects: [Defect], policy: Policy, run: Run) -> List<Size?> {
     if found.is_empty() { continue }
     found.sort_by_int(index => run.findings[index].at)
 
-    var known = indexes_where(defects, defect => defect.kind == name)
+    var known = indexes_where(defects, defect => defect.kind == name and not defect.is_cleared())
     known.sort_by_int(index => defects[index].at)
 
     positions = found.map(index => run.findings[index].at)

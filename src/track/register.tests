@@ -1,4 +1,4 @@
-import ./samples { crack, day, run_on, sample_policy, span, twist }
+import ./samples { crack, day, repair_on, run_on, sample_policy, span, twist }
 
 fn Register.grades(self) -> List<Text> {
   @defects.map(defect => "{@policy.grades[defect.grade].name}")
@@ -83,4 +83,101 @@ test "a bad run is refused whole" {
 
   register.record_run(run_on(6, [good]))
   expect register.defects.size == 1
+}
+
+// A major crack at 1000 m, found on day 1 and repaired on day 2.
+fn with_repaired_crack() -> Register {
+  var register = Register(sample_policy())
+  register.record_run(run_on(1, [crack(1000, 12)]))
+  register.record_repair(repair_on(2, 1000, 1000))
+  register
+}
+
+fn Register.statuses(self) -> List<defect.Status> { @defects.map(each => each.status) }
+
+test "a defect clears after a repair and then a clean run" {
+  var register = with_repaired_crack()
+  expect register.statuses() == [:repaired(day(2))]
+
+  register.record_run(run_on(3, []))
+  expect register.statuses() == [:cleared(day(3))]
+  expect register.defects[0].history.map(entry => "{entry.record}") == ["R1", "R1", "W2", "R3"]
+}
+
+test "a clean run doesn't clear a defect that nobody repaired" {
+  var register = Register(sample_policy())
+  register.record_run(run_on(1, [crack(1000, 12)]))
+  register.record_run(run_on(2, []))
+  expect register.statuses() == [:open]
+}
+
+test "a run that skipped even a meter within tolerance clears nothing" {
+  var register = with_repaired_crack()
+  skipped = each(995, 1000, 1005)
+  covered = [span(0, skipped - 1), span(skipped + 1, 20_000)]
+  register.record_run(Run { ..run_on(3, []), covered })
+  expect register.statuses() == [:repaired(day(2))]
+}
+
+test "two runs that each cover half aren't one clean measurement" {
+  var register = with_repaired_crack()
+  register.record_run(Run { ..run_on(3, []), covered: [span(0, 1000)] })
+  register.record_run(Run { ..run_on(4, []), covered: [span(1000, 2000)] })
+  expect register.statuses() == [:repaired(day(2))]
+}
+
+test "a run at the very time of the repair isn't after it" {
+  var register = with_repaired_crack()
+  register.record_run(run_on(2, []))
+  expect register.statuses() == [:repaired(day(2))]
+}
+
+test "a finding within tolerance stops a defect from clearing, even if it's the neighbor's" {
+  var register = Register(sample_policy())
+  register.record_run(run_on(1, [crack(1000, 1), crack(1004, 1)]))
+  register.record_repair(repair_on(2, 1000, 1000))
+  register.record_run(run_on(3, [crack(1004, 1)]))
+  expect register.statuses() == [:repaired(day(2)), :open]
+}
+
+test "a defect at the end of the line can clear" {
+  var register = Register(sample_policy())
+  register.record_run(run_on(1, [crack(0, 1), crack(20_000, 1)]))
+  register.record_repair(repair_on(2, 0, 20_000))
+  register.record_run(run_on(3, []))
+  expect register.statuses() == [:cleared(day(3)), :cleared(day(3))]
+}
+
+test "a defect that's found after its repair needs another" {
+  var register = with_repaired_crack()
+  register.record_run(run_on(3, [crack(1001, 1)]))
+  register.record_run(run_on(4, []))
+  expect register.statuses() == [:open]
+}
+
+test "a repair beside two defects counts for the nearer one of its kind" {
+  var register = Register(sample_policy())
+  register.record_run(run_on(1, [crack(1000, 1), crack(1007, 1), twist(1004, 1)]))
+  register.record_repair(repair_on(2, 1004, 1004))
+  expect register.statuses() == [:open, :repaired(day(2)), :open]
+}
+
+test "a repair that matches nothing is listed, and doesn't count for a later defect" {
+  var register = Register(sample_policy())
+  register.record_repair(repair_on(1, 1000, 1000))
+  register.record_run(run_on(2, [crack(1000, 1)]))
+  register.record_repair(repair_on(3, 1006, 1100))
+  expect register.statuses() == [:open]
+  expect register.unmatched_repairs.map(repair => "{repair.id}") == ["W1", "W3"]
+}
+
+test "a bad repair is refused" {
+  var register = with_repaired_crack()
+  expect register.record_repair(repair_on(2, 5, 5)) fails Refusal { reason: :repeated_id, .. }
+  expect register.record_repair(repair_on(1, 5, 5)) fails Refusal { reason: :out_of_order, .. }
+  expect register.record_repair(repair_on(3, -1, 5)) fails Refusal { reason: :off_the_line(-1), .. }
+  expect register.record_repair(Repair { ..repair_on(3, 5, 5), kind: "dip" }) fails Refusal {
+    reason: :unknown_kind("dip"),
+    ..,
+  }
 }

@@ -1,7 +1,7 @@
 // Values that the library's tests share.
 import json
 import ./policy { Policy, Reading }
-import ./records { Finding, Run }
+import ./records { Finding, Repair, Run }
 import ./stretch { Meter, Stretch }
 
 pub const policy_json: Str = embed "../../example/policy.json"
@@ -24,4 +24,8 @@ pub fn run_on(number: Int, findings: [Finding]) -> Run {
     covered: [span(0, 20_000)],
     findings,
   }
+}
+
+pub fn repair_on(number: Int, from: Meter, to: Meter) -> Repair {
+  Repair { id: "W{number}", time: day(number), kind: "crack", stretch: span(from, to) }
 }
