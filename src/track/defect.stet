@@ -1,4 +1,5 @@
 // One lasting defect, and all that can happen to it.
+import ./grading { Assessment }
 import ./policy { Name, Policy, Rank, Reading }
 import ./records { Finding, Repair, Run }
 import ./stretch { Distance, Meter, Stretch }
@@ -13,7 +14,7 @@ pub data Entry { time: Moment, record: Name, event: Event }
 
 pub type Event =
   | found(index: Size, at: Meter, size: Reading)  // The index is among that run's findings.
-  | graded(Rank)
+  | graded(grade: Rank, why: Assessment)
   | repaired
   | cleared
 
@@ -27,6 +28,11 @@ pub type Defect {
   pub readonly grade: Rank = 0,
   pub readonly due: Moment,
   pub readonly size: Reading,  // The latest reading.
+  smallest_size: Reading,      // Since it last cleared.
+  // Whether it's ever been found after a repair.
+  has_returned: Bool = false,
+  // As of the latest run. The grade may be higher than this earns, since a grade doesn't fall.
+  pub readonly assessment: Assessment = Assessment {},
   pub readonly history: List<Entry> = [],
 }
   // Each of its findings is within tolerance.
@@ -52,6 +58,7 @@ internal fn Defect.new(policy: Policy, run: Run, index: Size) -> Defect {
     window: policy.window(finding.kind, finding.at),
     due: policy.deadline(0, run.time),
     size: finding.size,
+    smallest_size: finding.size,
     history: [entry_for(run, index)],
   }
 }
@@ -62,12 +69,27 @@ pub fn Defect.could_be(self, finding: Finding) -> Bool {
   finding.kind == @kind and @window.has(finding.at)
 }
 
-internal fn Defect.add_finding(edit self, run: Run, index: Size) {
+// Once it's been clear for long enough, a fault in the same place is a new defect.
+internal fn Defect.may_be_found(self, policy: Policy, time: Moment) -> Bool {
+  :cleared(since) = @status else return true
+  time <= since + 24h * policy.recurrence_days
+}
+
+internal fn Defect.add_finding(edit self, policy: Policy, run: Run, index: Size) {
   require index < run.findings.size, @could_be(run.findings[index])
   claim @history == old @history + [entry_for(run, index)]
 
-  @status = :open
   @size = run.findings[index].size
+  if @is_cleared() {
+    // Its grade, its deadline and its growth start again.
+    @grade = 0
+    @due = policy.deadline(0, run.time)
+    @smallest_size = @size
+  }
+
+  if @status is not :open { @has_returned = true }
+  @status = :open
+  @smallest_size = min(@smallest_size, @size)
   @history.push(entry_for(run, index))
 }
 
@@ -102,10 +124,17 @@ internal fn Defect.regrade(edit self, policy: Policy, run: Run) {
   require not @is_cleared()
   claim @grade >= old @grade and @due <= old @due
 
-  earned = policy.band(policy.kind(@kind), @size)
+  kind = policy.kind(@kind)
+  @assessment = Assessment {
+    band: policy.band(kind, @size),
+    is_growing: grading.is_growing(kind, @smallest_size, @size),
+    is_recurring: @has_returned,
+  }
+
+  earned = @assessment.grade(policy)
   if earned <= @grade { return }
 
   @grade = earned
   @due = min(@due, policy.deadline(earned, run.time))
-  @history.push(Entry { time: run.time, record: run.id, event: :graded(earned) })
+  @history.push(Entry { time: run.time, record: run.id, event: :graded(earned, @assessment) })
 }

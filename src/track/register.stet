@@ -70,7 +70,7 @@ fn Register.admit(edit self, record: Name, time: Moment) {
 fn join_findings(edit defects: List<Defect>, policy: Policy, run: Run) {
   for index, owner in match_findings(defects, policy, run) {
     if owner is some(known) {
-      defects[known].add_finding(run, index)
+      defects[known].add_finding(policy, run, index)
     } else {
       defects.push(Defect(policy, run, index))
     }
@@ -87,17 +87,24 @@ fn match_findings(defects: [Defect], policy: Policy, run: Run) -> List<Size?> {
     if found.is_empty() { continue }
     found.sort_by_int(index => run.findings[index].at)
 
-    var known = indexes_where(defects, defect => defect.kind == name and not defect.is_cleared())
+    var known = indexes_where(
+      defects,
+      defect => defect.kind == name and defect.may_be_found(policy, run.time),
+    )
     known.sort_by_int(index => defects[index].at)
 
     positions = found.map(index => run.findings[index].at)
-    targets = known.map(index => Target { at: defects[index].at, is_cleared: false })
+    targets = known.map(index => target_for(defects[index]))
     for finding, paired in matching.pair_up(positions, targets, kind.tolerance) {
       if paired is some(target) { owners[found[finding]] = known[target] }
     }
   }
 
   owners
+}
+
+fn target_for(defect: Defect) -> Target {
+  Target { at: defect.at, is_cleared: defect.is_cleared() }
 }
 
 fn indexes_where<T>(items: [T], is_wanted: fn(T) -> Bool) -> List<Size> {

@@ -181,3 +181,53 @@ test "a bad repair is refused" {
     ..,
   }
 }
+
+test "a defect that grows slowly is raised a grade once it's gained enough" {
+  var register = Register(sample_policy())
+  register.record_run(run_on(1, [crack(1000, 5)]))
+  register.record_run(run_on(2, [crack(1000, 7.999)]))
+  expect register.grades() == ["minor"]
+
+  register.record_run(run_on(3, [crack(1000, 8)]))
+  expect register.grades() == ["major"] and register.defects[0].due == day(17)
+
+  // The same growth isn't counted again.
+  register.record_run(run_on(4, [crack(1000, 8)]))
+  expect register.grades() == ["major"]
+}
+
+test "a repair that didn't hold raises the grade" {
+  var register = with_repaired_crack()
+  register.record_run(run_on(3, [crack(1002, 12)]))
+  expect register.grades() == ["severe"] and register.defects[0].due == day(6)
+}
+
+test "a fault that returns rejoins its history, a grade above its new size" {
+  var register = with_repaired_crack()
+  register.record_run(run_on(3, []))
+  register.record_run(run_on(368, [crack(1003, 1)]))
+  expect register.reported_positions() == [[1000, 1003]]
+  expect register.grades() == ["minor"] and register.defects[0].due == day(428)
+}
+
+test "a fault that comes after the recurrence days is new" {
+  var register = with_repaired_crack()
+  register.record_run(run_on(3, []))
+  register.record_run(run_on(369, [crack(1003, 1)]))
+  expect register.statuses() == [:cleared(day(3)), :open] and register.grades()[1] == "watch"
+}
+
+test "escalations add up, and stop at the worst grade" {
+  var register = with_repaired_crack()
+  register.record_run(run_on(3, [crack(1000, each(15, 50))]))
+  expect register.grades() == ["critical"]
+}
+
+test "a finding that an open defect explains doesn't reopen a cleared one" {
+  var register = Register(sample_policy())
+  register.record_run(run_on(1, [crack(1000, 1), crack(1007, 1)]))
+  register.record_repair(repair_on(2, 1000, 1000))
+  register.record_run(run_on(3, [crack(1007, 1)]))
+  register.record_run(run_on(4, [crack(1002, 1)]))
+  expect register.statuses() == [:cleared(day(3)), :open]
+}

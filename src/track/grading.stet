@@ -1,0 +1,26 @@
+// How a defect earns its grade.
+import ./policy { Kind, Policy, Rank, Reading }
+
+pub data Assessment {
+  band: Rank = 0,  // The grade for its size alone.
+  is_growing: Bool = false,
+  is_recurring: Bool = false,
+}
+
+pub fn Assessment.escalations(self) -> Int {
+  [@is_growing, @is_recurring].count(applies => applies)
+}
+
+// Each escalation adds one grade to the band, as far as the worst grade.
+pub fn Assessment.grade(self, policy: Policy) -> Rank {
+  require @band < policy.grades.size
+  claim @band <= result < policy.grades.size
+  claim (result > @band) == ((@is_growing or @is_recurring) and @band < policy.grades.size - 1)
+
+  min(@band + @escalations(), policy.grades.size - 1)
+}
+
+// Comparing with the smallest reading, and not the last one, catches a fault that grows slowly.
+internal fn is_growing(kind: Kind, smallest: Reading, latest: Reading) -> Bool {
+  latest - smallest >= kind.growth
+}
