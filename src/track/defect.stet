@@ -120,13 +120,14 @@ internal fn Defect.clear_if_clean(edit self, survey: Survey) {
 }
 
 // Raises the grade if it's now earned a higher one.
-internal fn Defect.regrade(edit self, policy: Policy, run: Run) {
+internal fn Defect.regrade(edit self, policy: Policy, run: Run, is_clustered: Bool) {
   require not @is_cleared()
   claim @grade >= old @grade and @due <= old @due
 
   kind = policy.kind(@kind)
   @assessment = Assessment {
     band: policy.band(kind, @size),
+    is_clustered,
     is_growing: grading.is_growing(kind, @smallest_size, @size),
     is_recurring: @has_returned,
   }

@@ -3,19 +3,21 @@ import ./policy { Kind, Policy, Rank, Reading }
 
 pub data Assessment {
   band: Rank = 0,  // The grade for its size alone.
+  is_clustered: Bool = false,
   is_growing: Bool = false,
   is_recurring: Bool = false,
 }
 
 pub fn Assessment.escalations(self) -> Int {
-  [@is_growing, @is_recurring].count(applies => applies)
+  [@is_clustered, @is_growing, @is_recurring].count(applies => applies)
 }
 
 // Each escalation adds one grade to the band, as far as the worst grade.
 pub fn Assessment.grade(self, policy: Policy) -> Rank {
   require @band < policy.grades.size
   claim @band <= result < policy.grades.size
-  claim (result > @band) == ((@is_growing or @is_recurring) and @band < policy.grades.size - 1)
+  claim (result > @band)
+    == ((@is_clustered or @is_growing or @is_recurring) and @band < policy.grades.size - 1)
 
   min(@band + @escalations(), policy.grades.size - 1)
 }

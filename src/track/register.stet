@@ -1,4 +1,5 @@
 // Keeps every defect of a line, and updates them as records arrive in order of time.
+import ./clusters
 import ./defect { Defect }
 import ./matching { Target }
 import ./policy { Name, Policy }
@@ -27,12 +28,8 @@ pub fn Register.record_run(edit self, run: Run) {
 
   @admit(run.id, run.time)
   join_findings(edit @defects, @policy, run)
-
-  survey = Survey(run)
-  for edit defect in @defects {
-    defect.clear_if_clean(survey)
-    if not defect.is_cleared() { defect.regrade(@policy, run) }
-  }
+  clear_repaired(edit @defects, run)
+  regrade(edit @defects, @policy, run)
 }
 
 // A repair counts for each defect of its kind in its stretch. If there's none, it counts for the
@@ -105,6 +102,21 @@ fn match_findings(defects: [Defect], policy: Policy, run: Run) -> List<Size?> {
 
 fn target_for(defect: Defect) -> Target {
   Target { at: defect.at, is_cleared: defect.is_cleared() }
+}
+
+fn clear_repaired(edit defects: [Defect], run: Run) {
+  survey = Survey(run)
+  for edit defect in defects { defect.clear_if_clean(survey) }
+}
+
+// Every defect that hasn't cleared counts toward a cluster, whatever its kind, and whether or not
+// this run saw it.
+fn regrade(edit defects: [Defect], policy: Policy, run: Run) {
+  var standing = indexes_where(defects, defect => not defect.is_cleared())
+  standing.sort_by_int(index => defects[index].at)
+
+  is_clustered = clusters.mark(standing.map(index => defects[index].at), policy.cluster)
+  for place, index in standing { defects[index].regrade(policy, run, is_clustered[place]) }
 }
 
 fn indexes_where<T>(items: [T], is_wanted: fn(T) -> Bool) -> List<Size> {

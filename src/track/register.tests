@@ -231,3 +231,26 @@ test "a finding that an open defect explains doesn't reopen a cleared one" {
   register.record_run(run_on(4, [crack(1002, 1)]))
   expect register.statuses() == [:cleared(day(3)), :open]
 }
+
+test "a cluster raises each of its defects, whichever run or kind it came from" {
+  var register = Register(sample_policy())
+  register.record_run(run_on(1, [crack(1000, 1), crack(1100, 5), crack(1151, 1)]))
+  expect register.grades() == ["watch", "minor", "watch"]
+
+  register.record_run(Run { ..run_on(2, [twist(1050, 1)]), measures: ["twist"] })
+  expect register.grades() == ["minor", "major", "watch", "minor"]
+}
+
+test "a defect keeps its grade when the rest of its cluster clears" {
+  var register = Register(sample_policy())
+  register.record_run(run_on(1, [crack(1000, 1), crack(1020, 1), crack(1040, 1)]))
+  register.record_repair(repair_on(2, 1000, 1020))
+  register.record_run(run_on(3, [crack(1040, 1)]))
+  expect register.grades()[2] == "minor" and not register.defects[2].assessment.is_clustered
+}
+
+test "a defect that this run cleared isn't part of a cluster" {
+  var register = with_repaired_crack()
+  register.record_run(run_on(3, [crack(1020, 1), crack(1040, 1)]))
+  expect register.grades()[1..] == ["watch", "watch"]
+}
