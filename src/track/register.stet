@@ -82,13 +82,15 @@ fn match_findings(defects: [Defect], policy: Policy, run: Run) -> List<Size?> {
   for name, kind in policy.kinds {
     var found = indexes_where(run.findings, finding => finding.kind == name)
     if found.is_empty() { continue }
-    found.sort_by_int(index => run.findings[index].at)
 
     var known = indexes_where(
       defects,
       defect => defect.kind == name and defect.may_be_found(policy, run.time),
     )
-    known.sort_by_int(index => defects[index].at)
+
+    // Sizes settle ties, or two faults on one meter could swap readings and seem to have grown.
+    found.sort_by(index => (run.findings[index].at, run.findings[index].size))
+    known.sort_by(index => (defects[index].at, defects[index].size))
 
     positions = found.map(index => run.findings[index].at)
     targets = known.map(index => target_for(defects[index]))

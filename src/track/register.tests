@@ -196,6 +196,13 @@ test "a defect that grows slowly is raised a grade once it's gained enough" {
   expect register.grades() == ["major"]
 }
 
+test "two faults on one meter don't seem to grow when a run lists them the other way" {
+  var register = Register(sample_policy())
+  register.record_run(run_on(1, [crack(1000, 9), crack(1000, 1)]))
+  register.record_run(run_on(2, [crack(1002, 1), crack(1002, 9)]))
+  expect register.grades() == ["minor", "watch"]
+}
+
 test "a repair that didn't hold raises the grade" {
   var register = with_repaired_crack()
   register.record_run(run_on(3, [crack(1002, 12)]))
