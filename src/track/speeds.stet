@@ -1,0 +1,92 @@
+// Turns speed limits that may overlap into one speed for each meter of the line.
+import ./policy { Speed }
+import ./stretch { Stretch }
+
+pub data Limit { stretch: Stretch, speed: Speed }
+
+// The speed is the lowest of the line speed and the limits that have this meter.
+pub spec fn is_lowest_at(meter: Int, speed: Int, line_speed: Int, limits: [Limit]) -> Bool {
+  speed <= line_speed
+    and (every limit in limits {
+      if limit.stretch.from <= meter <= limit.stretch.to { speed <= limit.speed }
+    })
+    and (speed == line_speed or any limit in limits {
+      limit.stretch.from <= meter <= limit.stretch.to and limit.speed == speed
+    })
+}
+
+pub spec fn is_lowest_throughout(section: Limit, line_speed: Int, limits: [Limit]) -> Bool {
+  every meter in section.stretch.from..=section.stretch.to {
+    is_lowest_at(meter, section.speed, line_speed, limits)
+  }
+}
+
+// The sections run from `from` to `to` with no gap or overlap, and neighbors differ in speed.
+pub spec fn divides(sections: [Limit], from: Int, to: Int) -> Bool {
+  if sections.size == 0 { return to == from - 1 }
+
+  sections[0].stretch.from == from
+    and sections[sections.size - 1].stretch.to == to
+    and every i in 1..sections.size {
+      sections[i].stretch.from == sections[i - 1].stretch.to + 1
+        and sections[i].speed != sections[i - 1].speed
+    }
+}
+
+// Divides the whole line into sections, each with the lowest speed that applies there.
+pub fn profile(line: Stretch, line_speed: Speed, limits: [Limit]) -> List<Limit> {
+  claim divides(result, line.from, line.to)
+  claim every section in result { is_lowest_throughout(section, line_speed, limits) }
+
+  ahead = limits.sorted_by(limit => limit.stretch.from)
+  var sections = List<Limit>(), in_force = List<Limit>(), next = 0
+  var from: Int = line.from
+  while from <= line.to {
+    invariant divides(sections, line.from, from - 1)
+    invariant every section in sections { is_lowest_throughout(section, line_speed, limits) }
+    invariant every limit in in_force { limits.has(limit) and limit.stretch.from <= from }
+    invariant every i in 0..next { ahead[i].stretch.to < from or in_force.has(ahead[i]) }
+
+    while next < ahead.size and ahead[next].stretch.from <= from {
+      invariant every limit in in_force { limits.has(limit) and limit.stretch.from <= from }
+      invariant every i in 0..next { ahead[i].stretch.to < from or in_force.has(ahead[i]) }
+
+      in_force.push(ahead[next])
+      next += 1
+    }
+
+    in_force.retain(limit => limit.stretch.to >= from)
+
+    // The speed holds until another limit begins, or the lowest one ends.
+    var to: Int = line.to, speed = line_speed
+    if next < ahead.size { to = min(to, ahead[next].stretch.from - 1) }
+    if in_force.min_by(limit => limit.speed) is some(lowest) {
+      to = min(to, lowest.stretch.to)
+      speed = min(speed, lowest.speed)
+    }
+
+    section = Limit { stretch: Stretch { from, to }, speed }
+    prove every limit in ahead {
+      if limit.stretch.overlaps(section.stretch) { speed <= limit.speed }
+    }
+
+    prove every limit in limits {
+      if limit.stretch.overlaps(section.stretch) { speed <= limit.speed }
+    }
+
+    prove is_lowest_throughout(section, line_speed, limits)
+    extend(edit sections, section)
+    from = to + 1
+  }
+
+  sections
+}
+
+// Adds the next section, or lengthens the last one if its speed is the same.
+fn extend(edit sections: List<Limit>, next: Limit) {
+  if edit sections.last() is some(last) and last.speed == next.speed {
+    last.stretch.to = next.stretch.to
+  } else {
+    sections.push(next)
+  }
+}
