@@ -1,0 +1,49 @@
+import ./records { Finding }
+import ./samples { crack, day, repair_on, run_on, sample_policy, span, twist }
+
+fn after_run(findings: [Finding]) -> Register {
+  var register = Register(sample_policy())
+  register.record_run(run_on(0, findings))
+  register
+}
+
+fn summary(register: Register) -> List<Text> {
+  current(register).map(restriction => {
+    jobs = restriction.jobs.map(job => "{job.defect} {job.role.name}").join(", ")
+    "{restriction.stretch} at {restriction.speed}: {jobs}"
+  })
+}
+
+test "a restriction reaches the tolerance and the margin, and stays until the clean run" {
+  var register = after_run([crack(1000, 12)])
+  measure = Task.measure(span(995, 1005))
+  expect summary(register) == ["945 to 1055 m at 80: 0 governs"]
+  expect current(register)[0].jobs[0].tasks == [:repair(1000, day(14)), measure]
+
+  register.record_repair(repair_on(1, 1000, 1000))
+  expect summary(register) == ["945 to 1055 m at 80: 0 governs"]
+  expect current(register)[0].jobs[0].tasks == [measure]
+
+  register.record_run(run_on(2, []))
+  expect allowed_speeds(register) == [Limit { stretch: span(0, 20_000), speed: 160 }]
+}
+
+test "where restrictions overlap, the milder defect is still part of the work" {
+  expect summary(after_run([twist(30, 4), crack(100, 40)]))
+    == ["0 to 44 m at 120: 0 governs", "45 to 155 m at 0: 1 governs, 0 underlies"]
+}
+
+test "a neighbor that could spoil the measurement is part of the work" {
+  register = after_run([crack(1000, 12), crack(1010, 1)])
+  expect summary(register) == ["945 to 1055 m at 80: 0 governs, 1 masks"]
+  expect current(register)[0].jobs[1].tasks == [:repair(1010, day(180))]
+
+  expect summary(after_run([crack(1000, 12), each(crack(1011, 1), twist(1000, 1))]))
+    == ["945 to 1055 m at 80: 0 governs"]
+}
+
+test "on a slow line, a grade that allows the line speed restricts nothing" {
+  var register = Register(Policy { ..sample_policy(), line_speed: 80 })
+  register.record_run(run_on(0, [crack(1000, 12), crack(1050, 20)]))
+  expect summary(register) == ["995 to 1105 m at 30: 1 governs"]
+}
