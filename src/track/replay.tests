@@ -1,0 +1,33 @@
+import ./refusal { Refusal }
+import ./samples { crack, day, repair_on, run_on, sample_policy }
+
+fn filed_late() -> Records {
+  Records {
+    runs: [run_on(3, []), run_on(1, [crack(1000, 12)])],
+    repairs: [repair_on(2, 990, 1010)],
+  }
+}
+
+test "records take effect in order of time" {
+  expect filed_late().replay(sample_policy()).defects[0].status == :cleared(day(3))
+}
+
+test "a repair can be of what a run found at the same time" {
+  records = Records { runs: [run_on(1, [crack(1000, 12)])], repairs: [repair_on(1, 990, 1010)] }
+  expect records.replay(sample_policy()).defects[0].status == :repaired(day(1))
+}
+
+test "dropping later records shows the line as it was" {
+  var records = filed_late()
+  expect records.find_after(day(2)) == "R3" and records.find_after(day(3)) is none
+
+  records.drop_after(day(2))
+  expect records.find_after(day(1)) == "W2"
+  expect records.replay(sample_policy()).defects[0].status == :repaired(day(2))
+}
+
+test "a record that's filed twice is refused" {
+  var records = filed_late()
+  records.append(filed_late())
+  expect records.replay(sample_policy()) fails Refusal { record: "R1", reason: :repeated_id }
+}
