@@ -65,6 +65,14 @@ internal fn Defect.new(policy: Policy, run: Run, index: Size) -> Defect {
 
 pub fn Defect.is_cleared(self) -> Bool { @status is :cleared(_) }
 
+// It's the same defect as `earlier`. Unless that had cleared, nothing about it has been eased.
+pub spec fn Defect.continues(self, earlier: Defect) -> Bool {
+  @kind == earlier.kind
+    and @at == earlier.at
+    and @window == earlier.window
+    and (earlier.is_cleared() or (@grade >= earlier.grade and @due <= earlier.due))
+}
+
 pub fn Defect.could_be(self, finding: Finding) -> Bool {
   finding.kind == @kind and @window.has(finding.at)
 }

@@ -5,6 +5,7 @@ import ./matching { Target }
 import ./policy { Name, Policy }
 import ./records { Repair, Run }
 import ./refusal { Refusal }
+import ./stretch { Distance, is_covered }
 import ./survey { Survey }
 
 pub type Register {
@@ -19,8 +20,31 @@ pub type Register {
 
 pub fn Register.new(take policy: Policy) -> Register { Register { policy } }
 
+spec fn all_continue(defects: [Defect], earlier: [Defect]) -> Bool {
+  defects.size >= earlier.size and every index, was in earlier { defects[index].continues(was) }
+}
+
 pub fn Register.record_run(edit self, run: Run) {
   claim if fails { identical(self, old self) }
+  claim all_continue(@defects, old @defects)
+
+  // A defect clears just when it was repaired earlier, and this run measured all of it clean.
+  claim if succeeds {
+    every index, was in old @defects {
+      was.is_cleared() or @defects[index].is_cleared() == was.is_cleared_by(run)
+    }
+  }
+
+  // A run that skipped a stretch never clears a defect there.
+  claim every index, was in old @defects {
+    every meter in was.window.from..=was.window.to {
+      if not was.is_cleared() and not is_covered(meter, run.covered) {
+        not @defects[index].is_cleared()
+      }
+    }
+  }
+
+  claim every index in (old @defects).size..@defects.size { @defects[index].status is :open }
 
   if refusal.reason_against_run(@policy, run) is some(reason) {
     fail Refusal { record: run.id, reason }
@@ -36,6 +60,14 @@ pub fn Register.record_run(edit self, run: Run) {
 // nearest one within tolerance, since a crew's position differs from a train's.
 pub fn Register.record_repair(edit self, repair: Repair) {
   claim if fails { identical(self, old self) }
+  claim all_continue(@defects, old @defects) and @defects.size == (old @defects).size
+
+  // A repair alone clears nothing, and only touches defects of its kind that are within tolerance.
+  claim every index, was in old @defects {
+    @defects[index].status == was.status
+      or (was.is_in_reach_of(repair, @policy.kind(repair.kind).tolerance)
+        and @defects[index].status == :repaired(repair.time))
+  }
 
   if refusal.reason_against_repair(@policy, repair) is some(reason) {
     fail Refusal { record: repair.id, reason }
@@ -43,16 +75,7 @@ pub fn Register.record_repair(edit self, repair: Repair) {
 
   @admit(repair.id, repair.time)
   tolerance = @policy.kind(repair.kind).tolerance
-  nearby = indexes_where(@defects, defect => defect.is_in_reach_of(repair, tolerance))
-  nearest = nearby.map(index => repair.stretch.distance_to(@defects[index].at)).min() else {
-    @unmatched_repairs.push(repair)
-    return
-  }
-
-  for index in nearby {
-    edit defect = @defects[index]
-    if repair.stretch.distance_to(defect.at) == nearest { defect.add_repair(repair) }
-  }
+  if not mend_nearest(edit @defects, repair, tolerance) { @unmatched_repairs.push(repair) }
 }
 
 fn Register.admit(edit self, record: Name, time: Moment) {
@@ -65,6 +88,14 @@ fn Register.admit(edit self, record: Name, time: Moment) {
 
 // Adds each finding to the defect that it matches, or to a new one.
 fn join_findings(edit defects: List<Defect>, policy: Policy, run: Run) {
+  claim all_continue(defects, old defects)
+  claim every index, was in old defects {
+    defects[index].status == was.status
+      or (defects[index].status is :open and run.findings.any(finding => was.could_be(finding)))
+  }
+
+  claim every index in (old defects).size..defects.size { defects[index].status is :open }
+
   for index, owner in match_findings(defects, policy, run) {
     if owner is some(known) {
       defects[known].add_finding(policy, run, index)
@@ -107,6 +138,11 @@ fn target_for(defect: Defect) -> Target {
 }
 
 fn clear_repaired(edit defects: [Defect], run: Run) {
+  claim all_continue(defects, old defects)
+  claim every index, was in old defects {
+    defects[index].status == if was.is_cleared_by(run) { :cleared(run.time) } else { was.status }
+  }
+
   survey = Survey(run)
   for edit defect in defects { defect.clear_if_clean(survey) }
 }
@@ -114,6 +150,9 @@ fn clear_repaired(edit defects: [Defect], run: Run) {
 // Every defect that hasn't cleared counts toward a cluster, whatever its kind, and whether or not
 // this run saw it.
 fn regrade(edit defects: [Defect], policy: Policy, run: Run) {
+  claim all_continue(defects, old defects)
+  claim every index, was in old defects { defects[index].status == was.status }
+
   var standing = indexes_where(defects, defect => not defect.is_cleared())
   standing.sort_by_int(index => defects[index].at)
 
@@ -121,7 +160,29 @@ fn regrade(edit defects: [Defect], policy: Policy, run: Run) {
   for place, index in standing { defects[index].regrade(policy, run, is_clustered[place]) }
 }
 
-fn indexes_where<T>(items: [T], is_wanted: fn(T) -> Bool) -> List<Size> {
+// Returns false if no defect is in reach.
+fn mend_nearest(edit defects: [Defect], repair: Repair, tolerance: Distance) -> Bool {
+  claim all_continue(defects, old defects)
+  claim every index, was in old defects {
+    defects[index].status == was.status
+      or (was.is_in_reach_of(repair, tolerance) and defects[index].status == :repaired(repair.time))
+  }
+
+  nearby = indexes_where(defects, defect => defect.is_in_reach_of(repair, tolerance))
+  nearest =
+    nearby.map(index => repair.stretch.distance_to(defects[index].at)).min() else return false
+  for index in nearby {
+    if repair.stretch.distance_to(defects[index].at) == nearest {
+      defects[index].add_repair(repair)
+    }
+  }
+
+  true
+}
+
+fn indexes_where<T>(items: [T], is_wanted: pure fn(T) -> Bool) -> List<Size> {
+  claim every index in result { index < items.size and is_wanted(items[index]) }
+
   var indexes = List<Size>()
   for index, item in items {
     if is_wanted(item) { indexes.push(index) }
