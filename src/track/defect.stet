@@ -40,9 +40,20 @@ pub type Defect {
     if entry.event is :found(_, at, _) { @window.has(at) }
   }
 
+// The entry is of one of the run's first `count` findings, just as it was reported.
+pub spec fn Entry.is_among(self, run: Run, count: Int) -> Bool {
+  @event is :found(index, at, size)
+    and @record == run.id
+    and @time == run.time
+    and index < min(count, run.findings.size)
+    and at == run.findings[index].at
+    and size == run.findings[index].size
+}
+
 // Returns what a defect's history says of one of a run's findings.
 pub fn entry_for(run: Run, index: Size) -> Entry {
   require index < run.findings.size
+  claim result.is_among(run, index + 1) and not result.is_among(run, index)
 
   finding = run.findings[index]
   Entry { time: run.time, record: run.id, event: :found(index, finding.at, finding.size) }
@@ -64,6 +75,10 @@ internal fn Defect.new(policy: Policy, run: Run, index: Size) -> Defect {
 }
 
 pub fn Defect.is_cleared(self) -> Bool { @status is :cleared(_) }
+
+pub spec fn Defect.times_found(self, finding: Entry) -> Int {
+  if finding.event is :found(_, _, _) { @history.count(entry => entry == finding) } else { 0 }
+}
 
 // It's the same defect as `earlier`. Unless that had cleared, nothing about it has been eased.
 pub spec fn Defect.continues(self, earlier: Defect) -> Bool {

@@ -1,6 +1,6 @@
 // Keeps every defect of a line, and updates them as records arrive in order of time.
 import ./clusters
-import ./defect { Defect }
+import ./defect { Defect, Entry, entry_for }
 import ./matching { Target }
 import ./policy { Name, Policy }
 import ./records { Repair, Run }
@@ -17,6 +17,10 @@ pub type Register {
   record_ids: Set<Text> = Set(),
   latest: Moment? = none,
 }
+  // No finding is in two histories, or twice in one.
+  claim every entry: Entry {
+    times_found(@defects, entry) <= if @record_ids.has(entry.record) { 1 } else { 0 }
+  }
 
 pub fn Register.new(take policy: Policy) -> Register { Register { policy } }
 
@@ -24,9 +28,31 @@ spec fn all_continue(defects: [Defect], earlier: [Defect]) -> Bool {
   defects.size >= earlier.size and every index, was in earlier { defects[index].continues(was) }
 }
 
+spec fn times_found(defects: [Defect], finding: Entry) -> Int {
+  defects.sum(defect => defect.times_found(finding))
+}
+
+spec fn has_same_findings(defects: [Defect], earlier: [Defect]) -> Bool {
+  every entry: Entry { times_found(defects, entry) == times_found(earlier, entry) }
+}
+
+// The histories have gained the run's first `count` findings once each, and no other has changed.
+spec fn has_joined(defects: [Defect], earlier: [Defect], run: Run, count: Int) -> Bool {
+  every entry: Entry {
+    times_found(defects, entry)
+      == times_found(earlier, entry) + if entry.is_among(run, count) { 1 } else { 0 }
+  }
+}
+
 pub fn Register.record_run(edit self, run: Run) {
   claim if fails { identical(self, old self) }
   claim all_continue(@defects, old @defects)
+
+  // Each finding belongs to exactly one defect.
+  claim if succeeds {
+    has_joined(@defects, old @defects, run, run.findings.size)
+      and every index in 0..run.findings.size { times_found(@defects, entry_for(run, index)) == 1 }
+  }
 
   // A defect clears just when it was repaired earlier, and this run measured all of it clean.
   claim if succeeds {
@@ -61,6 +87,7 @@ pub fn Register.record_run(edit self, run: Run) {
 pub fn Register.record_repair(edit self, repair: Repair) {
   claim if fails { identical(self, old self) }
   claim all_continue(@defects, old @defects) and @defects.size == (old @defects).size
+  claim has_same_findings(@defects, old @defects)
 
   // A repair alone clears nothing, and only touches defects of its kind that are within tolerance.
   claim every index, was in old @defects {
@@ -88,6 +115,7 @@ fn Register.admit(edit self, record: Name, time: Moment) {
 
 // Adds each finding to the defect that it matches, or to a new one.
 fn join_findings(edit defects: List<Defect>, policy: Policy, run: Run) {
+  claim has_joined(defects, old defects, run, run.findings.size)
   claim all_continue(defects, old defects)
   claim every index, was in old defects {
     defects[index].status == was.status
@@ -97,6 +125,8 @@ fn join_findings(edit defects: List<Defect>, policy: Policy, run: Run) {
   claim every index in (old defects).size..defects.size { defects[index].status is :open }
 
   for index, owner in match_findings(defects, policy, run) {
+    invariant has_joined(defects, old defects, run, index)
+
     if owner is some(known) {
       defects[known].add_finding(policy, run, index)
     } else {
@@ -138,6 +168,7 @@ fn target_for(defect: Defect) -> Target {
 }
 
 fn clear_repaired(edit defects: [Defect], run: Run) {
+  claim has_same_findings(defects, old defects)
   claim all_continue(defects, old defects)
   claim every index, was in old defects {
     defects[index].status == if was.is_cleared_by(run) { :cleared(run.time) } else { was.status }
@@ -150,6 +181,7 @@ fn clear_repaired(edit defects: [Defect], run: Run) {
 // Every defect that hasn't cleared counts toward a cluster, whatever its kind, and whether or not
 // this run saw it.
 fn regrade(edit defects: [Defect], policy: Policy, run: Run) {
+  claim has_same_findings(defects, old defects)
   claim all_continue(defects, old defects)
   claim every index, was in old defects { defects[index].status == was.status }
 
@@ -162,6 +194,7 @@ fn regrade(edit defects: [Defect], policy: Policy, run: Run) {
 
 // Returns false if no defect is in reach.
 fn mend_nearest(edit defects: [Defect], repair: Repair, tolerance: Distance) -> Bool {
+  claim has_same_findings(defects, old defects)
   claim all_continue(defects, old defects)
   claim every index, was in old defects {
     defects[index].status == was.status
