@@ -1,0 +1,73 @@
+// Writes what a register holds as text for people.
+import printf
+import time
+import unicode
+import ./track/defect { Defect }
+import ./track/grading { Assessment }
+import ./track/policy { Policy, Rank, Speed }
+import ./track/register { Register }
+import ./track/restrictions { Role, Task }
+
+pub fn speed_table(register: Register) -> Text {
+  var rows: List<List<Text>> = [["from", "to", "km/h"]]
+  for section in restrictions.allowed_speeds(register) {
+    rows.push(["{section.stretch.from}", "{section.stretch.to}", "{section.speed}"])
+  }
+
+  unicode.format_table(rows, [:right, :right, :right])
+}
+
+pub fn restriction_list(register: Register, now: Moment) -> Text {
+  var report = ""
+  for restriction in restrictions.current(register) {
+    add_line(edit report, "{restriction.stretch}: {speed_text(restriction.speed)}")
+    for job in restriction.jobs {
+      defect = register.defects[job.defect]
+      grade = grade_text(register.policy, defect.grade, defect.assessment)
+      add_line(edit report, "  {title(job.defect, defect)} is {grade}, and {role_text(job.role)}")
+      for task in job.tasks { add_line(edit report, "    {task_text(task, now)}") }
+    }
+  }
+
+  if report.is_empty() { "No restrictions.\n" } else { report }
+}
+
+// Names come from the input, and one with a line break could otherwise forge a line of the report.
+fn add_line(edit report: Text, line: Str) {
+  report.add(printf.replace_control_chars(line))
+  report.push('\n')
+}
+
+fn title(index: Size, defect: Defect) -> Text { "D{index + 1} {defect.kind} at {defect.at} m" }
+
+fn speed_text(speed: Speed) -> Text {
+  if speed == 0 { "closed" } else { "{speed} km/h" }
+}
+
+// Returns a grade and the reasons for it, such as "major (minor by size, growing)".
+fn grade_text(policy: Policy, grade: Rank, why: Assessment) -> Text {
+  var reasons: List<Text> = ["{policy.grades[why.band].name} by size"]
+  if why.is_clustered { reasons.push("clustered") }
+  if why.is_growing { reasons.push("growing") }
+  if why.is_recurring { reasons.push("recurring") }
+  if grade > why.grade(policy) { reasons.push("held from earlier") }
+
+  name = policy.grades[grade].name
+  if reasons.size == 1 { name } else { "{name} ({reasons.join(", ")})" }
+}
+
+table role_text(role: Role) -> Str {
+  :governs   => "sets this speed"
+  :underlies => "has a milder limit here"
+  :masks     => "could spoil the measurement"
+}
+
+fn task_text(task: Task, now: Moment) -> Text {
+  match task {
+    :repair(_, due) if now > due => "repair by {time_text(due)} (overdue)"
+    :repair(_, due) => "repair by {time_text(due)}"
+    :measure(stretch) => "measure {stretch} clean"
+  }
+}
+
+fn time_text(moment: Moment) -> Text { "{time.Timestamp.of(moment)}" }
