@@ -12,7 +12,7 @@ import ./track/replay { Records }
 
 // Works out a line's defects and speed restrictions from its inspection runs and repairs.
 data Options {
-  report: Report,    // speeds or restrictions
+  report: Report,    // speeds, restrictions, work or history
   policy: cli.File,  // a JSON file of tolerances, severity bands and deadlines
   records: Files,    // JSON files of runs and repairs, in any order
   as_of: Moment?,    // leave out later records, and judge deadlines at this time instead of now
@@ -22,7 +22,7 @@ Options is cli.Cli {
   report as "REPORT", policy as "POLICY", records as "RECORDS", as_of as "--as-of TIME"
 }
 
-type Report = speeds | restrictions
+type Report = speeds | restrictions | work | history
 
 // With no records at all, a slip on the command line would show a line that's clear throughout.
 type Files = List<cli.File> where it.size > 0
@@ -62,6 +62,8 @@ fn run(options: Options) {
   report = match options.report {
     :speeds => reports.speed_table(register)
     :restrictions => reports.restriction_list(register, now)
+    :work => reports.work_list(register, now)
+    :history => reports.histories(register)
   }
 
   io.with_stdout(print => print(report)) catch e {

@@ -2,7 +2,7 @@
 import printf
 import time
 import unicode
-import ./track/defect { Defect }
+import ./track/defect { Defect, Event, Status }
 import ./track/grading { Assessment }
 import ./track/policy { Policy, Rank, Speed }
 import ./track/register { Register }
@@ -30,6 +30,34 @@ pub fn restriction_list(register: Register, now: Moment) -> Text {
   }
 
   if report.is_empty() { "No restrictions.\n" } else { report }
+}
+
+// Lists every defect that hasn't cleared, even if it restricts nothing, in order of deadline.
+pub fn work_list(register: Register, now: Moment) -> Text {
+  var report = ""
+  for index in register.defects.sorted_indexes((a, b) => a.due < b.due) {
+    defect = register.defects[index]
+    if defect.is_cleared() { continue }
+
+    grade = grade_text(register.policy, defect.grade, defect.assessment)
+    add_line(edit report, "{title(index, defect)} is {grade}")
+    for task in restrictions.tasks_for(defect) { add_line(edit report, "  {task_text(task, now)}") }
+  }
+
+  if report.is_empty() { "No work.\n" } else { report }
+}
+
+pub fn histories(register: Register) -> Text {
+  var report = ""
+  for index, defect in register.defects {
+    add_line(edit report, "{title(index, defect)} is {status_text(defect.status)}")
+    for entry in defect.history {
+      event = event_text(register.policy, entry.event)
+      add_line(edit report, "  {time_text(entry.time)} {entry.record}: {event}")
+    }
+  }
+
+  if report.is_empty() { "No defects.\n" } else { report }
 }
 
 // Names come from the input, and one with a line break could otherwise forge a line of the report.
@@ -60,6 +88,21 @@ table role_text(role: Role) -> Str {
   :governs   => "sets this speed"
   :underlies => "has a milder limit here"
   :masks     => "could spoil the measurement"
+}
+
+table status_text(status: Status) -> Str {
+  :open        => "open"
+  :repaired(_) => "waiting for a clean measurement"
+  :cleared(_)  => "cleared"
+}
+
+fn event_text(policy: Policy, event: Event) -> Text {
+  match event {
+    :found(_, at, size) => "found at {at} m, size {size.text().without_trailing_zeros()}"
+    :graded(grade, why) => "graded {grade_text(policy, grade, why)}"
+    :repaired => "repaired"
+    :cleared => "measured clean"
+  }
 }
 
 fn task_text(task: Task, now: Moment) -> Text {
