@@ -14,6 +14,7 @@ pub type Register {
   pub readonly defects: List<Defect> = [],
   // The repairs that had no defect to mend. They may have a wrong place, kind or time.
   pub readonly unmatched_repairs: List<Repair> = [],
+  by_position: List<Size> = [],  // The index of every defect, in order along the line.
   record_ids: Set<Text> = Set(),
   latest: Moment? = none,
 }
@@ -78,8 +79,9 @@ pub fn Register.record_run(edit self, run: Run) {
 
   @admit(run.id, run.time)
   join_findings(edit @defects, @policy, run)
+  index_new_defects(edit @by_position, @defects)
   clear_repaired(edit @defects, run)
-  regrade(edit @defects, @policy, run)
+  regrade(edit @defects, @by_position, @policy, run)
 }
 
 // A repair counts for each defect of its kind in its stretch. If there's none, it counts for the
@@ -102,7 +104,9 @@ pub fn Register.record_repair(edit self, repair: Repair) {
 
   @admit(repair.id, repair.time)
   tolerance = @policy.kind(repair.kind).tolerance
-  if not mend_nearest(edit @defects, repair, tolerance) { @unmatched_repairs.push(repair) }
+  if not mend_nearest(edit @defects, @by_position, repair, tolerance) {
+    @unmatched_repairs.push(repair)
+  }
 }
 
 fn Register.admit(edit self, record: Name, time: Moment) {
@@ -167,6 +171,11 @@ fn target_for(defect: Defect) -> Target {
   Target { at: defect.at, is_cleared: defect.is_cleared() }
 }
 
+fn index_new_defects(edit by_position: List<Size>, defects: [Defect]) {
+  for index in by_position.size..defects.size { by_position.push(index) }
+  by_position.sort_by(index => defects[index].at)
+}
+
 fn clear_repaired(edit defects: [Defect], run: Run) {
   claim has_same_findings(defects, old defects)
   claim all_continue(defects, old defects)
@@ -180,20 +189,23 @@ fn clear_repaired(edit defects: [Defect], run: Run) {
 
 // Every defect that hasn't cleared counts toward a cluster, whatever its kind, and whether or not
 // this run saw it.
-fn regrade(edit defects: [Defect], policy: Policy, run: Run) {
+fn regrade(edit defects: [Defect], by_position: [Size], policy: Policy, run: Run) {
   claim has_same_findings(defects, old defects)
   claim all_continue(defects, old defects)
   claim every index, was in old defects { defects[index].status == was.status }
 
-  var standing = indexes_where(defects, defect => not defect.is_cleared())
-  standing.sort_by_int(index => defects[index].at)
-
+  standing = by_position.filter(index => not defects[index].is_cleared())
   is_clustered = clusters.mark(standing.map(index => defects[index].at), policy.cluster)
   for place, index in standing { defects[index].regrade(policy, run, is_clustered[place]) }
 }
 
 // Returns false if no defect is in reach.
-fn mend_nearest(edit defects: [Defect], repair: Repair, tolerance: Distance) -> Bool {
+fn mend_nearest(
+  edit defects: [Defect],
+  by_position: [Size],
+  repair: Repair,
+  tolerance: Distance,
+) -> Bool {
   claim has_same_findings(defects, old defects)
   claim all_continue(defects, old defects)
   claim every index, was in old defects {
@@ -201,7 +213,10 @@ fn mend_nearest(edit defects: [Defect], repair: Repair, tolerance: Distance) -> 
       or (was.is_in_reach_of(repair, tolerance) and defects[index].status == :repaired(repair.time))
   }
 
-  nearby = indexes_where(defects, defect => defect.is_in_reach_of(repair, tolerance))
+  first = by_position.partition_point(index => defects[index].at < repair.stretch.from - tolerance)
+  end = by_position.partition_point(index => defects[index].at <= repair.stretch.to + tolerance)
+  nearby = by_position[first..end].filter(index => defects[index].is_in_reach_of(repair, tolerance))
+
   nearest =
     nearby.map(index => repair.stretch.distance_to(defects[index].at)).min() else return false
   for index in nearby {

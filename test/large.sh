@@ -1,0 +1,42 @@
+#!/bin/sh
+# Runs a million findings and 25,000 repairs through each report of the built program, $PROGRAM.
+set -eu
+
+cat > policy <<'END'
+{"line": {"from": 0, "to": 2000000}, "line_speed": 100, "margin": 10, "recurrence_days": 30,
+ "grades": [{"name": "slow", "speed": 40, "repair_days": 7}],
+ "kinds": {"dip": {"tolerance": 4, "bands": {}, "growth": 1}},
+ "cluster": {"count": 2, "within": 5}}
+END
+
+# There's a fault every 40 m. Every other one is repaired on the 20th, before the last run.
+awk 'BEGIN {
+  faults = 50000
+  printf "{\"runs\": ["
+  for (day = 1; day <= 21; day++) {
+    printf "%s{\"id\": \"R%d\", \"time\": \"2020-01-%02dT00:00:00Z\",", (day > 1 ? "," : ""), day, day
+    printf "\"measures\": [\"dip\"], \"covered\": [{\"from\": 0, \"to\": 2000000}], \"findings\": ["
+    for (fault = 0; fault < faults; fault += (day == 21 ? 2 : 1)) {
+      at = fault * 40 + (fault + day) % 5
+      printf "%s{\"kind\": \"dip\", \"at\": %d, \"size\": 1}\n", (fault ? "," : ""), at
+    }
+    printf "]}"
+  }
+  printf "], \"repairs\": ["
+  for (fault = 1; fault < faults; fault += 2) {
+    printf "%s{\"id\": \"W%d\", \"time\": \"2020-01-20T12:00:00Z\",", (fault > 1 ? "," : ""), fault
+    printf "\"kind\": \"dip\", \"stretch\": {\"from\": %d, \"to\": %d}}\n", fault * 40, fault * 40
+  }
+  print "]}"
+}' > records
+
+expect_lines() {
+  "$PROGRAM" "$1" policy records > out
+  count=$(grep -c -- "$2" out)
+  [ "$count" = "$3" ] || { echo "$1: expected $3 lines with '$2', but got $count"; exit 1; }
+}
+
+expect_lines speeds ' 40$' 25000
+expect_lines restrictions '40 km/h' 25000
+expect_lines work 'repair by' 25000
+expect_lines history 'found at' 1025000
