@@ -61,6 +61,7 @@ pub fn entry_for(run: Run, index: Size) -> Entry {
 
 internal fn Defect.new(policy: Policy, run: Run, index: Size) -> Defect {
   require index < run.findings.size
+  claim result.has_true_window(policy) and result.could_be(run.findings[index])
 
   finding = run.findings[index]
   Defect {
@@ -80,11 +81,20 @@ pub spec fn Defect.times_found(self, finding: Entry) -> Int {
   if finding.event is :found(_, _, _) { @history.count(entry => entry == finding) } else { 0 }
 }
 
-// It's the same defect as `earlier`. Unless that had cleared, nothing about it has been eased.
+// Its window is just the part of the line that's within its kind's tolerance.
+pub spec fn Defect.has_true_window(self, policy: Policy) -> Bool {
+  policy.kinds.get(@kind) is some(kind)
+    and @window.from == max(policy.line.from, @at - kind.tolerance)
+    and @window.to == min(policy.line.to, @at + kind.tolerance)
+}
+
+// It's the same defect as `earlier`, with all of its history. Unless that had cleared, nothing
+// about it has been eased.
 pub spec fn Defect.continues(self, earlier: Defect) -> Bool {
   @kind == earlier.kind
     and @at == earlier.at
     and @window == earlier.window
+    and earlier.history.is_prefix_of(@history)
     and (earlier.is_cleared() or (@grade >= earlier.grade and @due <= earlier.due))
 }
 

@@ -18,6 +18,7 @@ pub type Register {
   record_ids: Set<Text> = Set(),
   latest: Moment? = none,
 }
+  claim every defect in @defects { defect.has_true_window(@policy) }
   // No finding is in two histories, or twice in one.
   claim every entry: Entry {
     times_found(@defects, entry) <= if @record_ids.has(entry.record) { 1 } else { 0 }
@@ -45,6 +46,15 @@ spec fn has_joined(defects: [Defect], earlier: [Defect], run: Run, count: Int) -
   }
 }
 
+// The finding is in the history of an open defect of its kind, and within that one's window.
+spec fn is_open_in(defects: [Defect], run: Run, index: Size) -> Bool {
+  index < run.findings.size and any defect in defects {
+    defect.status is :open
+      and defect.could_be(run.findings[index])
+      and defect.history.has(entry_for(run, index))
+  }
+}
+
 pub fn Register.record_run(edit self, run: Run) {
   claim if fails { identical(self, old self) }
   claim all_continue(@defects, old @defects)
@@ -53,6 +63,11 @@ pub fn Register.record_run(edit self, run: Run) {
   claim if succeeds {
     has_joined(@defects, old @defects, run, run.findings.size)
       and every index in 0..run.findings.size { times_found(@defects, entry_for(run, index)) == 1 }
+  }
+
+  // Nothing that the run found is left looking repaired or cleared.
+  claim if succeeds {
+    every index in 0..run.findings.size { is_open_in(@defects, run, index) }
   }
 
   // A defect clears just when it was repaired earlier, and this run measured all of it clean.
@@ -120,16 +135,20 @@ fn Register.admit(edit self, record: Name, time: Moment) {
 // Adds each finding to the defect that it matches, or to a new one.
 fn join_findings(edit defects: List<Defect>, policy: Policy, run: Run) {
   claim has_joined(defects, old defects, run, run.findings.size)
+  claim every index in 0..run.findings.size { is_open_in(defects, run, index) }
   claim all_continue(defects, old defects)
   claim every index, was in old defects {
     defects[index].status == was.status
       or (defects[index].status is :open and run.findings.any(finding => was.could_be(finding)))
   }
 
-  claim every index in (old defects).size..defects.size { defects[index].status is :open }
+  claim every index in (old defects).size..defects.size {
+    defects[index].status is :open and defects[index].has_true_window(policy)
+  }
 
   for index, owner in match_findings(defects, policy, run) {
     invariant has_joined(defects, old defects, run, index)
+    invariant every done in 0..index { is_open_in(defects, run, done) }
 
     if owner is some(known) {
       defects[known].add_finding(policy, run, index)
