@@ -19,3 +19,35 @@ SPEC.md is silent on these. Each has the answer that the program gives today.
 5. Until a defect clears, its grade never falls and its deadline never moves later.
 6. Doing the work that's listed for a restriction lifts it.
 7. A record that's refused changes nothing, and the order in which records are filed doesn't matter.
+
+## Other rules
+Matching
+- Two findings of one run are never the same defect, however close they are.
+- A run's findings are matched together: as many as possible, then reopening as few cleared defects
+  as possible, then by the least total distance.
+- A finding below every band is still a defect, of the mildest grade.
+- A finding counts even if it's outside what its run covered or measures.
+- Defects are numbered in the order that they were found, so filing an earlier run late renumbers them.
+
+Grades and deadlines
+- Defects are graded after each run. Escalation stops at the worst grade.
+- Every defect that hasn't cleared counts toward a cluster, whatever its kind, even if it's repaired.
+- A defect is recurring from its first return on. Further returns add no more grades.
+- A deadline is the earliest that any of the defect's grades has given, each counted from the run
+  that gave it, in days of 24 hours. A repair that didn't hold doesn't extend it.
+- A missed deadline is shown as overdue, and changes no speed.
+- When a cleared defect returns, its grade, deadline and growth start again.
+
+Repairs and work
+- A repair counts for each uncleared defect of its kind that was first reported in its stretch. If
+  there's none, it counts for the nearest within tolerance, or for all that tie. If there's none
+  again, the command warns of it.
+- One run has to cover a whole window. Two that each cover a part don't add up.
+- A restriction's work includes repairing any open defect of the same kind whose window overlaps one
+  that has to be measured.
+
+Records
+- At the same time, runs come before repairs, and then records go in order of id.
+- A repeated id, an unknown kind or field, or a finding or repair that's off the line is refused, and
+  the command then prints no report. A run may cover track beyond the line's ends.
+- The command refuses a record from the future, unless `--as-of` is given.
