@@ -147,6 +147,7 @@ fn join_findings(edit defects: List<Defect>, policy: Policy, run: Run) {
   }
 
   for index, owner in match_findings(defects, policy, run) {
+    invariant all_continue(defects, old defects)  // The proof is slow without this.
     invariant has_joined(defects, old defects, run, index)
     invariant every done in 0..index { is_open_in(defects, run, done) }
 

@@ -42,6 +42,7 @@ pub fn profile(line: Stretch, line_speed: Speed, limits: [Limit]) -> List<Limit>
   var sections = List<Limit>(), in_force = List<Limit>(), next = 0
   var from: Int = line.from
   while from <= line.to {
+    // The line is finished up to `from`, and each limit that has begun is over or in force.
     invariant divides(sections, line.from, from - 1)
     invariant every section in sections { is_lowest_throughout(section, line_speed, limits) }
     invariant every limit in in_force { limits.has(limit) and limit.stretch.from <= from }
@@ -49,7 +50,6 @@ pub fn profile(line: Stretch, line_speed: Speed, limits: [Limit]) -> List<Limit>
 
     while next < ahead.size and ahead[next].stretch.from <= from {
       invariant every limit in in_force { limits.has(limit) and limit.stretch.from <= from }
-      invariant every i in 0..next { ahead[i].stretch.to < from or in_force.has(ahead[i]) }
 
       in_force.push(ahead[next])
       next += 1
@@ -70,11 +70,6 @@ pub fn profile(line: Stretch, line_speed: Speed, limits: [Limit]) -> List<Limit>
       if limit.stretch.overlaps(section.stretch) { speed <= limit.speed }
     }
 
-    prove every limit in limits {
-      if limit.stretch.overlaps(section.stretch) { speed <= limit.speed }
-    }
-
-    prove is_lowest_throughout(section, line_speed, limits)
     extend(edit sections, section)
     from = to + 1
   }

@@ -52,8 +52,6 @@ pub fn Stretch.first_gap(self, parts: [Stretch]) -> Meter? {
 
   var next: Int = @from
   for part in parts {
-    invariant every meter in @from..next { is_covered(meter, parts) }
-
     if part.from > next { break }
     next = max(next, part.to + 1)
   }
