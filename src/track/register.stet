@@ -96,6 +96,7 @@ pub fn Register.record_run(edit self, run: Run) {
   join_findings(edit @defects, @policy, run)
   index_new_defects(edit @by_position, @defects)
   clear_repaired(edit @defects, run)
+  prove all_continue(@defects, old @defects)  // The proof is slow without this.
   regrade(edit @defects, @by_position, @policy, run)
 }
 
@@ -213,6 +214,9 @@ fn regrade(edit defects: [Defect], by_position: [Size], policy: Policy, run: Run
   claim has_same_findings(defects, old defects)
   claim all_continue(defects, old defects)
   claim every index, was in old defects { defects[index].status == was.status }
+  claim every index, was in old defects {
+    defects[index].grade >= was.grade and defects[index].due <= was.due
+  }
 
   standing = by_position.filter(index => not defects[index].is_cleared())
   is_clustered = clusters.mark(standing.map(index => defects[index].at), policy.cluster)
