@@ -1,0 +1,142 @@
+// Makes random policies for a short line, and long, random histories that crowd it with faults.
+import json
+import random { Rng }
+import ./policy { ClusterRule, Grade, Kind, Policy, Reading }
+import ./records { Finding, Repair, Run }
+import ./register { Register }
+import ./samples { day, span }
+
+pub type Step = run(Run) | repair(Repair)
+
+pub data History { policy: Policy, steps: List<Step> }
+
+pub fn apply(edit register: Register, step: Step) {
+  match step {
+    :run(run) => register.record_run(run)
+    :repair(repair) => register.record_repair(repair)
+  }
+}
+
+// It has one policy that's known to reach every grade, and a random one.
+pub fn each_history(seed: u64) -> History {
+  var rng = random.new(seed)
+  policy = if each(true, false) {
+    json.decode_strict<Policy>(fixed_policy)
+  } else {
+    random_policy(edit rng)
+  }
+
+  steps = random_steps(edit rng, policy)
+  History { policy, steps }
+}
+
+const fixed_policy = `
+  {
+    "line": {"from": 0, "to": 59}, "line_speed": 100, "margin": 2, "recurrence_days": 4,
+    "cluster": {"count": 3, "within": 6},
+    "grades": [
+      {"name": "a", "repair_days": 30},
+      {"name": "b", "speed": 80, "repair_days": 12},
+      {"name": "c", "speed": 80, "repair_days": 6},
+      {"name": "d", "speed": 40, "repair_days": 2},
+      {"name": "e", "speed": 0, "repair_days": 0}
+    ],
+    "kinds": {
+      "crack": {"tolerance": 2, "bands": {"b": 4, "d": 7}, "growth": 3},
+      "twist": {"tolerance": 3, "bands": {"c": 6}, "growth": 3}
+    }
+  }
+  `
+
+fn reading(whole: Int) -> Reading { Reading.units(1000 * whole) }
+
+// The line may be a single meter, cross zero, or lie at either end of the range of positions.
+fn random_policy(edit rng: Rng) -> Policy {
+  far = 1_000_000_000_000_000_000 - 100
+  from = [-far, -30, 1000, far][rng.below(4)]
+  grades = random_grades(edit rng)
+
+  var kinds = Map<Text, Kind>()
+  for name in ["crack", "twist", "dip"][..rng.between(1, 3)] {
+    kinds[name] = random_kind(edit rng, grades)
+  }
+
+  Policy {
+    line: span(from, from + if rng.below(4) == 0 { rng.below(4) } else { rng.between(20, 59) }),
+    line_speed: 20 * rng.between(3, 6),
+    margin: rng.below(4),
+    grades,
+    kinds,
+    cluster: ClusterRule { count: rng.between(2, 5), within: rng.below(8) },
+    recurrence_days: rng.below(6),
+  }
+}
+
+// The mildest grades may have no speed, or one that's above the line speed.
+fn random_grades(edit rng: Rng) -> List<Grade> {
+  unrestricted = rng.below(3)
+  var grades = List<Grade>(), speed = 120, repair_days = 20
+  for rank in 0..rng.between(1, 7) {
+    speed = max(0, speed - 20 * rng.below(3))
+    repair_days = max(0, repair_days - rng.below(8))
+    grades.push(Grade {
+      name: "grade {rank}",
+      speed: if rank < unrestricted { none } else { speed },
+      repair_days,
+    })
+  }
+
+  grades
+}
+
+fn random_kind(edit rng: Rng, grades: [Grade]) -> Kind {
+  var bands = List<(Text, Reading)>(), least = rng.below(3)
+  for grade in grades {
+    if rng.below(2) == 0 { continue }
+
+    bands.push((grade.name, reading(least)))
+    least += rng.between(1, 3)
+  }
+
+  rng.shuffle(edit bands)
+  Kind { tolerance: rng.below(5), bands: Map.of_pairs(bands), growth: reading(rng.between(1, 4)) }
+}
+
+fn random_steps(edit rng: Rng, policy: Policy) -> List<Step> {
+  line = policy.line
+  var steps = List<Step>(), today = 0
+  for number in 0..30 {
+    today += rng.below(2)
+    from = rng.between(line.from, line.to)
+    to = min(from + rng.below(2) * rng.below(30), line.to)
+    if rng.below(2) == 0 {
+      kind = random_name(edit rng, policy)
+      steps.push(:repair(Repair {
+        id: "W{number}",
+        time: day(today),
+        kind,
+        stretch: span(from, to),
+      }))
+
+      continue
+    }
+
+    var run = Run { id: "R{number}", time: day(today), measures: [], covered: [], findings: [] }
+    run.covered = [span(to + rng.below(2), line.to + 11), span(line.from - 5, from - 1)]
+    for _ in 0..2 { run.measures.push(random_name(edit rng, policy)) }
+    for _ in 0..rng.below(4) {
+      kind = random_name(edit rng, policy)
+      at = rng.between(line.from, line.to)
+      run.findings.push(Finding { kind, at, size: reading(rng.below(8)) })
+    }
+
+    steps.push(:run(run))
+  }
+
+  steps
+}
+
+// The first kind is the likeliest, so that its defects are often close together.
+fn random_name(edit rng: Rng, policy: Policy) -> Text {
+  policy.kinds.keys()[min(rng.below(policy.kinds.size), rng.below(policy.kinds.size))]
+}
