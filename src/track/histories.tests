@@ -17,7 +17,7 @@ pub fn apply(edit register: Register, step: Step) {
   }
 }
 
-// It has one policy that's known to reach every grade, and a random one.
+// A test runs once with a policy that's known to reach every grade, and once with a random one.
 pub fn each_history(seed: u64) -> History {
   var rng = random.new(seed)
   policy = if each(true, false) {
@@ -104,7 +104,7 @@ fn random_kind(edit rng: Rng, grades: [Grade]) -> Kind {
 
 fn random_steps(edit rng: Rng, policy: Policy) -> List<Step> {
   line = policy.line
-  var steps = List<Step>(), today = 0
+  var steps = List<Step>(), reported = List<Finding>(), today = 0
   for number in 0..30 {
     today += rng.below(2)
     from = rng.between(line.from, line.to)
@@ -130,10 +130,33 @@ fn random_steps(edit rng: Rng, policy: Policy) -> List<Step> {
       run.findings.push(Finding { kind, at, size: reading(rng.below(8)) })
     }
 
+    if rng.below(2) == 0 {
+      run.findings.append(reported_again(edit rng, policy, reported))
+    }
+
+    rng.shuffle(edit run.findings)
+    reported.extend(run.findings)
     steps.push(:run(run))
   }
 
   steps
+}
+
+// Reports some earlier findings again, as a train that reads long or short would. They may be out
+// of tolerance, or there twice, so several findings compete for the same defects.
+fn reported_again(edit rng: Rng, policy: Policy, reported: [Finding]) -> List<Finding> {
+  center = rng.choice(reported) else return []
+  nearby = reported.filter(finding => (finding.at - center.at).abs() <= 6)
+  drift = rng.between(-3, 3)
+
+  var findings = List<Finding>()
+  for earlier in rng.sample(nearby, rng.between(1, min(nearby.size, 7))) {
+    at = (earlier.at + drift + rng.between(-1, 1)).clamp(policy.line.from, policy.line.to)
+    size = earlier.size + Reading.units([0, 0, 1, 999, 1000][rng.below(5)])
+    findings.push(Finding { kind: earlier.kind, at, size })
+  }
+
+  findings
 }
 
 // The first kind is the likeliest, so that its defects are often close together.

@@ -46,8 +46,7 @@ fn Fault.speed_at(self, policy: Policy, meter: Int) -> Int {
   min(policy.grades[@grade()].speed else policy.line_speed, policy.line_speed)
 }
 
-// Pairings can tie, so the model takes the register's and checks that it's a fair one. That it's
-// the best one is tested in matching.tests.
+// Pairings can tie, so the model takes the register's and checks that no other is better.
 fn owners_in(register: Register, run: Run) -> List<Int> {
   var owners = List.filled(run.findings.size, List<Int>())
   for owner, defect in register.defects {
@@ -60,8 +59,47 @@ fn owners_in(register: Register, run: Run) -> List<Int> {
   owners.flatten()
 }
 
+// New defects, defects reopened and meters off. Less is better.
+type Cost = (Int, Int, Int)
+
+fn Fault.added_to(self, cost: Cost, finding: Finding) -> Cost {
+  (cost.0 - 1, cost.1 + if @cleared is none { 0 } else { 1 }, cost.2 + (finding.at - @at).abs())
+}
+
+// Gives each fault in turn any finding that's left, or none. It knows nothing of their order along
+// the line, and keeps the least cost for each set of findings, which has a bit for each.
+fn least_cost(faults: [Fault], policy: Policy, run: Run) -> Cost {
+  var costs = Map<Int, Cost>.of_pairs([(0, (run.findings.size, 0, 0))])
+  for fault in faults {
+    before = copy costs
+    for index, finding in run.findings {
+      if not fault.fits(policy, finding, run.time) { continue }
+
+      bit = 1 << index
+      for used, cost in before {
+        if (used & bit) != 0 { continue }
+
+        longer = fault.added_to(cost, finding)
+        costs[used | bit] = min(longer, costs.get(used | bit) else longer)
+      }
+    }
+  }
+
+  costs.values().min() else panic("it began with one")
+}
+
+fn expect_best_match(faults: [Fault], policy: Policy, run: Run, owners: [Int]) {
+  var cost: Cost = (run.findings.size, 0, 0)
+  for index, owner in owners {
+    if faults.get(owner) is some(fault) { cost = fault.added_to(cost, run.findings[index]) }
+  }
+
+  expect cost == least_cost(faults, policy, run)
+}
+
 fn model_findings(edit faults: List<Fault>, policy: Policy, run: Run, owners: [Int]) {
   expect Set.of(owners).size == owners.size
+  expect_best_match(faults, policy, run, owners)
   for index, finding in run.findings {
     if owners[index] == faults.size {
       for other, fault in faults {
