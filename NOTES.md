@@ -8,6 +8,12 @@ SPEC.md is silent on these. Each has the answer that the program gives today.
   rest of its cluster is mended.
 - **Is a measurement clean if it has a finding that was matched to the defect next door?** No, if that
   finding is of the same kind and within tolerance, since it could be either one's.
+- **Does the work lift a restriction if the run that checks it finds a fault nearby?** Not always. The
+  defects that caused it clear, but the finding can raise another's grade, and so restrict the stretch
+  anew. That can happen when nothing has changed on the track: if an open defect is reported nearer to
+  its neighbor, then the neighbor seems to have grown or returned. The register can't tell that from
+  the real thing, so it restricts. Preferring an open defect to a repaired one would make this
+  rarer, but could hide a repair that failed.
 - **Can escalation alone close the line?** Yes, if it reaches a grade whose speed is 0.
 - **Has a line several tracks, or several line speeds?** No. Keep a policy and records for each.
 

@@ -1,8 +1,9 @@
 // Tries the whole library on long, random histories of a short, crowded line, beside a slow model.
 // The model reads a policy's numbers, and calls none of the library's helpers.
 import random
+import ./defect { Defect }
 import ./histories { apply, each_history }
-import ./policy { Kind, Policy, Reading }
+import ./policy { Kind, Policy, Reading, Speed }
 import ./records { Finding, Repair, Run }
 import ./register { Register }
 import ./replay { Records }
@@ -260,6 +261,11 @@ fn do_repairs(edit register: Register, restriction: restrictions.Restriction) ->
   run
 }
 
+fn limit_at(policy: Policy, defect: Defect, meter: Int) -> Speed? {
+  reach = rules_of(policy, defect.kind).tolerance + policy.margin
+  if (meter - defect.at).abs() <= reach { policy.grades[defect.grade].speed } else { none }
+}
+
 test "doing the work that's listed for a restriction lifts it" (seed: u64, reads_long: Bool) {
   history = each_history(seed)
   var before = Register(history.policy)
@@ -274,13 +280,32 @@ test "doing the work that's listed for a restriction lifts it" (seed: u64, reads
     expect not restrictions.current(quiet).any(left => left.stretch.overlaps(restriction.stretch))
 
     // Its defects clear even if the run finds all the others, as far off as tolerance allows.
-    for defect in noisy.defects.filter(each => each.status is :open) {
+    var sources = List<Int>()
+    for index, defect in noisy.defects {
+      if defect.status is not :open { continue }
+
+      sources.push(index)
       at = if reads_long { defect.window.to } else { defect.window.from }
       run.findings.push(Finding { kind: defect.kind, at, size: defect.size })
     }
 
     noisy.record_run(run)
     expect restriction.jobs.all(job => job.role == :masks or noisy.defects[job.defect].is_cleared())
+
+    // And it's lifted, unless a finding is nearer to a neighbor, and raises that one's grade. The
+    // register can't tell that from a neighbor that has really grown or returned.
+    owners = owners_in(noisy, run)
+    raised = owners.filter(owner => {
+      is_mistaken = sources.find(owner) != owners.find(owner)
+      is_mistaken and noisy.defects[owner].grade > before.defects[owner].grade
+    })
+
+    left = restrictions.current(noisy)
+    for meter in meters_of(restriction.stretch) {
+      limits = raised.filter_map(owner => limit_at(history.policy, noisy.defects[owner], meter))
+      expect left.first_where(each => each.stretch.has(meter))?.speed
+        == limits.filter(speed => speed < history.policy.line_speed).min()
+    }
   }
 }
 

@@ -1,3 +1,4 @@
+import ./policy { ClusterRule }
 import ./records { Finding }
 import ./samples { crack, day, repair_on, run_on, sample_policy, span, twist }
 
@@ -40,6 +41,21 @@ test "a neighbor that could spoil the measurement is part of the work" {
 
   expect summary(after_run([crack(1000, 12), each(crack(1011, 1), twist(1000, 1))]))
     == ["945 to 1055 m at 80: 0 governs"]
+}
+
+test "a finding that may be a failed repair restricts the line, though the listed work was done" {
+  var register =
+    Register(Policy { ..sample_policy(), cluster: ClusterRule { count: 9, within: 0 } })
+  register.record_run(run_on(0, [crack(1000, 12), crack(1008, 1), crack(1014, 1)]))
+  expect summary(register) == ["945 to 1055 m at 80: 0 governs, 1 masks"]
+
+  register.record_repair(repair_on(1, 1000, 1008))
+  var reads_short = copy register
+  register.record_run(run_on(2, [crack(1012, 1)]))
+  expect summary(register).is_empty()
+
+  reads_short.record_run(run_on(2, [crack(1010, 1)]))
+  expect summary(reads_short) == ["953 to 1063 m at 120: 1 governs, 2 masks"]
 }
 
 test "on a slow line, a grade that allows the line speed restricts nothing" {
