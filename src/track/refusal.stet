@@ -18,8 +18,23 @@ pub Refusal is Shown {
   }
 }
 
+// The policy has all of the run's kinds, and its findings are on the line.
+pub spec fn is_valid_run(policy: Policy, run: Run) -> Bool {
+  (every kind in run.measures { policy.kinds.has(kind) }) and every finding in run.findings {
+    policy.kinds.has(finding.kind) and policy.line.from <= finding.at <= policy.line.to
+  }
+}
+
+pub spec fn is_valid_repair(policy: Policy, repair: Repair) -> Bool {
+  policy.kinds.has(repair.kind)
+    and policy.line.from <= repair.stretch.from
+    and repair.stretch.to <= policy.line.to
+}
+
 // A finding outside the run's own covered stretches is accepted, since it's still a fault.
 internal fn reason_against_run(policy: Policy, run: Run) -> Reason? {
+  claim (result is none) == is_valid_run(policy, run)
+
   for kind in run.measures {
     if not policy.kinds.has(kind) { return :unknown_kind(kind) }
   }
@@ -33,6 +48,8 @@ internal fn reason_against_run(policy: Policy, run: Run) -> Reason? {
 }
 
 internal fn reason_against_repair(policy: Policy, repair: Repair) -> Reason? {
+  claim (result is none) == is_valid_repair(policy, repair)
+
   if not policy.kinds.has(repair.kind) { return :unknown_kind(repair.kind) }
   for end in [repair.stretch.from, repair.stretch.to] {
     if not policy.line.has(end) { return :off_the_line(end) }

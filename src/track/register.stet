@@ -4,7 +4,7 @@ import ./defect { Defect, Entry, entry_for }
 import ./matching { Target }
 import ./policy { Name, Policy }
 import ./records { Repair, Run }
-import ./refusal { Refusal }
+import ./refusal { Refusal, is_valid_repair, is_valid_run }
 import ./stretch { Distance, is_covered }
 import ./survey { Survey }
 
@@ -25,6 +25,19 @@ pub type Register {
   }
 
 pub fn Register.new(take policy: Policy) -> Register { Register { policy } }
+
+pub spec fn Register.has_record(self, id: Str) -> Bool { @record_ids.has(id) }
+
+pub spec fn Register.has_record_after(self, time: Moment) -> Bool {
+  @latest is some(latest) and latest > time
+}
+
+// It has the records that `earlier` had, and this one, which is the latest.
+pub spec fn Register.has_added(self, earlier: Register, id: Text, time: Moment) -> Bool {
+  @latest == time and every other: Text {
+    @has_record(other) == (other == id or earlier.has_record(other))
+  }
+}
 
 spec fn all_continue(defects: [Defect], earlier: [Defect]) -> Bool {
   defects.size >= earlier.size and every index, was in earlier { defects[index].continues(was) }
@@ -56,6 +69,12 @@ spec fn is_open_in(defects: [Defect], run: Run, index: Size) -> Bool {
 }
 
 pub fn Register.record_run(edit self, run: Run) {
+  // A valid run is accepted, unless its id is taken or a later record is already in.
+  claim succeeds
+    == (is_valid_run(@policy, run)
+      and not (old self).has_record(run.id)
+      and not (old self).has_record_after(run.time))
+  claim if succeeds { @has_added(old self, run.id, run.time) }
   claim if fails { identical(self, old self) }
   claim all_continue(@defects, old @defects)
 
@@ -103,6 +122,12 @@ pub fn Register.record_run(edit self, run: Run) {
 // A repair counts for each defect of its kind in its stretch. If there's none, it counts for the
 // nearest one within tolerance, since a crew's position differs from a train's.
 pub fn Register.record_repair(edit self, repair: Repair) {
+  // A valid repair is accepted, unless its id is taken or a later record is already in.
+  claim succeeds
+    == (is_valid_repair(@policy, repair)
+      and not (old self).has_record(repair.id)
+      and not (old self).has_record_after(repair.time))
+  claim if succeeds { @has_added(old self, repair.id, repair.time) }
   claim if fails { identical(self, old self) }
   claim all_continue(@defects, old @defects) and @defects.size == (old @defects).size
   claim has_same_findings(@defects, old @defects)
