@@ -127,6 +127,11 @@ internal fn Defect.add_finding(edit self, policy: Policy, run: Run, index: Size)
 }
 
 internal fn Defect.is_in_reach_of(self, repair: Repair, tolerance: Distance) -> Bool {
+  claim result
+    == (@kind == repair.kind
+      and @status is not :cleared(_)
+      and repair.stretch.from - tolerance <= @at <= repair.stretch.to + tolerance)
+
   repair.stretch.distance_to(@at) <= tolerance and @kind == repair.kind and not @is_cleared()
 }
 

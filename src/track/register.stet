@@ -19,6 +19,7 @@ pub type Register {
   latest: Moment? = none,
 }
   claim every defect in @defects { defect.has_true_window(@policy) }
+  claim is_in_position_order(@by_position, @defects)
   // No finding is in two histories, or twice in one.
   claim every entry: Entry {
     times_found(@defects, entry) <= if @record_ids.has(entry.record) { 1 } else { 0 }
@@ -37,6 +38,14 @@ pub spec fn Register.has_added(self, earlier: Register, id: Text, time: Moment) 
   @latest == time and every other: Text {
     @has_record(other) == (other == id or earlier.has_record(other))
   }
+}
+
+// It has the index of each defect once, in order along the line.
+spec fn is_in_position_order(indexes: [Size], defects: [Defect]) -> Bool {
+  is_permutation(indexes.map(index => Int(index)), range_list(0, defects.size))
+    and (every index in indexes { index < defects.size })
+    and (every index in 0..defects.size { indexes.has(index) })
+    and indexes.is_sorted_by(index => defects[index].at)
 }
 
 spec fn all_continue(defects: [Defect], earlier: [Defect]) -> Bool {
@@ -65,6 +74,31 @@ spec fn is_open_in(defects: [Defect], run: Run, index: Size) -> Bool {
     defect.status is :open
       and defect.could_be(run.findings[index])
       and defect.history.has(entry_for(run, index))
+  }
+}
+
+// The repair is within tolerance of the defect, and is no nearer to another that it could be of.
+spec fn counts_for(repair: Repair, defect: Defect, defects: [Defect], tolerance: Distance) -> Bool {
+  defect.is_in_reach_of(repair, tolerance) and every other in defects {
+    if other.is_in_reach_of(repair, tolerance) {
+      repair.stretch.distance_to(defect.at) <= repair.stretch.distance_to(other.at)
+    }
+  }
+}
+
+// The defects that the repair counts for are repaired, and the others are just as they were.
+spec fn has_mended(
+  defects: [Defect],
+  earlier: [Defect],
+  repair: Repair,
+  tolerance: Distance,
+) -> Bool {
+  defects.size == earlier.size and every index, was in earlier {
+    if counts_for(repair, was, earlier, tolerance) {
+      defects[index].status == :repaired(repair.time)
+    } else {
+      defects[index] == was
+    }
   }
 }
 
@@ -137,6 +171,29 @@ pub fn Register.record_repair(edit self, repair: Repair) {
     @defects[index].status == was.status
       or (was.is_in_reach_of(repair, @policy.kind(repair.kind).tolerance)
         and @defects[index].status == :repaired(repair.time))
+  }
+
+  // It counts for every uncleared defect of its kind in its stretch.
+  claim every index, was in old @defects {
+    if succeeds
+        and was.kind == repair.kind
+        and not was.is_cleared()
+        and repair.stretch.has(was.at) {
+      @defects[index].status == :repaired(repair.time)
+    }
+  }
+
+  // It counts for just the nearest defects in its reach, and is listed if it has none.
+  claim if succeeds {
+    @policy.kinds.get(repair.kind) is some(kind)
+      and has_mended(@defects, old @defects, repair, kind.tolerance)
+      and @unmatched_repairs
+        == old @unmatched_repairs
+          + if (old @defects).any(was => was.is_in_reach_of(repair, kind.tolerance)) {
+            []
+          } else {
+            [repair]
+          }
   }
 
   if refusal.reason_against_repair(@policy, repair) is some(reason) {
@@ -218,7 +275,19 @@ fn target_for(defect: Defect) -> Target {
 }
 
 fn index_new_defects(edit by_position: List<Size>, defects: [Defect]) {
-  for index in by_position.size..defects.size { by_position.push(index) }
+  proved require by_position.size <= defects.size
+  proved require is_permutation(
+    by_position.map(index => Int(index)),
+    range_list(0, by_position.size),
+  )
+  claim is_in_position_order(by_position, defects)
+
+  for index in by_position.size..defects.size {
+    invariant is_permutation(by_position.map(each => Int(each)), range_list(0, index))
+
+    by_position.push(index)
+  }
+
   by_position.sort_by(index => defects[index].at)
 }
 
@@ -255,6 +324,9 @@ fn mend_nearest(
   repair: Repair,
   tolerance: Distance,
 ) -> Bool {
+  proved require is_in_position_order(by_position, defects)
+  claim has_mended(defects, old defects, repair, tolerance)
+  claim result == (old defects).any(was => was.is_in_reach_of(repair, tolerance))
   claim has_same_findings(defects, old defects)
   claim all_continue(defects, old defects)
   claim every index, was in old defects {
@@ -266,9 +338,28 @@ fn mend_nearest(
   end = by_position.partition_point(index => defects[index].at <= repair.stretch.to + tolerance)
   nearby = by_position[first..end].filter(index => defects[index].is_in_reach_of(repair, tolerance))
 
+  prove every index in 0..defects.size {
+    nearby.has(index) == defects[index].is_in_reach_of(repair, tolerance)
+  }
+
   nearest =
     nearby.map(index => repair.stretch.distance_to(defects[index].at)).min() else return false
-  for index in nearby {
+  prove every index in nearby {
+    counts_for(repair, defects[index], defects, tolerance)
+      == (repair.stretch.distance_to(defects[index].at) == nearest)
+  }
+
+  for done, index in nearby {
+    invariant has_same_findings(defects, old defects)
+    invariant all_continue(defects, old defects)
+    invariant every each, was in old defects {
+      if nearby[..done].has(each) and repair.stretch.distance_to(was.at) == nearest {
+        defects[each].status == :repaired(repair.time)
+      } else {
+        defects[each] == was
+      }
+    }
+
     if repair.stretch.distance_to(defects[index].at) == nearest {
       defects[index].add_repair(repair)
     }

@@ -23,6 +23,8 @@ pub fn Stretch.overlaps(self, other: Stretch) -> Bool { @from <= other.to and ot
 
 pub fn Stretch.distance_to(self, meter: Meter) -> Int {
   claim result >= 0 and (result == 0) == @has(meter)
+  claim if meter < @from { result == @from - meter }
+  claim if meter > @to { result == meter - @to }
 
   max(0, max(@from - meter, meter - @to))
 }
