@@ -81,6 +81,10 @@ pub spec fn Defect.times_found(self, finding: Entry) -> Int {
   if finding.event is :found(_, _, _) { @history.count(entry => entry == finding) } else { 0 }
 }
 
+pub spec fn Defect.finding_count(self) -> Int {
+  @history.count(entry => entry.event is :found(_, _, _))
+}
+
 // Its window is just the part of the line that's within its kind's tolerance.
 pub spec fn Defect.has_true_window(self, policy: Policy) -> Bool {
   policy.kinds.get(@kind) is some(kind)

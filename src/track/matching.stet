@@ -28,12 +28,27 @@ fn Score.beats(self, other: Score) -> Bool {
 data Link { finding: Size, target: Size, previous: Size? }
 data Chain { score: Score = Score {}, last_link: Size? = none }
 
+// No two findings have the same partner.
+pub spec fn shares_none(partners: [Size?]) -> Bool {
+  every later in 0..partners.size {
+    every earlier in 0..later {
+      partners[later] is none or partners[later] != partners[earlier]
+    }
+  }
+}
+
+// The chain that ends with this link has only targets before `end`.
+spec fn ends_before(last_link: Size?, links: [Link], end: Int) -> Bool {
+  if last_link is some(index) { index < links.size and links[index].target < end } else { true }
+}
+
 // Returns each finding's target, or none if it's a new defect. No target is used twice. It pairs as
 // many as it can, then reopens as few cleared defects as it can, and then keeps the total distance
 // least. Both lists have to be in order of position.
 pub fn pair_up(findings: [Meter], targets: [Target], tolerance: Distance) -> List<Size?> {
   require findings.is_sorted(), targets.is_sorted_by(target => target.at)
   claim result.size == findings.size
+  claim shares_none(result)
   claim every finding, paired in result {
     if paired is some(target) {
       target < targets.size and -tolerance <= findings[finding] - targets[target].at <= tolerance
@@ -44,6 +59,9 @@ pub fn pair_up(findings: [Meter], targets: [Target], tolerance: Distance) -> Lis
   // best[n] is the best chain for the findings so far and the first n targets.
   var links = List<Link>(), best: List<Chain> = [Chain {}]
   for finding, at in findings {
+    invariant every link in links { ends_before(link.previous, links, link.target) }
+    invariant every count, chain in best { ends_before(chain.last_link, links, count) }
+
     first = targets.partition_point(target => target.at < at - tolerance)
     end = targets.partition_point(target => target.at <= at + tolerance)
     best.grow_to(end + 1, best[best.size - 1])
@@ -51,6 +69,10 @@ pub fn pair_up(findings: [Meter], targets: [Target], tolerance: Distance) -> Lis
     // The best chain that uses neither this finding nor the target that's being tried.
     var without_either = best[first]
     for target in first..end {
+      invariant every link in links { ends_before(link.previous, links, link.target) }
+      invariant every count, chain in best { ends_before(chain.last_link, links, count) }
+      invariant ends_before(without_either.last_link, links, target)
+
       score = without_either.score.with_pair(at, targets[target])
       previous = without_either.last_link
       without_either = best[target + 1]
@@ -65,6 +87,11 @@ pub fn pair_up(findings: [Meter], targets: [Target], tolerance: Distance) -> Lis
 
   var paired = List<Size?>.filled(findings.size, none), next = best[best.size - 1].last_link
   while next is some(index) {
+    invariant shares_none(paired)
+    invariant every partner in paired {
+      if partner is some(target) { ends_before(next, links, target) }
+    }
+
     link = links[index]
     paired[link.finding] = link.target
     next = link.previous

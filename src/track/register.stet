@@ -1,7 +1,7 @@
 // Keeps every defect of a line, and updates them as records arrive in order of time.
 import ./clusters
 import ./defect { Defect, Entry, entry_for }
-import ./matching { Target }
+import ./matching { Target, shares_none }
 import ./policy { Name, Policy }
 import ./records { Repair, Run }
 import ./refusal { Refusal, is_valid_repair, is_valid_run }
@@ -68,6 +68,17 @@ spec fn has_joined(defects: [Defect], earlier: [Defect], run: Run, count: Int) -
   }
 }
 
+// No defect has gained more than one finding, and a new one has just one.
+spec fn has_one_each(defects: [Defect], earlier: [Defect]) -> Bool {
+  every index, defect in defects {
+    if index < earlier.size {
+      defect.finding_count() <= earlier[index].finding_count() + 1
+    } else {
+      defect.finding_count() == 1
+    }
+  }
+}
+
 // The finding is in the history of an open defect of its kind, and within that one's window.
 spec fn is_open_in(defects: [Defect], run: Run, index: Size) -> Bool {
   index < run.findings.size and any defect in defects {
@@ -117,6 +128,9 @@ pub fn Register.record_run(edit self, run: Run) {
     has_joined(@defects, old @defects, run, run.findings.size)
       and every index in 0..run.findings.size { times_found(@defects, entry_for(run, index)) == 1 }
   }
+
+  // Two findings of one run are never the same defect.
+  claim has_one_each(@defects, old @defects)
 
   // Nothing that the run found is left looking repaired or cleared.
   claim if succeeds {
@@ -218,6 +232,7 @@ fn Register.admit(edit self, record: Name, time: Moment) {
 // Adds each finding to the defect that it matches, or to a new one.
 fn join_findings(edit defects: List<Defect>, policy: Policy, run: Run) {
   claim has_joined(defects, old defects, run, run.findings.size)
+  claim has_one_each(defects, old defects)
   claim every index in 0..run.findings.size { is_open_in(defects, run, index) }
   claim all_continue(defects, old defects)
   claim every index, was in old defects {
@@ -229,7 +244,13 @@ fn join_findings(edit defects: List<Defect>, policy: Policy, run: Run) {
     defects[index].status is :open and defects[index].has_true_window(policy)
   }
 
-  for index, owner in match_findings(defects, policy, run) {
+  owners = match_findings(defects, policy, run)
+  for index, owner in owners {
+    invariant has_one_each(defects, old defects)
+    invariant every later in index..owners.size {
+      if owners[later] is some(known) { defects[known] == (old defects)[known] }
+    }
+
     invariant all_continue(defects, old defects)  // The proof is slow without this.
     invariant has_joined(defects, old defects, run, index)
     invariant every done in 0..index { is_open_in(defects, run, done) }
@@ -245,9 +266,24 @@ fn join_findings(edit defects: List<Defect>, policy: Policy, run: Run) {
 // Returns the index of each finding's defect, or none if it's new.
 fn match_findings(defects: [Defect], policy: Policy, run: Run) -> List<Size?> {
   claim result.size == run.findings.size
+  claim shares_none(result)
+  claim every index, owner in result {
+    if owner is some(known) {
+      known < defects.size and defects[known].kind == run.findings[index].kind
+    }
+  }
 
   var owners = List<Size?>.filled(run.findings.size, none)
   for name, kind in policy.kinds {
+    invariant shares_none(owners)
+    invariant every index, owner in owners {
+      if owner is some(known) {
+        known < defects.size
+          and defects[known].kind == run.findings[index].kind
+          and not _rest.has(run.findings[index].kind)
+      }
+    }
+
     var found = indexes_where(run.findings, finding => finding.kind == name)
     if found.is_empty() { continue }
 
@@ -262,7 +298,17 @@ fn match_findings(defects: [Defect], policy: Policy, run: Run) -> List<Size?> {
 
     positions = found.map(index => run.findings[index].at)
     targets = known.map(index => target_for(defects[index]))
-    for finding, paired in matching.pair_up(positions, targets, kind.tolerance) {
+    pairs = matching.pair_up(positions, targets, kind.tolerance)
+    prove every later in 0..known.size {
+      every earlier in 0..later { known[earlier] != known[later] }
+    }
+
+    for finding, paired in pairs {
+      invariant shares_none(owners)
+      invariant every later in finding..pairs.size {
+        if pairs[later] is some(target) { not owners.has(some(known[target])) }
+      }
+
       if paired is some(target) { owners[found[finding]] = known[target] }
     }
   }
@@ -294,6 +340,7 @@ fn index_new_defects(edit by_position: List<Size>, defects: [Defect]) {
 fn clear_repaired(edit defects: [Defect], run: Run) {
   claim has_same_findings(defects, old defects)
   claim all_continue(defects, old defects)
+  claim every index, was in old defects { defects[index].finding_count() == was.finding_count() }
   claim every index, was in old defects {
     defects[index].status == if was.is_cleared_by(run) { :cleared(run.time) } else { was.status }
   }
@@ -308,6 +355,7 @@ fn regrade(edit defects: [Defect], by_position: [Size], policy: Policy, run: Run
   claim has_same_findings(defects, old defects)
   claim all_continue(defects, old defects)
   claim every index, was in old defects { defects[index].status == was.status }
+  claim every index, was in old defects { defects[index].finding_count() == was.finding_count() }
   claim every index, was in old defects {
     defects[index].grade >= was.grade and defects[index].due <= was.due
   }
@@ -370,6 +418,9 @@ fn mend_nearest(
 
 fn indexes_where<T>(items: [T], is_wanted: pure fn(T) -> Bool) -> List<Size> {
   claim every index in result { index < items.size and is_wanted(items[index]) }
+  claim every later in 0..result.size {
+    every earlier in 0..later { result[earlier] != result[later] }
+  }
 
   var indexes = List<Size>()
   for index, item in items {
