@@ -39,6 +39,45 @@ pub type Defect {
   claim every entry in @history {
     if entry.event is :found(_, at, _) { @window.has(at) }
   }
+  // What it's graded by is what its history says.
+  claim if @is_cleared() {
+    readings_in(@history).size == 0
+  } else {
+    has_ends(readings_in(@history), @size, @smallest_size)
+  }
+  claim @has_returned == shows_return(@history)
+  claim if @status is :open {
+    shows_repair(@history) == @has_returned
+  } else {
+    shows_repair(@history)
+  }
+
+// The sizes that have been found since it last cleared, in order.
+pub spec fn readings_in(history: [Entry]) -> [Reading] {
+  last = history.last() else return []
+  earlier = readings_in(history[..history.size - 1])
+  match last.event {
+    :found(_, _, size) => earlier + [size]
+    :cleared => []
+    :graded(_, _) | :repaired => earlier
+  }
+}
+
+spec fn has_ends(readings: [Reading], latest: Reading, smallest: Reading) -> Bool {
+  readings.size > 0
+    and readings[readings.size - 1] == latest
+    and readings.has(smallest)
+    and every size in readings { smallest <= size }
+}
+
+spec fn shows_repair(history: [Entry]) -> Bool { history.any(entry => entry.event is :repaired) }
+
+// It was found at some time after a repair.
+pub spec fn shows_return(history: [Entry]) -> Bool {
+  last = history.last() else return false
+  earlier = history[..history.size - 1]
+  shows_return(earlier) or (last.event is :found(_, _, _) and shows_repair(earlier))
+}
 
 // The entry is of one of the run's first `count` findings, just as it was reported.
 pub spec fn Entry.is_among(self, run: Run, count: Int) -> Bool {
@@ -115,18 +154,20 @@ internal fn Defect.may_be_found(self, policy: Policy, time: Moment) -> Bool {
 internal fn Defect.add_finding(edit self, policy: Policy, run: Run, index: Size) {
   require index < run.findings.size, @could_be(run.findings[index])
   claim @history == old @history + [entry_for(run, index)]
+  claim readings_in(@history) == readings_in(old @history) + [run.findings[index].size]
 
-  @size = run.findings[index].size
+  size = run.findings[index].size
   if @is_cleared() {
     // Its grade, its deadline and its growth start again.
     @grade = 0
     @due = policy.deadline(0, run.time)
-    @smallest_size = @size
+    @smallest_size = size
   }
 
   if @status is not :open { @has_returned = true }
   @status = :open
-  @smallest_size = min(@smallest_size, @size)
+  @size = size
+  @smallest_size = min(@smallest_size, size)
   @history.push(entry_for(run, index))
 }
 
