@@ -141,6 +141,24 @@ pub spec fn Defect.continues(self, earlier: Defect) -> Bool {
     and (earlier.is_cleared() or (@grade >= earlier.grade and @due <= earlier.due))
 }
 
+// Its band, and whether it's growing or recurring, are true of its history.
+pub spec fn Defect.is_assessed(self, policy: Policy) -> Bool {
+  policy.is_band(@assessment.band, @kind, @size)
+    and policy.kinds.get(@kind) is some(kind)
+    and @assessment.is_growing == readings_in(@history).any(size => @size - size >= kind.growth)
+    and @assessment.is_recurring == shows_return(@history)
+}
+
+// It has the same grade and deadline as `earlier`, and for the same reasons.
+pub spec fn Defect.is_graded_as(self, earlier: Defect) -> Bool {
+  @grade == earlier.grade
+    and @due == earlier.due
+    and @assessment == earlier.assessment
+    and readings_in(@history) == readings_in(earlier.history)
+    and @size == earlier.size
+    and @has_returned == earlier.has_returned
+}
+
 pub fn Defect.could_be(self, finding: Finding) -> Bool {
   finding.kind == @kind and @window.has(finding.at)
 }
@@ -182,6 +200,7 @@ internal fn Defect.is_in_reach_of(self, repair: Repair, tolerance: Distance) -> 
 
 internal fn Defect.add_repair(edit self, repair: Repair) {
   require not @is_cleared()
+  claim @is_graded_as(old self)
 
   @status = :repaired(repair.time)
   @history.push(Entry { time: repair.time, record: repair.id, event: :repaired })
@@ -206,6 +225,8 @@ internal fn Defect.clear_if_clean(edit self, survey: Survey) {
 internal fn Defect.regrade(edit self, policy: Policy, run: Run, is_clustered: Bool) {
   require not @is_cleared()
   claim @grade >= old @grade and @due <= old @due
+  claim readings_in(@history) == readings_in(old @history)
+  claim @is_assessed(policy) and @assessment.is_clustered == is_clustered
 
   kind = policy.kind(@kind)
   @assessment = Assessment {

@@ -13,8 +13,17 @@ pub fn Assessment.escalations(self) -> Int {
 }
 
 // Each escalation adds one grade to the band, as far as the worst grade.
+pub spec fn Assessment.earns(self, policy: Policy) -> Int {
+  raised = @band
+    + (if @is_clustered { 1 } else { 0 })
+    + (if @is_growing { 1 } else { 0 })
+    + (if @is_recurring { 1 } else { 0 })
+  min(raised, policy.grades.size - 1)
+}
+
 pub fn Assessment.grade(self, policy: Policy) -> Rank {
   require @band < policy.grades.size
+  claim result == @earns(policy)
   claim @band <= result < policy.grades.size
   claim (result > @band)
     == ((@is_clustered or @is_growing or @is_recurring) and @band < policy.grades.size - 1)

@@ -85,6 +85,20 @@ fn Kind.reaches(self, grade: Grade, size: Reading) -> Bool {
   @bands.get(grade.name) is some(least) and size >= least
 }
 
+// For this kind of fault, the grade has a band that begins at or below the size.
+pub spec fn Policy.calls_for(self, rank: Int, kind: Str, size: Reading) -> Bool {
+  0 <= rank < @grades.size
+    and @kinds.get(kind) is some(rules)
+    and rules.bands.get(@grades[rank].name) is some(least)
+    and least <= size
+}
+
+// It's the worst grade that the size calls for, or the mildest if there's none.
+pub spec fn Policy.is_band(self, rank: Int, kind: Str, size: Reading) -> Bool {
+  (rank == 0 or @calls_for(rank, kind, size))
+    and every worse in rank + 1..@grades.size { not @calls_for(worse, kind, size) }
+}
+
 // Returns the grade that a reading earns by its size alone. Below every band, that's the mildest.
 pub fn Policy.band(self, kind: Kind, size: Reading) -> Rank {
   claim result < @grades.size

@@ -1,11 +1,13 @@
 // Keeps every defect of a line, and updates them as records arrive in order of time.
-import ./clusters
+part proofs/register
+
+import ./clusters { is_in_cluster }
 import ./defect { Defect, Entry, entry_for }
 import ./matching { Target, shares_none }
 import ./policy { Name, Policy }
 import ./records { Repair, Run }
 import ./refusal { Refusal, is_valid_repair, is_valid_run }
-import ./stretch { Distance, is_covered }
+import ./stretch { Distance, Meter, is_covered }
 import ./survey { Survey }
 
 pub type Register {
@@ -20,6 +22,8 @@ pub type Register {
 }
   claim every defect in @defects { defect.has_true_window(@policy) }
   claim is_in_position_order(@by_position, @defects)
+  // Each uncleared defect's band and escalations are the true ones.
+  claim all_assessed(@defects, @policy)
   // No finding is in two histories, or twice in one.
   claim every entry: Entry {
     times_found(@defects, entry) <= if @record_ids.has(entry.record) { 1 } else { 0 }
@@ -46,6 +50,19 @@ spec fn is_in_position_order(indexes: [Size], defects: [Defect]) -> Bool {
     and (every index in indexes { index < defects.size })
     and (every index in 0..defects.size { indexes.has(index) })
     and indexes.is_sorted_by(index => defects[index].at)
+}
+
+spec fn uncleared_positions(defects: [Defect]) -> [Meter] {
+  defects.filter(defect => defect.status is not :cleared(_)).map(defect => defect.at)
+}
+
+spec fn all_assessed(defects: [Defect], policy: Policy) -> Bool {
+  every defect in defects {
+    defect.is_cleared()
+      or (defect.is_assessed(policy)
+        and defect.assessment.is_clustered
+          == is_in_cluster(defect.at, uncleared_positions(defects), policy.cluster))
+  }
 }
 
 spec fn all_continue(defects: [Defect], earlier: [Defect]) -> Bool {
@@ -179,6 +196,7 @@ pub fn Register.record_repair(edit self, repair: Repair) {
   claim if fails { identical(self, old self) }
   claim all_continue(@defects, old @defects) and @defects.size == (old @defects).size
   claim has_same_findings(@defects, old @defects)
+  claim every index, was in old @defects { @defects[index].is_graded_as(was) }
 
   // A repair alone clears nothing, and only touches defects of its kind that are within tolerance.
   claim every index, was in old @defects {
@@ -219,6 +237,8 @@ pub fn Register.record_repair(edit self, repair: Repair) {
   if not mend_nearest(edit @defects, @by_position, repair, tolerance) {
     @unmatched_repairs.push(repair)
   }
+
+  proof same_uncleared_positions(@defects, old @defects)
 }
 
 fn Register.admit(edit self, record: Name, time: Moment) {
@@ -352,6 +372,8 @@ fn clear_repaired(edit defects: [Defect], run: Run) {
 // Every defect that hasn't cleared counts toward a cluster, whatever its kind, and whether or not
 // this run saw it.
 fn regrade(edit defects: [Defect], by_position: [Size], policy: Policy, run: Run) {
+  proved require is_in_position_order(by_position, defects)
+  claim all_assessed(defects, policy)
   claim has_same_findings(defects, old defects)
   claim all_continue(defects, old defects)
   claim every index, was in old defects { defects[index].status == was.status }
@@ -361,8 +383,37 @@ fn regrade(edit defects: [Defect], by_position: [Size], policy: Policy, run: Run
   }
 
   standing = by_position.filter(index => not defects[index].is_cleared())
-  is_clustered = clusters.mark(standing.map(index => defects[index].at), policy.cluster)
-  for place, index in standing { defects[index].regrade(policy, run, is_clustered[place]) }
+  positions = standing.map(index => defects[index].at)
+  prove is_permutation(positions, uncleared_positions(defects)) by {
+    indexes_give_positions(by_position, defects)
+  }
+
+  is_clustered = clusters.mark(positions, policy.cluster)
+  prove every place, index in standing {
+    is_clustered[place]
+      == is_in_cluster(defects[index].at, uncleared_positions(defects), policy.cluster)
+  } by {
+    clusters.order_is_ignored(
+      defects[index].at,
+      positions,
+      uncleared_positions(defects),
+      policy.cluster,
+    )
+  }
+
+  for place, index in standing {
+    invariant has_same_findings(defects, old defects)
+    invariant all_continue(defects, old defects)
+    invariant every done in standing[..place] {
+      defects[done].is_assessed(policy)
+        and defects[done].assessment.is_clustered
+          == is_in_cluster((old defects)[done].at, uncleared_positions(old defects), policy.cluster)
+    }
+
+    defects[index].regrade(policy, run, is_clustered[place])
+  }
+
+  proof same_uncleared_positions(defects, old defects)
 }
 
 // Returns false if no defect is in reach.
@@ -374,6 +425,7 @@ fn mend_nearest(
 ) -> Bool {
   proved require is_in_position_order(by_position, defects)
   claim has_mended(defects, old defects, repair, tolerance)
+  claim every index, was in old defects { defects[index].is_graded_as(was) }
   claim result == (old defects).any(was => was.is_in_reach_of(repair, tolerance))
   claim has_same_findings(defects, old defects)
   claim all_continue(defects, old defects)
@@ -400,6 +452,7 @@ fn mend_nearest(
   for done, index in nearby {
     invariant has_same_findings(defects, old defects)
     invariant all_continue(defects, old defects)
+    invariant every each, was in old defects { defects[each].is_graded_as(was) }
     invariant every each, was in old defects {
       if nearby[..done].has(each) and repair.stretch.distance_to(was.at) == nearest {
         defects[each].status == :repaired(repair.time)

@@ -54,3 +54,13 @@ proof fn cluster_has_row(index: Int, start: Int, positions: [Meter], rule: Clust
   last = max(index, first + rule.count - 1)
   prove positions[last] - positions[last + 1 - rule.count] <= rule.within
 }
+
+pub proof fn order_is_ignored(at: Int, positions: [Meter], others: [Meter], rule: ClusterRule) {
+  require is_permutation(positions, others)
+  claim is_in_cluster(at, positions, rule) == is_in_cluster(at, others, rule)
+
+  prove every start in positions {
+    count_between(positions, start, start + rule.within)
+      == count_between(others, start, start + rule.within)
+  }
+}

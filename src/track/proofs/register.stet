@@ -1,0 +1,51 @@
+// Lemmas for the register's claims.
+part of register
+
+proof fn same_uncleared_positions(defects: [Defect], earlier: [Defect]) {
+  require defects.size == earlier.size
+  require every index, was in earlier {
+    defects[index].at == was.at and defects[index].is_cleared() == was.is_cleared()
+  }
+
+  claim uncleared_positions(defects) == uncleared_positions(earlier)
+
+  if defects.size > 0 {
+    same_uncleared_positions(defects[..defects.size - 1], earlier[..earlier.size - 1])
+  }
+}
+
+spec fn positions_by_index(indexes: [Size], defects: [Defect]) -> [Meter] {
+  require every index in indexes { index < defects.size }
+
+  indexes.filter(index => defects[index].status is not :cleared(_)).map(index => defects[index].at)
+}
+
+proof fn filter_then_look_up(indexes: [Size], defects: [Defect]) {
+  require every index in indexes { index < defects.size }
+  claim positions_by_index(indexes, defects)
+    == uncleared_positions(indexes.map(index => defects[index]))
+
+  if indexes.size > 0 {
+    earlier = indexes[..indexes.size - 1]
+    last = indexes[indexes.size - 1]
+    filter_then_look_up(earlier, defects)
+    prove indexes == earlier + [last]
+    prove indexes.map(index => defects[index])
+      == earlier.map(index => defects[index]) + [defects[last]]
+  }
+}
+
+proof fn indexes_give_positions(by_position: [Size], defects: [Defect]) {
+  require is_in_position_order(by_position, defects)
+  claim is_permutation(positions_by_index(by_position, defects), uncleared_positions(defects))
+
+  indexes = by_position.map(index => Int(index))
+  permutation_map(indexes, range_list(0, defects.size), index => defects[index])
+  prove range_list(0, defects.size).map(index => defects[index]) == defects
+  in_order = by_position.map(index => defects[index])
+  prove in_order == indexes.map(index => defects[index])
+  prove is_permutation(in_order, defects)
+  permutation_filter(in_order, defects, defect => defect.status is not :cleared(_))
+  prove is_permutation(uncleared_positions(in_order), uncleared_positions(defects))
+  filter_then_look_up(by_position, defects)
+}
