@@ -1,6 +1,6 @@
 // One lasting defect, and all that can happen to it.
 import ./grading { Assessment }
-import ./policy { Name, Policy, Rank, Reading }
+import ./policy { Name, Policy, Rank, Reading, worse_is_due_no_later }
 import ./records { Finding, Repair, Run }
 import ./stretch { Distance, Meter, Stretch }
 import ./survey { Survey, measured_clean }
@@ -159,6 +159,24 @@ pub spec fn Defect.is_graded_as(self, earlier: Defect) -> Bool {
     and @has_returned == earlier.has_returned
 }
 
+// It's due no later than its grade's repair days after this time.
+pub spec fn Defect.is_due_in_time(self, policy: Policy, since: Moment) -> Bool {
+  @grade < policy.grades.size and @due <= policy.due_after(@grade, since)
+}
+
+// A run at this time has left it with the worse of its old grade and the one that it now earns, and
+// the earlier of their deadlines.
+pub spec fn Defect.is_raised_from(
+  self,
+  grade: Int,
+  due: Moment,
+  policy: Policy,
+  time: Moment,
+) -> Bool {
+  earned = @assessment.earns(policy)
+  @grade == max(grade, earned) and @due == min(due, policy.due_after(earned, time))
+}
+
 pub fn Defect.could_be(self, finding: Finding) -> Bool {
   finding.kind == @kind and @window.has(finding.at)
 }
@@ -198,9 +216,19 @@ internal fn Defect.is_in_reach_of(self, repair: Repair, tolerance: Distance) -> 
   repair.stretch.distance_to(@at) <= tolerance and @kind == repair.kind and not @is_cleared()
 }
 
+// It's waiting for a clean measurement after this repair, and is otherwise as it was.
+pub spec fn Defect.is_mended(self, was: Defect, repair: Repair) -> Bool {
+  opaque
+
+  @status == :repaired(repair.time)
+    and @is_graded_as(was)
+    and @continues(was)
+    and every entry: Entry { @times_found(entry) == was.times_found(entry) }
+}
+
 internal fn Defect.add_repair(edit self, repair: Repair) {
   require not @is_cleared()
-  claim @is_graded_as(old self)
+  claim @is_mended(old self, repair)
 
   @status = :repaired(repair.time)
   @history.push(Entry { time: repair.time, record: repair.id, event: :repaired })
@@ -221,12 +249,25 @@ internal fn Defect.clear_if_clean(edit self, survey: Survey) {
   }
 }
 
+// It's been assessed and graded at this time, and is otherwise as it was.
+pub spec fn Defect.is_regraded(self, was: Defect, policy: Policy, time: Moment) -> Bool {
+  opaque
+
+  @is_assessed(policy)
+    and @is_raised_from(was.grade, was.due, policy, time)
+    and @is_due_in_time(policy, time)
+    and @continues(was)
+    and @status == was.status
+    and readings_in(@history) == readings_in(was.history)
+    and @finding_count() == was.finding_count()
+    and every entry: Entry { @times_found(entry) == was.times_found(entry) }
+}
+
 // Raises the grade if it's now earned a higher one.
 internal fn Defect.regrade(edit self, policy: Policy, run: Run, is_clustered: Bool) {
   require not @is_cleared()
-  claim @grade >= old @grade and @due <= old @due
-  claim readings_in(@history) == readings_in(old @history)
-  claim @is_assessed(policy) and @assessment.is_clustered == is_clustered
+  proved require @is_due_in_time(policy, run.time)
+  claim @is_regraded(old self, policy, run.time) and @assessment.is_clustered == is_clustered
 
   kind = policy.kind(@kind)
   @assessment = Assessment {
@@ -237,6 +278,12 @@ internal fn Defect.regrade(edit self, policy: Policy, run: Run, is_clustered: Bo
   }
 
   earned = @assessment.grade(policy)
+  prove if earned <= @grade {
+    policy.due_after(@grade, run.time) <= policy.due_after(earned, run.time)
+  } by {
+    worse_is_due_no_later(policy, @grade, earned, run.time, run.time)
+  }
+
   if earned <= @grade { return }
 
   @grade = earned

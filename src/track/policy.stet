@@ -53,9 +53,27 @@ fn has_unique_names(grades: [Grade]) -> Bool {
   Set.of(grades.map(grade => grade.name)).size == grades.size
 }
 
+// No grade allows more days or more speed than a milder one.
+pub spec fn never_eases(grades: [Grade]) -> Bool {
+  every worse in 0..grades.size {
+    every milder in 0..worse {
+      grades[worse].repair_days <= grades[milder].repair_days
+        and if grades[milder].speed is some(limit) {
+          grades[worse].speed is some(speed) and speed <= limit
+        } else {
+          true
+        }
+    }
+  }
+}
+
 // Without this, raising a defect's grade could let trains run faster over it.
 fn is_mildest_first(grades: [Grade]) -> Bool {
+  claim result == never_eases(grades)
+
   for rank in 1..grades.size {
+    invariant never_eases(grades[..min(rank, grades.size)])
+
     if not grades[rank].is_as_strict_as(grades[rank - 1]) { return false }
   }
 
@@ -117,6 +135,26 @@ internal fn Policy.window(self, kind: Str, at: Meter) -> Stretch {
   @line.around(Stretch { from: at, to: at }, @kind(kind).tolerance)
 }
 
+// The grade's repair days after `since`. For a grade that isn't listed, there are none.
+pub spec fn Policy.due_after(self, rank: Int, since: Moment) -> Moment {
+  since + 24h * (@grades.get(rank)?.repair_days else 0)
+}
+
+pub proof fn worse_is_due_no_later(
+  policy: Policy,
+  worse: Int,
+  milder: Int,
+  since: Moment,
+  later: Moment,
+) {
+  require 0 <= milder <= worse < policy.grades.size, since <= later
+  claim policy.due_after(worse, since) <= policy.due_after(milder, later)
+
+  prove never_eases(policy.grades)
+}
+
 internal fn Policy.deadline(self, grade: Rank, since: Moment) -> Moment {
+  claim result == @due_after(grade, since)
+
   since + 24h * @grades[grade].repair_days
 }

@@ -4,7 +4,7 @@ part proofs/register
 import ./clusters { is_in_cluster }
 import ./defect { Defect, Entry, entry_for }
 import ./matching { Target, shares_none }
-import ./policy { Name, Policy }
+import ./policy { Name, Policy, worse_is_due_no_later }
 import ./records { Repair, Run }
 import ./refusal { Refusal, is_valid_repair, is_valid_run }
 import ./stretch { Distance, Meter, is_covered }
@@ -24,6 +24,12 @@ pub type Register {
   claim is_in_position_order(@by_position, @defects)
   // Each uncleared defect's band and escalations are the true ones.
   claim all_assessed(@defects, @policy)
+  // None is graded below what those earn, or has longer than its grade allows from the last record.
+  claim every defect in @defects {
+    (defect.is_cleared() or defect.grade >= defect.assessment.earns(@policy))
+      and @latest is some(time)
+      and defect.is_due_in_time(@policy, time)
+  }
   // No finding is in two histories, or twice in one.
   claim every entry: Entry {
     times_found(@defects, entry) <= if @record_ids.has(entry.record) { 1 } else { 0 }
@@ -44,11 +50,18 @@ pub spec fn Register.has_added(self, earlier: Register, id: Text, time: Moment) 
   }
 }
 
+spec fn has_no_repeats(indexes: [Size]) -> Bool {
+  every later in 0..indexes.size {
+    every earlier in 0..later { indexes[earlier] != indexes[later] }
+  }
+}
+
 // It has the index of each defect once, in order along the line.
 spec fn is_in_position_order(indexes: [Size], defects: [Defect]) -> Bool {
   is_permutation(indexes.map(index => Int(index)), range_list(0, defects.size))
     and (every index in indexes { index < defects.size })
     and (every index in 0..defects.size { indexes.has(index) })
+    and has_no_repeats(indexes)
     and indexes.is_sorted_by(index => defects[index].at)
 }
 
@@ -62,6 +75,52 @@ spec fn all_assessed(defects: [Defect], policy: Policy) -> Bool {
       or (defect.is_assessed(policy)
         and defect.assessment.is_clustered
           == is_in_cluster(defect.at, uncleared_positions(defects), policy.cluster))
+  }
+}
+
+// A defect that's new or has returned has just the grade and deadline that it earns. Any other
+// that's uncleared keeps its old ones where they're stricter.
+spec fn has_earned_grades(
+  defects: [Defect],
+  earlier: [Defect],
+  policy: Policy,
+  time: Moment,
+) -> Bool {
+  every index, defect in defects {
+    earned = defect.assessment.earns(policy)
+    if defect.is_cleared() {
+      true
+    } else if earlier.get(index) is some(was) and not was.is_cleared() {
+      defect.is_raised_from(was.grade, was.due, policy, time)
+    } else {
+      defect.grade == earned and defect.due == policy.due_after(earned, time)
+    }
+  }
+}
+
+spec fn all_regraded(defects: [Defect], earlier: [Defect], policy: Policy, time: Moment) -> Bool {
+  defects.size == earlier.size and every index, was in earlier {
+    if was.is_cleared() {
+      defects[index] == was
+    } else {
+      defects[index].is_regraded(was, policy, time)
+    }
+  }
+}
+
+// A defect that's new or has returned starts at the mildest grade, and the rest keep theirs.
+spec fn has_starting_grades(
+  defects: [Defect],
+  earlier: [Defect],
+  policy: Policy,
+  time: Moment,
+) -> Bool {
+  every index, defect in defects {
+    if earlier.get(index) is some(was) and (defect.is_cleared() or not was.is_cleared()) {
+      defect.grade == was.grade and defect.due == was.due
+    } else {
+      defect.grade == 0 and defect.due == policy.due_after(0, time)
+    }
   }
 }
 
@@ -123,7 +182,7 @@ spec fn has_mended(
 ) -> Bool {
   defects.size == earlier.size and every index, was in earlier {
     if counts_for(repair, was, earlier, tolerance) {
-      defects[index].status == :repaired(repair.time)
+      defects[index].is_mended(was, repair)
     } else {
       defects[index] == was
     }
@@ -148,6 +207,8 @@ pub fn Register.record_run(edit self, run: Run) {
 
   // Two findings of one run are never the same defect.
   claim has_one_each(@defects, old @defects)
+
+  claim if succeeds { has_earned_grades(@defects, old @defects, @policy, run.time) }
 
   // Nothing that the run found is left looking repaired or cleared.
   claim if succeeds {
@@ -181,7 +242,18 @@ pub fn Register.record_run(edit self, run: Run) {
   index_new_defects(edit @by_position, @defects)
   clear_repaired(edit @defects, run)
   prove all_continue(@defects, old @defects)  // The proof is slow without this.
+  prove has_starting_grades(@defects, old @defects, @policy, run.time)
+  prove every defect in @defects { defect.is_due_in_time(@policy, run.time) }
   regrade(edit @defects, @by_position, @policy, run)
+  prove every defect in @defects {
+    defect.is_cleared()
+      or @policy.due_after(defect.assessment.earns(@policy), run.time)
+        <= @policy.due_after(0, run.time)
+  } by {
+    if not defect.is_cleared() {
+      worse_is_due_no_later(@policy, defect.assessment.earns(@policy), 0, run.time, run.time)
+    }
+  }
 }
 
 // A repair counts for each defect of its kind in its stretch. If there's none, it counts for the
@@ -253,6 +325,7 @@ fn Register.admit(edit self, record: Name, time: Moment) {
 fn join_findings(edit defects: List<Defect>, policy: Policy, run: Run) {
   claim has_joined(defects, old defects, run, run.findings.size)
   claim has_one_each(defects, old defects)
+  claim has_starting_grades(defects, old defects, policy, run.time)
   claim every index in 0..run.findings.size { is_open_in(defects, run, index) }
   claim all_continue(defects, old defects)
   claim every index, was in old defects {
@@ -267,6 +340,7 @@ fn join_findings(edit defects: List<Defect>, policy: Policy, run: Run) {
   owners = match_findings(defects, policy, run)
   for index, owner in owners {
     invariant has_one_each(defects, old defects)
+    invariant has_starting_grades(defects, old defects, policy, run.time)
     invariant every later in index..owners.size {
       if owners[later] is some(known) { defects[known] == (old defects)[known] }
     }
@@ -362,6 +436,10 @@ fn clear_repaired(edit defects: [Defect], run: Run) {
   claim all_continue(defects, old defects)
   claim every index, was in old defects { defects[index].finding_count() == was.finding_count() }
   claim every index, was in old defects {
+    defects[index].grade == was.grade and defects[index].due == was.due
+  }
+
+  claim every index, was in old defects {
     defects[index].status == if was.is_cleared_by(run) { :cleared(run.time) } else { was.status }
   }
 
@@ -373,14 +451,12 @@ fn clear_repaired(edit defects: [Defect], run: Run) {
 // this run saw it.
 fn regrade(edit defects: [Defect], by_position: [Size], policy: Policy, run: Run) {
   proved require is_in_position_order(by_position, defects)
+  proved require every defect in defects { defect.is_due_in_time(policy, run.time) }
   claim all_assessed(defects, policy)
+  claim all_regraded(defects, old defects, policy, run.time)
   claim has_same_findings(defects, old defects)
   claim all_continue(defects, old defects)
   claim every index, was in old defects { defects[index].status == was.status }
-  claim every index, was in old defects { defects[index].finding_count() == was.finding_count() }
-  claim every index, was in old defects {
-    defects[index].grade >= was.grade and defects[index].due <= was.due
-  }
 
   standing = by_position.filter(index => not defects[index].is_cleared())
   positions = standing.map(index => defects[index].at)
@@ -401,19 +477,25 @@ fn regrade(edit defects: [Defect], by_position: [Size], policy: Policy, run: Run
     )
   }
 
+  prove has_no_repeats(standing)
   for place, index in standing {
-    invariant has_same_findings(defects, old defects)
-    invariant all_continue(defects, old defects)
-    invariant every done in standing[..place] {
-      defects[done].is_assessed(policy)
-        and defects[done].assessment.is_clustered
-          == is_in_cluster((old defects)[done].at, uncleared_positions(old defects), policy.cluster)
+    invariant every each, was in old defects {
+      if standing[..place].has(each) {
+        defects[each].is_regraded(was, policy, run.time)
+      } else {
+        defects[each] == was
+      }
     }
 
+    invariant every done in 0..place {
+      defects[standing[done]].assessment.is_clustered == is_clustered[done]
+    }
+
+    prove not standing[..place].has(index) and defects[index] == (old defects)[index]
     defects[index].regrade(policy, run, is_clustered[place])
   }
 
-  proof same_uncleared_positions(defects, old defects)
+  proof regrading_keeps_the_rest(defects, old defects, policy, run.time)
 }
 
 // Returns false if no defect is in reach.
@@ -434,14 +516,7 @@ fn mend_nearest(
       or (was.is_in_reach_of(repair, tolerance) and defects[index].status == :repaired(repair.time))
   }
 
-  first = by_position.partition_point(index => defects[index].at < repair.stretch.from - tolerance)
-  end = by_position.partition_point(index => defects[index].at <= repair.stretch.to + tolerance)
-  nearby = by_position[first..end].filter(index => defects[index].is_in_reach_of(repair, tolerance))
-
-  prove every index in 0..defects.size {
-    nearby.has(index) == defects[index].is_in_reach_of(repair, tolerance)
-  }
-
+  nearby = indexes_in_reach(defects, by_position, repair, tolerance)
   nearest =
     nearby.map(index => repair.stretch.distance_to(defects[index].at)).min() else return false
   prove every index in nearby {
@@ -450,30 +525,51 @@ fn mend_nearest(
   }
 
   for done, index in nearby {
-    invariant has_same_findings(defects, old defects)
-    invariant all_continue(defects, old defects)
-    invariant every each, was in old defects { defects[each].is_graded_as(was) }
     invariant every each, was in old defects {
       if nearby[..done].has(each) and repair.stretch.distance_to(was.at) == nearest {
-        defects[each].status == :repaired(repair.time)
+        defects[each].is_mended(was, repair)
       } else {
         defects[each] == was
       }
     }
 
+    prove not nearby[..done].has(index) and defects[index] == (old defects)[index]
     if repair.stretch.distance_to(defects[index].at) == nearest {
       defects[index].add_repair(repair)
     }
   }
 
+  proof mending_keeps_the_rest(defects, old defects, repair, tolerance)
   true
+}
+
+fn indexes_in_reach(
+  defects: [Defect],
+  by_position: [Size],
+  repair: Repair,
+  tolerance: Distance,
+) -> List<Size> {
+  proved require is_in_position_order(by_position, defects)
+  claim has_no_repeats(result)
+  claim every index in result { index < defects.size }
+  claim every index, defect in defects {
+    result.has(index) == defect.is_in_reach_of(repair, tolerance)
+  }
+
+  first = by_position.partition_point(index => defects[index].at < repair.stretch.from - tolerance)
+  end = by_position.partition_point(index => defects[index].at <= repair.stretch.to + tolerance)
+  prove every place, index in by_position {
+    if defects[index].is_in_reach_of(repair, tolerance) {
+      first <= place < end and by_position[first..end][place - first] == index
+    }
+  }
+
+  by_position[first..end].filter(index => defects[index].is_in_reach_of(repair, tolerance))
 }
 
 fn indexes_where<T>(items: [T], is_wanted: pure fn(T) -> Bool) -> List<Size> {
   claim every index in result { index < items.size and is_wanted(items[index]) }
-  claim every later in 0..result.size {
-    every earlier in 0..later { result[earlier] != result[later] }
-  }
+  claim has_no_repeats(result)
 
   var indexes = List<Size>()
   for index, item in items {

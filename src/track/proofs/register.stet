@@ -49,3 +49,32 @@ proof fn indexes_give_positions(by_position: [Size], defects: [Defect]) {
   prove is_permutation(uncleared_positions(in_order), uncleared_positions(defects))
   filter_then_look_up(by_position, defects)
 }
+
+proof fn regrading_keeps_the_rest(
+  defects: [Defect],
+  earlier: [Defect],
+  policy: Policy,
+  time: Moment,
+) {
+  require all_regraded(defects, earlier, policy, time)
+  claim has_same_findings(defects, earlier) and all_continue(defects, earlier)
+  claim every index, was in earlier {
+    defects[index].status == was.status and defects[index].at == was.at
+  }
+
+  claim every defect in defects { defect.is_cleared() or defect.is_assessed(policy) }
+  claim uncleared_positions(defects) == uncleared_positions(earlier)
+
+  same_uncleared_positions(defects, earlier)
+}
+
+proof fn mending_keeps_the_rest(
+  defects: [Defect],
+  earlier: [Defect],
+  repair: Repair,
+  tolerance: Distance,
+) {
+  require has_mended(defects, earlier, repair, tolerance)
+  claim has_same_findings(defects, earlier) and all_continue(defects, earlier)
+  claim every index, was in earlier { defects[index].is_graded_as(was) }
+}
