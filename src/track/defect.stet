@@ -100,7 +100,7 @@ pub fn entry_for(run: Run, index: Size) -> Entry {
 
 internal fn Defect.new(policy: Policy, run: Run, index: Size) -> Defect {
   require index < run.findings.size
-  claim result.has_true_window(policy) and result.could_be(run.findings[index])
+  claim result.has_true_window(policy) and result.is_open_with(run, index)
 
   finding = run.findings[index]
   Defect {
@@ -159,6 +159,11 @@ pub spec fn Defect.is_graded_as(self, earlier: Defect) -> Bool {
     and @has_returned == earlier.has_returned
 }
 
+// Its grade is as bad as any that this size calls for.
+pub spec fn Defect.answers(self, size: Reading, policy: Policy) -> Bool {
+  every rank in @grade + 1..policy.grades.size { not policy.calls_for(rank, @kind, size) }
+}
+
 // It's due no later than its grade's repair days after this time.
 pub spec fn Defect.is_due_in_time(self, policy: Policy, since: Moment) -> Bool {
   @grade < policy.grades.size and @due <= policy.due_after(@grade, since)
@@ -181,6 +186,15 @@ pub fn Defect.could_be(self, finding: Finding) -> Bool {
   finding.kind == @kind and @window.has(finding.at)
 }
 
+// It's open, and this finding of the run is its latest, of its kind and within its window.
+pub spec fn Defect.is_open_with(self, run: Run, index: Size) -> Bool {
+  index < run.findings.size
+    and @status is :open
+    and @could_be(run.findings[index])
+    and @size == run.findings[index].size
+    and @history.has(entry_for(run, index))
+}
+
 // Once it's been clear for long enough, a fault in the same place is a new defect.
 internal fn Defect.may_be_found(self, policy: Policy, time: Moment) -> Bool {
   :cleared(since) = @status else return true
@@ -190,6 +204,7 @@ internal fn Defect.may_be_found(self, policy: Policy, time: Moment) -> Bool {
 internal fn Defect.add_finding(edit self, policy: Policy, run: Run, index: Size) {
   require index < run.findings.size, @could_be(run.findings[index])
   claim @history == old @history + [entry_for(run, index)]
+  claim @is_open_with(run, index)
   claim readings_in(@history) == readings_in(old @history) + [run.findings[index].size]
 
   size = run.findings[index].size
@@ -259,6 +274,7 @@ pub spec fn Defect.is_regraded(self, was: Defect, policy: Policy, time: Moment) 
     and @continues(was)
     and @status == was.status
     and readings_in(@history) == readings_in(was.history)
+    and @size == was.size
     and @finding_count() == was.finding_count()
     and every entry: Entry { @times_found(entry) == was.times_found(entry) }
 }

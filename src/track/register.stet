@@ -2,7 +2,7 @@
 part proofs/register
 
 import ./clusters { is_in_cluster }
-import ./defect { Defect, Entry, entry_for }
+import ./defect { Defect, Entry, entry_for, readings_in }
 import ./matching { Target, shares_none }
 import ./policy { Name, Policy, worse_is_due_no_later }
 import ./records { Repair, Run }
@@ -29,6 +29,10 @@ pub type Register {
     (defect.is_cleared() or defect.grade >= defect.assessment.earns(@policy))
       and @latest is some(time)
       and defect.is_due_in_time(@policy, time)
+  }
+  // No defect is graded below a size that's been found since it last cleared.
+  claim every defect in @defects {
+    every size in readings_in(defect.history) { defect.answers(size, @policy) }
   }
   // No finding is in two histories, or twice in one.
   claim every entry: Entry {
@@ -155,13 +159,22 @@ spec fn has_one_each(defects: [Defect], earlier: [Defect]) -> Bool {
   }
 }
 
-// The finding is in the history of an open defect of its kind, and within that one's window.
-spec fn is_open_in(defects: [Defect], run: Run, index: Size) -> Bool {
-  index < run.findings.size and any defect in defects {
-    defect.status is :open
-      and defect.could_be(run.findings[index])
-      and defect.history.has(entry_for(run, index))
+// No uncleared defect has lost a reading, or gained any but its latest.
+spec fn keeps_readings(defects: [Defect], earlier: [Defect]) -> Bool {
+  every index, defect in defects {
+    readings = readings_in(defect.history)
+    if earlier.get(index) is some(was) {
+      defect.is_cleared()
+        or readings == readings_in(was.history)
+        or readings == readings_in(was.history) + [defect.size]
+    } else {
+      readings == [defect.size]
+    }
   }
+}
+
+spec fn is_open_in(defects: [Defect], run: Run, index: Size) -> Bool {
+  any defect in defects { defect.is_open_with(run, index) }
 }
 
 // The repair is within tolerance of the defect, and is no nearer to another that it could be of.
@@ -209,6 +222,7 @@ pub fn Register.record_run(edit self, run: Run) {
   claim has_one_each(@defects, old @defects)
 
   claim if succeeds { has_earned_grades(@defects, old @defects, @policy, run.time) }
+  claim keeps_readings(@defects, old @defects)
 
   // Nothing that the run found is left looking repaired or cleared.
   claim if succeeds {
@@ -325,6 +339,7 @@ fn Register.admit(edit self, record: Name, time: Moment) {
 fn join_findings(edit defects: List<Defect>, policy: Policy, run: Run) {
   claim has_joined(defects, old defects, run, run.findings.size)
   claim has_one_each(defects, old defects)
+  claim keeps_readings(defects, old defects)
   claim has_starting_grades(defects, old defects, policy, run.time)
   claim every index in 0..run.findings.size { is_open_in(defects, run, index) }
   claim all_continue(defects, old defects)
@@ -340,6 +355,7 @@ fn join_findings(edit defects: List<Defect>, policy: Policy, run: Run) {
   owners = match_findings(defects, policy, run)
   for index, owner in owners {
     invariant has_one_each(defects, old defects)
+    invariant keeps_readings(defects, old defects)
     invariant has_starting_grades(defects, old defects, policy, run.time)
     invariant every later in index..owners.size {
       if owners[later] is some(known) { defects[known] == (old defects)[known] }
@@ -347,7 +363,14 @@ fn join_findings(edit defects: List<Defect>, policy: Policy, run: Run) {
 
     invariant all_continue(defects, old defects)  // The proof is slow without this.
     invariant has_joined(defects, old defects, run, index)
-    invariant every done in 0..index { is_open_in(defects, run, done) }
+    invariant defects.size >= (old defects).size
+    invariant every done in 0..index {
+      if owners[done] is some(known) {
+        defects[known].is_open_with(run, done)
+      } else {
+        any new in (old defects).size..defects.size { defects[new].is_open_with(run, done) }
+      }
+    }
 
     if owner is some(known) {
       defects[known].add_finding(policy, run, index)
@@ -439,6 +462,7 @@ fn clear_repaired(edit defects: [Defect], run: Run) {
     defects[index].grade == was.grade and defects[index].due == was.due
   }
 
+  claim every index, was in old defects { defects[index].is_cleared() or defects[index] == was }
   claim every index, was in old defects {
     defects[index].status == if was.is_cleared_by(run) { :cleared(run.time) } else { was.status }
   }

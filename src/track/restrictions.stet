@@ -1,6 +1,6 @@
 // The speeds that a register's defects allow, and the work that would lift each restriction.
-import ./defect { Defect }
-import ./policy { Policy, Speed }
+import ./defect { Defect, readings_in }
+import ./policy { Policy, Reading, Speed }
 import ./register { Register }
 import ./speeds { Limit }
 import ./stretch { Meter, Stretch }
@@ -66,6 +66,33 @@ pub fn allowed_speeds(register: Register) -> List<Limit> {
   policy = register.policy
   limits = register.defects.filter_map(defect => limit_for(defect, policy))
   speeds.profile(policy.line, policy.line_speed, limits)
+}
+
+// No train passes a finding faster than its size allows, until its defect has cleared.
+pub proof fn speeds_answer_findings(
+  register: Register,
+  defect: Defect,
+  size: Reading,
+  rank: Int,
+  meter: Int,
+) {
+  require register.defects.has(defect),
+    readings_in(defect.history).has(size),
+    defect.window.has(meter)
+  require register.policy.calls_for(rank, defect.kind, size)
+  claim every section in allowed_speeds(register) {
+    if section.stretch.has(meter) and register.policy.grades[rank].speed is some(limit) {
+      section.speed <= limit
+    }
+  }
+
+  prove policy.never_eases(register.policy.grades)
+  prove rank <= defect.grade < register.policy.grades.size
+  prove if register.policy.grades[rank].speed is some(limit) {
+    register.policy.grades[defect.grade].speed is some(speed)
+      and speed <= limit
+      and imposes(defect, register.policy, meter, speed)
+  }
 }
 
 // Returns what still has to be done to clear a defect, in order.
