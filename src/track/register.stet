@@ -132,7 +132,7 @@ spec fn all_continue(defects: [Defect], earlier: [Defect]) -> Bool {
   defects.size >= earlier.size and every index, was in earlier { defects[index].continues(was) }
 }
 
-spec fn times_found(defects: [Defect], finding: Entry) -> Int {
+pub spec fn times_found(defects: [Defect], finding: Entry) -> Int {
   defects.sum(defect => defect.times_found(finding))
 }
 
@@ -236,6 +236,13 @@ pub fn Register.record_run(edit self, run: Run) {
     }
   }
 
+  // A run reopens or clears a defect, and never marks one as repaired.
+  claim every index, was in old @defects {
+    @defects[index].status == was.status
+      or @defects[index].status is :open
+      or (was.is_cleared_by(run) and @defects[index].status == :cleared(run.time))
+  }
+
   // A run that skipped a stretch never clears a defect there.
   claim every index, was in old @defects {
     every meter in was.window.from..=was.window.to {
@@ -287,7 +294,8 @@ pub fn Register.record_repair(edit self, repair: Repair) {
   // A repair alone clears nothing, and only touches defects of its kind that are within tolerance.
   claim every index, was in old @defects {
     @defects[index].status == was.status
-      or (was.is_in_reach_of(repair, @policy.kind(repair.kind).tolerance)
+      or (@policy.kinds.get(repair.kind) is some(kind)
+        and was.is_in_reach_of(repair, kind.tolerance)
         and @defects[index].status == :repaired(repair.time))
   }
 

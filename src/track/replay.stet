@@ -2,6 +2,7 @@
 import json { Json }
 import ./policy { Name, Policy }
 import ./records { Repair, Run }
+import ./refusal { is_valid_repair, is_valid_run }
 import ./register { Register }
 
 pub data Records { runs: List<Run> = [], repairs: List<Repair> = [] }
@@ -35,12 +36,91 @@ fn Record.order(self) -> (Moment, Int, Str) {
   }
 }
 
+fn Records.in_order(self) -> List<Record> {
+  claim is_permutation(result, @all_records())
+  claim result.is_sorted_by(record => record.order())
+
+  var records = @runs.map(run => Record.run(run)) + @repairs.map(repair => Record.repair(repair))
+  records.sort_by(record => record.order())
+  records
+}
+
+spec fn Records.all_records(self) -> [Record] {
+  @runs.map(run => Record.run(run)) + @repairs.map(repair => Record.repair(repair))
+}
+
+spec fn Record.id(self) -> Str {
+  match self {
+    :run(run) => run.id
+    :repair(repair) => repair.id
+  }
+}
+
+spec fn Record.time(self) -> Moment {
+  match self {
+    :run(run) => run.time
+    :repair(repair) => repair.time
+  }
+}
+
+spec fn Record.is_valid(self, policy: Policy) -> Bool {
+  match self {
+    :run(run) => is_valid_run(policy, run)
+    :repair(repair) => is_valid_repair(policy, repair)
+  }
+}
+
+// Each record is valid, and has an id of its own.
+pub spec fn Records.are_valid(self, policy: Policy) -> Bool {
+  (every run in @runs { is_valid_run(policy, run) })
+    and (every repair in @repairs { is_valid_repair(policy, repair) })
+    and @all_records().all_distinct(record => record.id())
+}
+
 pub fn Records.replay(self, take policy: Policy) -> Register {
-  var in_order = @runs.map(run => Record.run(run)) + @repairs.map(repair => Record.repair(repair))
-  in_order.sort_by(record => record.order())
+  // Valid records are accepted in whatever order they were filed, and none is left out.
+  claim succeeds == @are_valid(old policy)
+  claim if succeeds { identical(result.policy, old policy) }
+  claim if succeeds {
+    every id: Text {
+      result.has_record(id)
+        == (@runs.any(run => run.id == id) or @repairs.any(repair => repair.id == id))
+    }
+  }
+
+  records = @in_order()
+  prove @are_valid(policy)
+      == (records.all(record => record.is_valid(policy))
+        and records.all_distinct(record => record.id())) by {
+    permutation_distinct(records, @all_records(), record => record.id())
+  }
+
+  register_of(records, policy)
+}
+
+fn register_of(records: [Record], take policy: Policy) -> Register {
+  proved require records.is_sorted_by(record => record.order())
+  claim succeeds
+    == (records.all(record => record.is_valid(old policy))
+      and records.all_distinct(record => record.id()))
+  claim if succeeds { identical(result.policy, old policy) }
+  claim if succeeds {
+    every id: Text {
+      result.has_record(id) == records.any(record => record.id() == id)
+    }
+  }
 
   var register = Register(policy)
-  for record in in_order {
+  for done, record in records {
+    invariant identical(register.policy, old policy)
+    invariant records[..done].all(each => each.is_valid(old policy))
+    invariant records[..done].all_distinct(each => each.id())
+    invariant every id: Text {
+      register.has_record(id) == records[..done].any(each => each.id() == id)
+    }
+
+    invariant every later in records[done..] { not register.has_record_after(later.time()) }
+
     match record {
       :run(run) => register.record_run(run)
       :repair(repair) => register.record_repair(repair)
