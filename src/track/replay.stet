@@ -1,9 +1,11 @@
 // Builds a register from records that were filed in any order.
 import json { Json }
+import ./defect { Defect, Entry, entry_for }
 import ./policy { Name, Policy }
 import ./records { Repair, Run }
 import ./refusal { is_valid_repair, is_valid_run }
-import ./register { Register }
+import ./register { Register, times_found }
+import ./survey { measured_clean }
 
 pub data Records { runs: List<Run> = [], repairs: List<Repair> = [] }
 
@@ -77,6 +79,19 @@ pub spec fn Records.are_valid(self, policy: Policy) -> Bool {
     and @all_records().all_distinct(record => record.id())
 }
 
+// Each of the run's findings is in just one history, which is of its kind and within tolerance.
+spec fn has_findings_of(defects: [Defect], run: Run) -> Bool {
+  every index, finding in run.findings {
+    times_found(defects, entry_for(run, index)) == 1 and any defect in defects {
+      defect.could_be(finding) and defect.history.has(entry_for(run, index))
+    }
+  }
+}
+
+spec fn Record.has_finding(self, entry: Entry) -> Bool {
+  self is :run(run) and entry.is_among(run, run.findings.size)
+}
+
 pub fn Records.replay(self, take policy: Policy) -> Register {
   // Valid records are accepted in whatever order they were filed, and none is left out.
   claim succeeds == @are_valid(old policy)
@@ -88,7 +103,24 @@ pub fn Records.replay(self, take policy: Policy) -> Register {
     }
   }
 
+  // Each finding that was filed belongs to exactly one defect, and the histories have no others.
+  claim if succeeds {
+    every run in @runs { has_findings_of(result.defects, run) }
+  }
+
+  claim if succeeds {
+    every entry: Entry {
+      times_found(result.defects, entry) == 0
+        or @runs.any(run => entry.is_among(run, run.findings.size))
+    }
+  }
+
   records = @in_order()
+  prove every run in @runs { records.has(:run(run)) }
+  prove every record in records {
+    if record is :run(run) { @runs.has(run) }
+  }
+
   prove @are_valid(policy)
       == (records.all(record => record.is_valid(policy))
         and records.all_distinct(record => record.id())) by {
@@ -110,8 +142,29 @@ fn register_of(records: [Record], take policy: Policy) -> Register {
     }
   }
 
+  claim if succeeds {
+    every record in records {
+      if record is :run(run) { has_findings_of(result.defects, run) }
+    }
+  }
+
+  claim if succeeds {
+    every entry: Entry {
+      times_found(result.defects, entry) == 0 or records.any(record => record.has_finding(entry))
+    }
+  }
+
   var register = Register(policy)
   for done, record in records {
+    invariant every earlier in records[..done] {
+      if earlier is :run(run) { has_findings_of(register.defects, run) }
+    }
+
+    invariant every entry: Entry {
+      times_found(register.defects, entry) == 0
+        or records[..done].any(each => each.has_finding(entry))
+    }
+
     invariant identical(register.policy, old policy)
     invariant records[..done].all(each => each.is_valid(old policy))
     invariant records[..done].all_distinct(each => each.id())
