@@ -38,9 +38,11 @@ fn Record.order(self) -> (Moment, Int, Str) {
   }
 }
 
+spec fn is_in_order(records: [Record]) -> Bool { records.sorted((a, b) => a.order() < b.order()) }
+
 fn Records.in_order(self) -> List<Record> {
   claim is_permutation(result, @all_records())
-  claim result.is_sorted_by(record => record.order())
+  claim is_in_order(result)
 
   var records = @runs.map(run => Record.run(run)) + @repairs.map(repair => Record.repair(repair))
   records.sort_by(record => record.order())
@@ -92,6 +94,32 @@ spec fn Record.has_finding(self, entry: Entry) -> Bool {
   self is :run(run) and entry.is_among(run, run.findings.size)
 }
 
+// One of the records is a repair at this time, of the defect's kind and within tolerance of it.
+spec fn has_repair_of(records: [Record], defect: Defect, policy: Policy, time: Moment) -> Bool {
+  any record in records {
+    record is :repair(repair)
+      and repair.time == time
+      and repair.kind == defect.kind
+      and policy.kinds.get(defect.kind) is some(kind)
+      and repair.stretch.from - kind.tolerance <= defect.at <= repair.stretch.to + kind.tolerance
+  }
+}
+
+// If it's repaired, the records have its repair. If it's cleared, they also have a later run that
+// measured all of its window clean.
+spec fn bear_out(records: [Record], defect: Defect, policy: Policy) -> Bool {
+  match defect.status {
+    :open => true
+    :repaired(time) => has_repair_of(records, defect, policy, time)
+    :cleared(time) => (any record in records {
+      record is :run(run) and run.time == time and measured_clean(run, defect.kind, defect.window)
+    })
+      and any repaired: Moment {
+        repaired < time and has_repair_of(records, defect, policy, repaired)
+      }
+  }
+}
+
 pub fn Records.replay(self, take policy: Policy) -> Register {
   // Valid records are accepted in whatever order they were filed, and none is left out.
   claim succeeds == @are_valid(old policy)
@@ -115,6 +143,10 @@ pub fn Records.replay(self, take policy: Policy) -> Register {
     }
   }
 
+  claim if succeeds {
+    every defect in result.defects { bear_out(@all_records(), defect, result.policy) }
+  }
+
   records = @in_order()
   prove every run in @runs { records.has(:run(run)) }
   prove every record in records {
@@ -131,7 +163,7 @@ pub fn Records.replay(self, take policy: Policy) -> Register {
 }
 
 fn register_of(records: [Record], take policy: Policy) -> Register {
-  proved require records.is_sorted_by(record => record.order())
+  proved require is_in_order(records)
   claim succeeds
     == (records.all(record => record.is_valid(old policy))
       and records.all_distinct(record => record.id()))
@@ -154,8 +186,13 @@ fn register_of(records: [Record], take policy: Policy) -> Register {
     }
   }
 
+  claim if succeeds {
+    every defect in result.defects { bear_out(records, defect, result.policy) }
+  }
+
   var register = Register(policy)
   for done, record in records {
+    invariant every defect in register.defects { bear_out(records, defect, register.policy) }
     invariant every earlier in records[..done] {
       if earlier is :run(run) { has_findings_of(register.defects, run) }
     }
@@ -181,4 +218,36 @@ fn register_of(records: [Record], take policy: Policy) -> Register {
   }
 
   register
+}
+
+// The order in which records are filed doesn't matter.
+pub proof fn filing_order_is_ignored(filed: Records, shuffled: Records, policy: Policy) {
+  require is_permutation(filed.runs, shuffled.runs), is_permutation(filed.repairs, shuffled.repairs)
+  claim filed.are_valid(policy) == shuffled.are_valid(policy)
+  claim if filed.replay(policy) returns register {
+    if shuffled.replay(policy) returns other { identical(register, other) }
+  }
+
+  permutation_map(filed.runs, shuffled.runs, run => Record.run(run))
+  permutation_map(filed.repairs, shuffled.repairs, repair => Record.repair(repair))
+  prove is_permutation(filed.all_records(), shuffled.all_records())
+  permutation_distinct(filed.all_records(), shuffled.all_records(), record => record.id())
+  prove if filed.are_valid(policy) { identical(filed.in_order(), shuffled.in_order()) } by {
+    has_one_order(
+      filed.all_records(),
+      shuffled.all_records(),
+      filed.in_order(),
+      shuffled.in_order(),
+    )
+  }
+}
+
+proof fn has_one_order(filed: [Record], shuffled: [Record], sorted: [Record], other: [Record]) {
+  require is_permutation(filed, shuffled), filed.all_distinct(record => record.id())
+  require is_permutation(sorted, filed), is_in_order(sorted)
+  require is_permutation(other, shuffled), is_in_order(other)
+  claim identical(sorted, other)
+
+  permutation_distinct(other, filed, record => record.id())
+  permutation_sorted(sorted, other, (a, b) => a.order() < b.order())
 }
