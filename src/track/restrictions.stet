@@ -104,24 +104,74 @@ pub fn tasks_for(defect: Defect) -> List<Task> {
   }
 }
 
+// Each is a section of the line that's below the line speed, with the same speed, and in order.
+spec fn are_slow_sections(restrictions: [Restriction], sections: [Limit], line_speed: Int) -> Bool {
+  slow = sections.filter(section => section.speed < line_speed)
+  restrictions.size == slow.size and every place, section in slow {
+    restrictions[place].stretch == section.stretch and restrictions[place].speed == section.speed
+  }
+}
+
+spec fn holds_to(restrictions: [Restriction], meter: Int, speed: Int) -> Bool {
+  any restriction in restrictions {
+    restriction.stretch.has(meter) and restriction.speed <= speed
+  }
+}
+
+proof fn has_each_slow_section(restrictions: [Restriction], sections: [Limit], line_speed: Int) {
+  require are_slow_sections(restrictions, sections, line_speed)
+  claim every section in sections {
+    every meter: Int, speed: Int {
+      if section.stretch.has(meter) and section.speed <= speed < line_speed {
+        holds_to(restrictions, meter, speed)
+      }
+    }
+  }
+
+  prove every section in sections {
+    section.speed >= line_speed or sections.filter(each => each.speed < line_speed).has(section)
+  }
+}
+
 // Returns the restrictions in order along the line.
 pub fn current(register: Register) -> List<Restriction> {
-  sections = allowed_speeds(register).filter(section => section.speed < register.policy.line_speed)
+  claim are_slow_sections(result, allowed_speeds(register), register.policy.line_speed)
+
+  // Wherever a defect calls for less than the line speed, a restriction says so.
+  claim every defect in register.defects {
+    every meter: Int, speed: Int {
+      if register.policy.line.has(meter) and imposes(defect, register.policy, meter, speed) {
+        speed >= register.policy.line_speed or holds_to(result, meter, speed)
+      }
+    }
+  }
+
+  whole_line = allowed_speeds(register)
+  proof speeds.covers_in_order(whole_line, register.policy.line.from, register.policy.line.to)
+  sections = whole_line.filter(section => section.speed < register.policy.line_speed)
   unrepaired = Unrepaired(register.defects)
 
   var restrictions = List<Restriction>()
   for place, causes in causes_of(sections, register) {
+    invariant restrictions.size == place
+    invariant every done, restriction in restrictions {
+      restriction.stretch == sections[done].stretch and restriction.speed == sections[done].speed
+    }
+
     section = sections[place]
     var jobs = causes + unrepaired.masking(causes)
     jobs.sort_by(job => (Int(job.role), job.defect))
     restrictions.push(Restriction { stretch: section.stretch, speed: section.speed, jobs })
   }
 
+  proof has_each_slow_section(restrictions, whole_line, register.policy.line_speed)
   restrictions
 }
 
 // For each section, returns a job for each defect that holds some of it below the line speed.
 fn causes_of(sections: [Limit], register: Register) -> List<List<Job>> {
+  claim result.size == sections.size
+
   var causes = List.filled(sections.size, List<Job>())
   for index, defect in register.defects {
     limit = limit_for(defect, register.policy) else continue

@@ -33,6 +33,27 @@ pub spec fn divides(sections: [Limit], from: Int, to: Int) -> Bool {
     }
 }
 
+// Each section ends before any later one begins.
+pub spec fn are_in_order(sections: [Limit]) -> Bool {
+  every later in 0..sections.size {
+    every earlier in 0..later { sections[earlier].stretch.to < sections[later].stretch.from }
+  }
+}
+
+// Every meter is in exactly one section.
+pub proof fn covers_in_order(sections: [Limit], from: Int, to: Int) {
+  require divides(sections, from, to)
+  claim are_in_order(sections)
+  claim every section in sections { from <= section.stretch.from and section.stretch.to <= to }
+  claim every meter in from..=to {
+    any section in sections { section.stretch.has(meter) }
+  }
+
+  if sections.last() is some(last) {
+    covers_in_order(sections[..sections.size - 1], from, last.stretch.from - 1)
+  }
+}
+
 // Divides the whole line into sections, each with the lowest speed that applies there.
 pub fn profile(line: Stretch, line_speed: Speed, limits: [Limit]) -> List<Limit> {
   claim divides(result, line.from, line.to)
