@@ -1,4 +1,6 @@
 // The speeds that a register's defects allow, and the work that would lift each restriction.
+part proofs/restrictions
+
 import ./defect { Defect, readings_in }
 import ./policy { Policy, Reading, Speed }
 import ./register { Register }
@@ -97,6 +99,8 @@ pub proof fn speeds_answer_findings(
 
 // Returns what still has to be done to clear a defect, in order.
 pub fn tasks_for(defect: Defect) -> List<Task> {
+  claim if defect.status is :cleared(_) { result.is_empty() } else { would_clear(result, defect) }
+
   match defect.status {
     :open => [:repair(defect.at, defect.due), :measure(defect.window)]
     :repaired(_) => [:measure(defect.window)]
@@ -112,30 +116,77 @@ spec fn are_slow_sections(restrictions: [Restriction], sections: [Limit], line_s
   }
 }
 
+// If the defect holds some of the stretch below the line speed, this is the speed that it allows.
+spec fn slows_to(defect: Defect, policy: Policy, stretch: Stretch) -> Speed? {
+  speed = try policy.grades.get(defect.grade)?.speed
+  reaches = defect.window.from - policy.margin <= stretch.to
+    and stretch.from <= defect.window.to + policy.margin
+  if defect.status is not :cleared(_) and reaches and speed < policy.line_speed {
+    speed
+  } else {
+    none
+  }
+}
+
+// It isn't repaired, and a finding of it could fall in the other's window.
+spec fn may_mask(defect: Defect, other: Defect) -> Bool {
+  defect.status is :open
+    and defect.kind == other.kind
+    and defect.window.from <= other.window.to
+    and other.window.from <= defect.window.to
+}
+
+// A repair at the defect by its deadline, unless that's done, and then a measurement of its window.
+spec fn would_clear(tasks: [Task], defect: Defect) -> Bool {
+  if defect.status is :open {
+    tasks == [Task.repair(defect.at, defect.due), Task.measure(defect.window)]
+  } else {
+    tasks == [Task.measure(defect.window)]
+  }
+}
+
+spec fn has_job_for(jobs: [Job], defect: Int) -> Bool {
+  any job in jobs { job.defect == defect }
+}
+
+spec fn masks_a_cause(defect: Defect, register: Register, stretch: Stretch) -> Bool {
+  any other in register.defects {
+    slows_to(other, register.policy, stretch) is not none and may_mask(defect, other)
+  }
+}
+
+// It has one job for each defect that slows its stretch, and one to repair each other that may mask
+// those.
+spec fn has_its_work(restriction: Restriction, register: Register) -> Bool {
+  stretch = restriction.stretch
+  restriction.jobs.all_distinct(job => job.defect)
+    and (every index, defect in register.defects {
+      has_job_for(restriction.jobs, index)
+        == (slows_to(defect, register.policy, stretch) is not none
+          or masks_a_cause(defect, register, stretch))
+    })
+    and every job in restriction.jobs {
+      register.defects.get(job.defect) is some(defect)
+        and if slows_to(defect, register.policy, stretch) is some(limit) {
+          job.role == (if limit == restriction.speed { Role.governs } else { Role.underlies })
+            and would_clear(job.tasks, defect)
+        } else {
+          job.role is :masks and job.tasks == [Task.repair(defect.at, defect.due)]
+        }
+    }
+}
+
 spec fn holds_to(restrictions: [Restriction], meter: Int, speed: Int) -> Bool {
   any restriction in restrictions {
     restriction.stretch.has(meter) and restriction.speed <= speed
   }
 }
 
-proof fn has_each_slow_section(restrictions: [Restriction], sections: [Limit], line_speed: Int) {
-  require are_slow_sections(restrictions, sections, line_speed)
-  claim every section in sections {
-    every meter: Int, speed: Int {
-      if section.stretch.has(meter) and section.speed <= speed < line_speed {
-        holds_to(restrictions, meter, speed)
-      }
-    }
-  }
-
-  prove every section in sections {
-    section.speed >= line_speed or sections.filter(each => each.speed < line_speed).has(section)
-  }
-}
-
 // Returns the restrictions in order along the line.
 pub fn current(register: Register) -> List<Restriction> {
   claim are_slow_sections(result, allowed_speeds(register), register.policy.line_speed)
+
+  claim every restriction in result { has_its_work(restriction, register) }
 
   // Wherever a defect calls for less than the line speed, a restriction says so.
   claim every defect in register.defects {
@@ -154,14 +205,19 @@ pub fn current(register: Register) -> List<Restriction> {
   var restrictions = List<Restriction>()
   for place, causes in causes_of(sections, register) {
     invariant restrictions.size == place
+    invariant every restriction in restrictions { has_its_work(restriction, register) }
     invariant every done, restriction in restrictions {
       restriction.stretch == sections[done].stretch and restriction.speed == sections[done].speed
     }
 
     section = sections[place]
-    var jobs = causes + unrepaired.masking(causes)
+    masks = unrepaired.masking(causes)
+    spec listed = masks
+    var jobs = causes + masks
     jobs.sort_by(job => (Int(job.role), job.defect))
-    restrictions.push(Restriction { stretch: section.stretch, speed: section.speed, jobs })
+    restriction = Restriction { stretch: section.stretch, speed: section.speed, jobs }
+    proof causes_and_masks_are_the_work(restriction, register, section, causes, listed)
+    restrictions.push(restriction)
   }
 
   proof has_each_slow_section(restrictions, whole_line, register.policy.line_speed)
@@ -170,16 +226,43 @@ pub fn current(register: Register) -> List<Restriction> {
 
 // For each section, returns a job for each defect that holds some of it below the line speed.
 fn causes_of(sections: [Limit], register: Register) -> List<List<Job>> {
+  proved require speeds.are_in_order(sections)
+  proved require every section in sections {
+    register.policy.line.from <= section.stretch.from
+      and section.stretch.to <= register.policy.line.to
+  }
+
   claim result.size == sections.size
+  claim every place, section in sections {
+    are_causes(result[place], register.defects.size, register, section)
+  }
 
   var causes = List.filled(sections.size, List<Job>())
   for index, defect in register.defects {
+    invariant every place, section in sections {
+      are_causes(causes[place], index, register, section)
+    }
+
     limit = limit_for(defect, register.policy) else continue
     if limit.speed >= register.policy.line_speed { continue }
 
     first = sections.partition_point(section => section.stretch.to < limit.stretch.from)
     end = sections.partition_point(section => section.stretch.from <= limit.stretch.to)
+    prove every place, section in sections {
+      slows_to(defect, register.policy, section.stretch)
+        == if first <= place < end { some(limit.speed) } else { none }
+    }
+
     for place in first..end {
+      invariant every each, section in sections {
+        are_causes(
+          causes[each],
+          if first <= each < place { index + 1 } else { index },
+          register,
+          section,
+        )
+      }
+
       role: Role = if sections[place].speed == limit.speed { :governs } else { :underlies }
       causes[place].push(Job { defect: index, role, tasks: tasks_for(defect) })
     }
@@ -190,10 +273,24 @@ fn causes_of(sections: [Limit], register: Register) -> List<List<Job>> {
 
 // The indexes of the open defects of each kind, in order of position.
 type Unrepaired { defects: [Defect], by_kind: Map<Text, List<Size>> }
+  claim lists_open(@by_kind, @defects, @defects.size)
+  claim every _, indexes in @by_kind { has_rising_windows(indexes, @defects) }
 
 fn Unrepaired.new(defects: [Defect]) -> Unrepaired {
+  proved require every first in defects {
+    every second in defects {
+      if first.kind == second.kind and first.at <= second.at {
+        first.window.from <= second.window.from and first.window.to <= second.window.to
+      }
+    }
+  }
+
+  claim result.defects == defects
+
   var by_kind = Map<Text, List<Size>>()
   for index, defect in defects {
+    invariant lists_open(by_kind, defects, index)
+
     if defect.status is :open { by_kind.get_or_insert(defect.kind, []).push(index) }
   }
 
@@ -203,9 +300,30 @@ fn Unrepaired.new(defects: [Defect]) -> Unrepaired {
 
 // Returns a repair for each other open defect that could be mistaken for one of the causes.
 fn Unrepaired.masking(self, causes: [Job]) -> List<Job> {
+  proved require every cause in causes { cause.defect < @defects.size }
+  claim are_masks(result, @defects, causes)
+
   var listed = Set.of(causes.map(job => job.defect)), jobs = List<Job>()
-  for cause in causes {
-    for index in @overlapping(@defects[cause.defect]) {
+  for done, cause in causes {
+    invariant every each: Size {
+      listed.has(each) == (has_job_for(causes, each) or has_job_for(jobs, each))
+    }
+
+    invariant jobs.all_distinct(job => job.defect)
+      and every job in jobs { is_mask(job, @defects, causes) }
+    invariant every earlier in causes[..done] { has_masks_of(earlier, @defects, causes, jobs) }
+
+    neighbors = @overlapping(@defects[cause.defect])
+    for place, index in neighbors {
+      invariant every each: Size {
+        listed.has(each) == (has_job_for(causes, each) or has_job_for(jobs, each))
+      }
+
+      invariant jobs.all_distinct(job => job.defect)
+        and every job in jobs { is_mask(job, @defects, causes) }
+      invariant every earlier in causes[..done] { has_masks_of(earlier, @defects, causes, jobs) }
+      invariant every earlier in neighbors[..place] { listed.has(earlier) }
+
       if listed.has(index) { continue }
 
       listed.add(index)
@@ -219,6 +337,9 @@ fn Unrepaired.masking(self, causes: [Job]) -> List<Job> {
 
 // One kind has one tolerance, so its windows are in the same order as its positions.
 fn Unrepaired.overlapping(self, defect: Defect) -> [Size] {
+  claim every index in result { index < @defects.size }
+  claim every index, other in @defects { result.has(index) == may_mask(other, defect) }
+
   indexes = @by_kind.get(defect.kind) else return []
   first = indexes.partition_point(index => @defects[index].window.to < defect.window.from)
   end = indexes.partition_point(index => @defects[index].window.from <= defect.window.to)
