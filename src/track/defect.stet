@@ -100,6 +100,8 @@ pub fn entry_for(run: Run, index: Size) -> Entry {
 
 internal fn Defect.new(policy: Policy, run: Run, index: Size) -> Defect {
   require index < run.findings.size
+  proved require policy.kinds.has(run.findings[index].kind), policy.line.has(run.findings[index].at)
+  claim never panics
   claim result.has_true_window(policy) and result.is_open_with(run, index)
 
   finding = run.findings[index]
@@ -282,7 +284,8 @@ pub spec fn Defect.is_regraded(self, was: Defect, policy: Policy, time: Moment) 
 // Raises the grade if it's now earned a higher one.
 internal fn Defect.regrade(edit self, policy: Policy, run: Run, is_clustered: Bool) {
   require not @is_cleared()
-  proved require @is_due_in_time(policy, run.time)
+  proved require @has_true_window(policy), @is_due_in_time(policy, run.time)
+  claim never panics
   claim @is_regraded(old self, policy, run.time) and @assessment.is_clustered == is_clustered
 
   kind = policy.kind(@kind)

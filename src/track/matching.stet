@@ -10,6 +10,11 @@ pub data Target { at: Meter, is_cleared: Bool }
 // What a set of pairs is judged by.
 data Score { pairs: Int = 0, reopened: Int = 0, meters_off: i128 = 0 }
 
+// It's of no more than `count` pairs, so its sums are far from overflowing.
+spec fn Score.has_at_most(self, count: Int) -> Bool {
+  0 <= @reopened <= @pairs <= count and 0 <= @meters_off <= count << 62
+}
+
 fn Score.with_pair(self, finding: Meter, target: Target) -> Score {
   Score {
     pairs: @pairs + 1,
@@ -47,6 +52,7 @@ spec fn ends_before(last_link: Size?, links: [Link], end: Int) -> Bool {
 // least. Both lists have to be in order of position.
 pub fn pair_up(findings: [Meter], targets: [Target], tolerance: Distance) -> List<Size?> {
   require findings.is_sorted(), targets.is_sorted_by(target => target.at)
+  claim never panics
   claim result.size == findings.size
   claim shares_none(result)
   claim every finding, paired in result {
@@ -61,6 +67,8 @@ pub fn pair_up(findings: [Meter], targets: [Target], tolerance: Distance) -> Lis
   for finding, at in findings {
     invariant every link in links { ends_before(link.previous, links, link.target) }
     invariant every count, chain in best { ends_before(chain.last_link, links, count) }
+    invariant every count, chain in best { chain.score.has_at_most(count) }
+    invariant every link in links { link.finding < findings.size }
 
     first = targets.partition_point(target => target.at < at - tolerance)
     end = targets.partition_point(target => target.at <= at + tolerance)
@@ -72,6 +80,8 @@ pub fn pair_up(findings: [Meter], targets: [Target], tolerance: Distance) -> Lis
       invariant every link in links { ends_before(link.previous, links, link.target) }
       invariant every count, chain in best { ends_before(chain.last_link, links, count) }
       invariant ends_before(without_either.last_link, links, target)
+      invariant every count, chain in best { chain.score.has_at_most(count) }
+      invariant without_either.score.has_at_most(target)
 
       score = without_either.score.with_pair(at, targets[target])
       previous = without_either.last_link

@@ -20,7 +20,7 @@ pub type Register {
   record_ids: Set<Text> = Set(),
   latest: Moment? = none,
 }
-  claim every defect in @defects { defect.has_true_window(@policy) }
+  claim have_true_windows(@defects, @policy)
   claim is_in_position_order(@by_position, @defects)
   // Each uncleared defect's band and escalations are the true ones.
   claim all_assessed(@defects, @policy)
@@ -31,9 +31,7 @@ pub type Register {
       and defect.is_due_in_time(@policy, time)
   }
   // No defect is graded below a size that's been found since it last cleared.
-  claim every defect in @defects {
-    every size in readings_in(defect.history) { defect.answers(size, @policy) }
-  }
+  claim all_answer_readings(@defects, @policy)
   // No finding is in two histories, or twice in one.
   claim every entry: Entry {
     times_found(@defects, entry) <= if @record_ids.has(entry.record) { 1 } else { 0 }
@@ -54,6 +52,10 @@ pub spec fn Register.has_added(self, earlier: Register, id: Text, time: Moment) 
   }
 }
 
+spec fn have_true_windows(defects: [Defect], policy: Policy) -> Bool {
+  every defect in defects { defect.has_true_window(policy) }
+}
+
 spec fn has_no_repeats(indexes: [Size]) -> Bool {
   every later in 0..indexes.size {
     every earlier in 0..later { indexes[earlier] != indexes[later] }
@@ -66,7 +68,7 @@ spec fn is_in_position_order(indexes: [Size], defects: [Defect]) -> Bool {
     and (every index in indexes { index < defects.size })
     and (every index in 0..defects.size { indexes.has(index) })
     and has_no_repeats(indexes)
-    and indexes.is_sorted_by(index => defects[index].at)
+    and indexes.sorted((a, b) => defects[a].at < defects[b].at)
 }
 
 spec fn uncleared_positions(defects: [Defect]) -> [Meter] {
@@ -79,6 +81,12 @@ spec fn all_assessed(defects: [Defect], policy: Policy) -> Bool {
       or (defect.is_assessed(policy)
         and defect.assessment.is_clustered
           == is_in_cluster(defect.at, uncleared_positions(defects), policy.cluster))
+  }
+}
+
+spec fn all_answer_readings(defects: [Defect], policy: Policy) -> Bool {
+  every defect in defects {
+    every size in readings_in(defect.history) { defect.answers(size, policy) }
   }
 }
 
@@ -203,6 +211,8 @@ spec fn has_mended(
 }
 
 pub fn Register.record_run(edit self, run: Run) {
+  claim never panics
+
   // A valid run is accepted, unless its id is taken or a later record is already in.
   claim succeeds
     == (is_valid_run(@policy, run)
@@ -275,11 +285,15 @@ pub fn Register.record_run(edit self, run: Run) {
       worse_is_due_no_later(@policy, defect.assessment.earns(@policy), 0, run.time, run.time)
     }
   }
+
+  proof grades_answer_readings(@defects, old @defects, @policy, run.time)
 }
 
 // A repair counts for each defect of its kind in its stretch. If there's none, it counts for the
 // nearest one within tolerance, since a crew's position differs from a train's.
 pub fn Register.record_repair(edit self, repair: Repair) {
+  claim never panics
+
   // A valid repair is accepted, unless its id is taken or a later record is already in.
   claim succeeds
     == (is_valid_repair(@policy, repair)
@@ -345,6 +359,8 @@ fn Register.admit(edit self, record: Name, time: Moment) {
 
 // Adds each finding to the defect that it matches, or to a new one.
 fn join_findings(edit defects: List<Defect>, policy: Policy, run: Run) {
+  proved require is_valid_run(policy, run), have_true_windows(defects, policy)
+  claim never panics
   claim has_joined(defects, old defects, run, run.findings.size)
   claim has_one_each(defects, old defects)
   claim keeps_readings(defects, old defects)
@@ -390,11 +406,13 @@ fn join_findings(edit defects: List<Defect>, policy: Policy, run: Run) {
 
 // Returns the index of each finding's defect, or none if it's new.
 fn match_findings(defects: [Defect], policy: Policy, run: Run) -> List<Size?> {
+  proved require is_valid_run(policy, run), have_true_windows(defects, policy)
+  claim never panics
   claim result.size == run.findings.size
   claim shares_none(result)
   claim every index, owner in result {
     if owner is some(known) {
-      known < defects.size and defects[known].kind == run.findings[index].kind
+      known < defects.size and defects[known].could_be(run.findings[index])
     }
   }
 
@@ -404,7 +422,7 @@ fn match_findings(defects: [Defect], policy: Policy, run: Run) -> List<Size?> {
     invariant every index, owner in owners {
       if owner is some(known) {
         known < defects.size
-          and defects[known].kind == run.findings[index].kind
+          and defects[known].could_be(run.findings[index])
           and not _rest.has(run.findings[index].kind)
       }
     }
@@ -426,6 +444,12 @@ fn match_findings(defects: [Defect], policy: Policy, run: Run) -> List<Size?> {
     pairs = matching.pair_up(positions, targets, kind.tolerance)
     prove every later in 0..known.size {
       every earlier in 0..later { known[earlier] != known[later] }
+    }
+
+    prove every finding, paired in pairs {
+      if paired is some(target) {
+        defects[known[target]].could_be(run.findings[found[finding]])
+      }
     }
 
     for finding, paired in pairs {
@@ -483,7 +507,9 @@ fn clear_repaired(edit defects: [Defect], run: Run) {
 // this run saw it.
 fn regrade(edit defects: [Defect], by_position: [Size], policy: Policy, run: Run) {
   proved require is_in_position_order(by_position, defects)
+  proved require have_true_windows(defects, policy)
   proved require every defect in defects { defect.is_due_in_time(policy, run.time) }
+  claim never panics
   claim all_assessed(defects, policy)
   claim all_regraded(defects, old defects, policy, run.time)
   claim has_same_findings(defects, old defects)
@@ -538,6 +564,7 @@ fn mend_nearest(
   tolerance: Distance,
 ) -> Bool {
   proved require is_in_position_order(by_position, defects)
+  claim never panics
   claim has_mended(defects, old defects, repair, tolerance)
   claim every index, was in old defects { defects[index].is_graded_as(was) }
   claim result == (old defects).any(was => was.is_in_reach_of(repair, tolerance))
@@ -582,6 +609,7 @@ fn indexes_in_reach(
   tolerance: Distance,
 ) -> List<Size> {
   proved require is_in_position_order(by_position, defects)
+  claim never panics
   claim has_no_repeats(result)
   claim every index in result { index < defects.size }
   claim every index, defect in defects {

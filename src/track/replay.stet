@@ -121,6 +121,8 @@ spec fn bear_out(records: [Record], defect: Defect, policy: Policy) -> Bool {
 }
 
 pub fn Records.replay(self, take policy: Policy) -> Register {
+  claim never panics
+
   // Valid records are accepted in whatever order they were filed, and none is left out.
   claim succeeds == @are_valid(old policy)
   claim if succeeds { identical(result.policy, old policy) }

@@ -78,3 +78,22 @@ proof fn mending_keeps_the_rest(
   claim has_same_findings(defects, earlier) and all_continue(defects, earlier)
   claim every index, was in earlier { defects[index].is_graded_as(was) }
 }
+
+// An earlier reading is answered since the grade hasn't fallen, and the latest since it's the band.
+proof fn grades_answer_readings(
+  defects: [Defect],
+  earlier: [Defect],
+  policy: Policy,
+  time: Moment,
+) {
+  require all_answer_readings(earlier, policy),
+    all_continue(defects, earlier),
+    keeps_readings(defects, earlier)
+  require all_assessed(defects, policy), has_earned_grades(defects, earlier, policy, time)
+  claim all_answer_readings(defects, policy)
+
+  prove every defect in defects { defect.is_cleared() or defect.answers(defect.size, policy) }
+  prove every index, was in earlier {
+    every size in readings_in(was.history) { defects[index].answers(size, policy) }
+  }
+}
