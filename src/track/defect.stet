@@ -116,7 +116,11 @@ internal fn Defect.new(policy: Policy, run: Run, index: Size) -> Defect {
   }
 }
 
-pub fn Defect.is_cleared(self) -> Bool { @status is :cleared(_) }
+pub fn Defect.is_cleared(self) -> Bool {
+  claim result == (@status is not :open | :repaired(_))
+
+  @status is :cleared(_)
+}
 
 pub spec fn Defect.times_found(self, finding: Entry) -> Int {
   if finding.event is :found(_, _, _) { @history.count(entry => entry == finding) } else { 0 }

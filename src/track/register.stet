@@ -110,32 +110,6 @@ spec fn has_earned_grades(
   }
 }
 
-spec fn all_regraded(defects: [Defect], earlier: [Defect], policy: Policy, time: Moment) -> Bool {
-  defects.size == earlier.size and every index, was in earlier {
-    if was.is_cleared() {
-      defects[index] == was
-    } else {
-      defects[index].is_regraded(was, policy, time)
-    }
-  }
-}
-
-// A defect that's new or has returned starts at the mildest grade, and the rest keep theirs.
-spec fn has_starting_grades(
-  defects: [Defect],
-  earlier: [Defect],
-  policy: Policy,
-  time: Moment,
-) -> Bool {
-  every index, defect in defects {
-    if earlier.get(index) is some(was) and (defect.is_cleared() or not was.is_cleared()) {
-      defect.grade == was.grade and defect.due == was.due
-    } else {
-      defect.grade == 0 and defect.due == policy.due_after(0, time)
-    }
-  }
-}
-
 spec fn all_continue(defects: [Defect], earlier: [Defect]) -> Bool {
   defects.size >= earlier.size and every index, was in earlier { defects[index].continues(was) }
 }
@@ -231,6 +205,8 @@ pub fn Register.record_run(edit self, run: Run) {
   // Two findings of one run are never the same defect.
   claim has_one_each(@defects, old @defects)
 
+  // Each defect gets just the grade and deadline that it earns, and keeps the readings that those
+  // rest on.
   claim if succeeds { has_earned_grades(@defects, old @defects, @policy, run.time) }
   claim keeps_readings(@defects, old @defects)
 
@@ -246,10 +222,10 @@ pub fn Register.record_run(edit self, run: Run) {
     }
   }
 
-  // A run reopens or clears a defect, and never marks one as repaired.
+  // A run reopens only a defect that it may have found, and never marks one as repaired.
   claim every index, was in old @defects {
     @defects[index].status == was.status
-      or @defects[index].status is :open
+      or (@defects[index].status is :open and run.findings.any(finding => was.could_be(finding)))
       or (was.is_cleared_by(run) and @defects[index].status == :cleared(run.time))
   }
 
@@ -442,10 +418,7 @@ fn match_findings(defects: [Defect], policy: Policy, run: Run) -> List<Size?> {
     positions = found.map(index => run.findings[index].at)
     targets = known.map(index => target_for(defects[index]))
     pairs = matching.pair_up(positions, targets, kind.tolerance)
-    prove every later in 0..known.size {
-      every earlier in 0..later { known[earlier] != known[later] }
-    }
-
+    prove has_no_repeats(known)
     prove every finding, paired in pairs {
       if paired is some(target) {
         defects[known[target]].could_be(run.findings[found[finding]])

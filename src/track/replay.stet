@@ -1,4 +1,6 @@
 // Builds a register from records that were filed in any order.
+part proofs/replay
+
 import json { Json }
 import ./defect { Defect, Entry, entry_for }
 import ./policy { Name, Policy }
@@ -12,18 +14,26 @@ pub data Records { runs: List<Run> = [], repairs: List<Repair> = [] }
 pub Records is Json
 
 pub fn Records.append(edit self, take other: Records) {
+  claim @runs == old @runs + (old other).runs and @repairs == old @repairs + (old other).repairs
+
   @runs.append(take other.runs)
   @repairs.append(take other.repairs)
 }
 
 // Returns the id of a record that's later than `time`, if there is one.
 pub fn Records.find_after(self, time: Moment) -> Name? {
+  claim (result is none)
+    == (@runs.all(run => run.time <= time) and @repairs.all(repair => repair.time <= time))
+
   if @runs.first_where(run => run.time > time) is some(run) { return run.id }
   if @repairs.first_where(repair => repair.time > time) is some(repair) { return repair.id }
   none
 }
 
 pub fn Records.drop_after(edit self, time: Moment) {
+  claim @runs == (old @runs).filter(run => run.time <= time)
+  claim @repairs == (old @repairs).filter(repair => repair.time <= time)
+
   @runs.retain(run => run.time <= time)
   @repairs.retain(repair => repair.time <= time)
 }
@@ -60,20 +70,6 @@ spec fn Record.id(self) -> Str {
   }
 }
 
-spec fn Record.time(self) -> Moment {
-  match self {
-    :run(run) => run.time
-    :repair(repair) => repair.time
-  }
-}
-
-spec fn Record.is_valid(self, policy: Policy) -> Bool {
-  match self {
-    :run(run) => is_valid_run(policy, run)
-    :repair(repair) => is_valid_repair(policy, repair)
-  }
-}
-
 // Each record is valid, and has an id of its own.
 pub spec fn Records.are_valid(self, policy: Policy) -> Bool {
   (every run in @runs { is_valid_run(policy, run) })
@@ -88,10 +84,6 @@ spec fn has_findings_of(defects: [Defect], run: Run) -> Bool {
       defect.could_be(finding) and defect.history.has(entry_for(run, index))
     }
   }
-}
-
-spec fn Record.has_finding(self, entry: Entry) -> Bool {
-  self is :run(run) and entry.is_among(run, run.findings.size)
 }
 
 // One of the records is a repair at this time, of the defect's kind and within tolerance of it.
@@ -145,6 +137,7 @@ pub fn Records.replay(self, take policy: Policy) -> Register {
     }
   }
 
+  // No defect is cleared without a repair, or by a run that skipped any of its window.
   claim if succeeds {
     every defect in result.defects { bear_out(@all_records(), defect, result.policy) }
   }
@@ -242,14 +235,4 @@ pub proof fn filing_order_is_ignored(filed: Records, shuffled: Records, policy: 
       shuffled.in_order(),
     )
   }
-}
-
-proof fn has_one_order(filed: [Record], shuffled: [Record], sorted: [Record], other: [Record]) {
-  require is_permutation(filed, shuffled), filed.all_distinct(record => record.id())
-  require is_permutation(sorted, filed), is_in_order(sorted)
-  require is_permutation(other, shuffled), is_in_order(other)
-  claim identical(sorted, other)
-
-  permutation_distinct(other, filed, record => record.id())
-  permutation_sorted(sorted, other, (a, b) => a.order() < b.order())
 }

@@ -185,6 +185,8 @@ spec fn holds_to(restrictions: [Restriction], meter: Int, speed: Int) -> Bool {
 // Returns the restrictions in order along the line.
 pub fn current(register: Register) -> List<Restriction> {
   claim never panics
+
+  // They're the slow parts of `allowed_speeds`, and each lists just the work that it needs.
   claim are_slow_sections(result, allowed_speeds(register), register.policy.line_speed)
 
   claim every restriction in result { has_its_work(restriction, register) }

@@ -17,7 +17,11 @@ pub Stretch is Shown {
   fn text(self) -> Text { "{@from} to {@to} m" }
 }
 
-pub fn Stretch.has(self, meter: Int) -> Bool { @from <= meter <= @to }
+pub fn Stretch.has(self, meter: Int) -> Bool {
+  claim result == not (meter < @from or meter > @to)
+
+  @from <= meter <= @to
+}
 
 pub fn Stretch.overlaps(self, other: Stretch) -> Bool { @from <= other.to and other.from <= @to }
 

@@ -97,3 +97,29 @@ proof fn grades_answer_readings(
     every size in readings_in(was.history) { defects[index].answers(size, policy) }
   }
 }
+
+// A defect that's new or has returned starts at the mildest grade, and the rest keep theirs.
+spec fn has_starting_grades(
+  defects: [Defect],
+  earlier: [Defect],
+  policy: Policy,
+  time: Moment,
+) -> Bool {
+  every index, defect in defects {
+    if earlier.get(index) is some(was) and (defect.is_cleared() or not was.is_cleared()) {
+      defect.grade == was.grade and defect.due == was.due
+    } else {
+      defect.grade == 0 and defect.due == policy.due_after(0, time)
+    }
+  }
+}
+
+spec fn all_regraded(defects: [Defect], earlier: [Defect], policy: Policy, time: Moment) -> Bool {
+  defects.size == earlier.size and every index, was in earlier {
+    if was.is_cleared() {
+      defects[index] == was
+    } else {
+      defects[index].is_regraded(was, policy, time)
+    }
+  }
+}
