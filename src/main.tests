@@ -121,6 +121,21 @@ test "a grade says when it's from a cluster, or higher than the latest run earns
   })
 }
 
+test "a neighbor that could spoil the measurement is listed with its repair alone" with scenarios {
+  with_tool(() => {
+    write_file("policy", policy_json.replace(`"count": 3`, `"count": 9`))
+    write_file("winter", winter_json.replace("18000", "15010"))
+    expected = """
+      14945 to 15055 m: 80 km/h
+        D3 crack at 15000 m is major, and sets this speed
+          measure 14995 to 15005 m clean
+        D5 crack at 15010 m is watch, and could spoil the measurement
+          repair by 2027-06-05T02:00:00Z
+      """
+    expect run_command("restrictions {example}").stdout.ends_with("{expected}\n")
+  })
+}
+
 test "a cleared defect has a history, and no work" with scenarios {
   with_tool(() => {
     november = "policy autumn --as-of 2026-11-30T00:00:00Z"
@@ -174,6 +189,12 @@ test "bad input gives a message and no report" with scenarios {
 
     write_file("future", winter_json.replace("2026", "2926"))
     expect run_command("speeds policy future") == failure(1, "R3: its time is in the future")
+
+    write_file("far", winter_json.replace("18000", "20001"))
+    expect run_command("speeds policy far") == failure(1, "R3: 20001 m isn't on the line")
+
+    write_file("dips", winter_json.replace("twist", "dip"))
+    expect run_command("speeds policy dips") == failure(1, "R3: the policy has no kind called dip")
 
     write_file("half", winter_json.replace("1198", "1198.5"))
     expect run_command("speeds policy half")

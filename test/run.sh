@@ -43,5 +43,11 @@ expect_text err 'the same id'
 expect_exit 2 "$PROGRAM" restrictions policy missing
 expect_text err 'no such file or folder'
 
+# A report that was cut short could be taken for a line with fewer restrictions.
+if [ -w /dev/full ]; then
+  expect_exit 3 sh -c '"$PROGRAM" restrictions policy records > /dev/full'
+  expect_text err 'the output is incomplete'
+fi
+
 expect_exit 0 "$PROGRAM" --help
 expect_text out usage

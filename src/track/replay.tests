@@ -1,3 +1,4 @@
+import ./records { Run }
 import ./refusal { Refusal }
 import ./samples { crack, day, repair_on, run_on, sample_policy }
 
@@ -15,6 +16,13 @@ test "records take effect in order of time" {
 test "a repair can be of what a run found at the same time" {
   records = Records { runs: [run_on(1, [crack(1000, 12)])], repairs: [repair_on(1, 990, 1010)] }
   expect records.replay(sample_policy()).defects[0].status == :repaired(day(1))
+}
+
+test "runs of the same time go in order of id" {
+  first = Run { ..run_on(1, [crack(1000, 1)]), id: "A" }
+  second = Run { ..run_on(1, [crack(1004, 1)]), id: "B" }
+  records = Records { runs: if each(true, false) { [first, second] } else { [second, first] } }
+  expect records.replay(sample_policy()).defects.map(each => Int(each.at)) == [1000]
 }
 
 test "dropping later records shows the line as it was" {
