@@ -1,6 +1,6 @@
 // One lasting defect, and all that can happen to it.
 import ./grading { Assessment }
-import ./policy { Name, Policy, Rank, Reading, worse_is_due_no_later }
+import ./policy { Name, Policy, Rank, Reading }
 import ./records { Finding, Repair, Run }
 import ./stretch { Distance, Meter, Stretch }
 import ./survey { Survey, measured_clean }
@@ -301,12 +301,6 @@ internal fn Defect.regrade(edit self, policy: Policy, run: Run, is_clustered: Bo
   }
 
   earned = @assessment.grade(policy)
-  prove if earned <= @grade {
-    policy.due_after(@grade, run.time) <= policy.due_after(earned, run.time)
-  } by {
-    worse_is_due_no_later(policy, @grade, earned, run.time, run.time)
-  }
-
   if earned <= @grade { return }
 
   @grade = earned

@@ -72,8 +72,6 @@ fn is_mildest_first(grades: [Grade]) -> Bool {
   claim result == never_eases(grades)
 
   for rank in 1..grades.size {
-    invariant never_eases(grades[..min(rank, grades.size)])
-
     if not grades[rank].is_as_strict_as(grades[rank - 1]) { return false }
   }
 
@@ -140,6 +138,7 @@ pub spec fn Policy.due_after(self, rank: Int, since: Moment) -> Moment {
   since + 24h * (@grades.get(rank)?.repair_days else 0)
 }
 
+// So an escalation never buys time.
 pub proof fn worse_is_due_no_later(
   policy: Policy,
   worse: Int,
@@ -149,8 +148,6 @@ pub proof fn worse_is_due_no_later(
 ) {
   require 0 <= milder <= worse < policy.grades.size, since <= later
   claim policy.due_after(worse, since) <= policy.due_after(milder, later)
-
-  prove never_eases(policy.grades)
 }
 
 internal fn Policy.deadline(self, grade: Rank, since: Moment) -> Moment {

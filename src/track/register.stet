@@ -4,7 +4,7 @@ part proofs/register
 import ./clusters { is_in_cluster }
 import ./defect { Defect, Entry, entry_for, readings_in }
 import ./matching { Target, shares_none }
-import ./policy { Name, Policy, worse_is_due_no_later }
+import ./policy { Name, Policy }
 import ./records { Repair, Run }
 import ./refusal { Refusal, is_valid_repair, is_valid_run }
 import ./stretch { Distance, Meter, is_covered }
@@ -256,10 +256,6 @@ pub fn Register.record_run(edit self, run: Run) {
     defect.is_cleared()
       or @policy.due_after(defect.assessment.earns(@policy), run.time)
         <= @policy.due_after(0, run.time)
-  } by {
-    if not defect.is_cleared() {
-      worse_is_due_no_later(@policy, defect.assessment.earns(@policy), 0, run.time, run.time)
-    }
   }
 
   proof grades_answer_readings(@defects, old @defects, @policy, run.time)

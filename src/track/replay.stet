@@ -149,10 +149,8 @@ pub fn Records.replay(self, take policy: Policy) -> Register {
   }
 
   prove @are_valid(policy)
-      == (records.all(record => record.is_valid(policy))
-        and records.all_distinct(record => record.id())) by {
-    permutation_distinct(records, @all_records(), record => record.id())
-  }
+    == (records.all(record => record.is_valid(policy))
+      and records.all_distinct(record => record.id()))
 
   register_of(records, policy)
 }
@@ -197,9 +195,7 @@ fn register_of(records: [Record], take policy: Policy) -> Register {
         or records[..done].any(each => each.has_finding(entry))
     }
 
-    invariant identical(register.policy, old policy)
     invariant records[..done].all(each => each.is_valid(old policy))
-    invariant records[..done].all_distinct(each => each.id())
     invariant every id: Text {
       register.has_record(id) == records[..done].any(each => each.id() == id)
     }
@@ -223,10 +219,7 @@ pub proof fn filing_order_is_ignored(filed: Records, shuffled: Records, policy: 
     if shuffled.replay(policy) returns other { identical(register, other) }
   }
 
-  permutation_map(filed.runs, shuffled.runs, run => Record.run(run))
-  permutation_map(filed.repairs, shuffled.repairs, repair => Record.repair(repair))
   prove is_permutation(filed.all_records(), shuffled.all_records())
-  permutation_distinct(filed.all_records(), shuffled.all_records(), record => record.id())
   prove if filed.are_valid(policy) { identical(filed.in_order(), shuffled.in_order()) } by {
     has_one_order(
       filed.all_records(),

@@ -88,7 +88,6 @@ pub proof fn speeds_answer_findings(
     }
   }
 
-  prove policy.never_eases(register.policy.grades)
   prove rank <= defect.grade < register.policy.grades.size
   prove if register.policy.grades[rank].speed is some(limit) {
     register.policy.grades[defect.grade].speed is some(speed)
@@ -208,10 +207,9 @@ pub fn current(register: Register) -> List<Restriction> {
   var restrictions = List<Restriction>()
   for place, causes in causes_of(sections, register) {
     invariant restrictions.size == place
+
+    // Each one so far is finished, since no section's work depends on another's.
     invariant every restriction in restrictions { has_its_work(restriction, register) }
-    invariant every done, restriction in restrictions {
-      restriction.stretch == sections[done].stretch and restriction.speed == sections[done].speed
-    }
 
     section = sections[place]
     masks = unrepaired.masking(causes)

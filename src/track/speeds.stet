@@ -65,6 +65,8 @@ pub fn profile(line: Stretch, line_speed: Speed, limits: [Limit]) -> List<Limit>
   while from <= line.to {
     // The line is finished up to `from`, and each limit that has begun is over or in force.
     invariant divides(sections, line.from, from - 1)
+
+    // Each section so far has its final speed.
     invariant every section in sections { is_lowest_throughout(section, line_speed, limits) }
     invariant every limit in in_force { limits.has(limit) and limit.stretch.from <= from }
     invariant every i in 0..next { ahead[i].stretch.to < from or in_force.has(ahead[i]) }

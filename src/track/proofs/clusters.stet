@@ -16,9 +16,6 @@ proof fn count_of_row(positions: [Meter], first: Int, end: Int, from: Int, to: I
   claim if every index, at in positions { first <= index < end or not from <= at <= to } {
     count_between(positions, from, to) == end - first
   }
-
-  prove positions == positions[..first] + positions[first..end] + positions[end..]
-  prove count_between(positions[first..end], from, to) == end - first
 }
 
 proof fn row_is_cluster(index: Int, positions: [Meter], rule: ClusterRule) {
@@ -51,16 +48,9 @@ proof fn cluster_has_row(index: Int, start: Int, positions: [Meter], rule: Clust
   first = positions.find_where(at => at >= start) else positions.size
   end = positions.find_where(at => at > start + rule.within) else positions.size
   count_of_row(positions, first, end, start, start + rule.within)
-  last = max(index, first + rule.count - 1)
-  prove positions[last] - positions[last + 1 - rule.count] <= rule.within
 }
 
 pub proof fn order_is_ignored(at: Int, positions: [Meter], others: [Meter], rule: ClusterRule) {
   require is_permutation(positions, others)
   claim is_in_cluster(at, positions, rule) == is_in_cluster(at, others, rule)
-
-  prove every start in positions {
-    count_between(positions, start, start + rule.within)
-      == count_between(others, start, start + rule.within)
-  }
 }

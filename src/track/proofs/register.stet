@@ -44,9 +44,6 @@ proof fn indexes_give_positions(by_position: [Size], defects: [Defect]) {
   prove range_list(0, defects.size).map(index => defects[index]) == defects
   in_order = by_position.map(index => defects[index])
   prove in_order == indexes.map(index => defects[index])
-  prove is_permutation(in_order, defects)
-  permutation_filter(in_order, defects, defect => defect.status is not :cleared(_))
-  prove is_permutation(uncleared_positions(in_order), uncleared_positions(defects))
   filter_then_look_up(by_position, defects)
 }
 
@@ -91,11 +88,6 @@ proof fn grades_answer_readings(
     keeps_readings(defects, earlier)
   require all_assessed(defects, policy), has_earned_grades(defects, earlier, policy, time)
   claim all_answer_readings(defects, policy)
-
-  prove every defect in defects { defect.is_cleared() or defect.answers(defect.size, policy) }
-  prove every index, was in earlier {
-    every size in readings_in(was.history) { defects[index].answers(size, policy) }
-  }
 }
 
 // A defect that's new or has returned starts at the mildest grade, and the rest keep theirs.

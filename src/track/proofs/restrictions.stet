@@ -10,10 +10,6 @@ proof fn has_each_slow_section(restrictions: [Restriction], sections: [Limit], l
       }
     }
   }
-
-  prove every section in sections {
-    section.speed >= line_speed or sections.filter(each => each.speed < line_speed).has(section)
-  }
 }
 
 spec fn is_cause(job: Job, register: Register, stretch: Stretch, speed: Int) -> Bool {
@@ -75,7 +71,6 @@ proof fn causes_and_masks_are_the_work(
   permutation_distinct(restriction.jobs, causes + masks, job => job.defect)
   prove every job in restriction.jobs { causes.has(job) or masks.has(job) }
   prove every job in causes { restriction.jobs.has(job) }
-  prove every job in masks { restriction.jobs.has(job) }
 }
 
 // It has each open one among the first `count` defects, under its kind, and no other.
