@@ -53,7 +53,8 @@ Repairs and work
   that has to be measured.
 
 Records
-- At the same time, runs come before repairs, and then records go in order of id.
+- At the same time, runs come before repairs, and then records go in order of id. That's for a replay,
+  which the command always does. Records that a caller adds one by one take effect as they're added.
 - A repeated id, an unknown kind or field, or a finding or repair that's off the line is refused, and
   the command then prints no report. A run may cover track beyond the line's ends.
 - The command refuses a record from the future, unless `--as-of` is given.

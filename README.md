@@ -77,22 +77,61 @@ To add records as they arrive, in order of time, call `register.record_run(run)`
 and `restrictions.allowed_speeds(register)` has the speeds.
 
 ## What's proved
-These hold for every call of the library that returns.
+These hold for every policy and all records, taking Stet's standard library as given.
+
+Speeds and restrictions
 - Every meter of the line gets one speed. It's the lowest of the line speed and the speeds of the
   uncleared defects that reach it.
-- A run that skipped any meter of a defect's window doesn't clear it.
+- Until a defect clears, no meter of its window is faster than any of its findings' sizes allows.
+  If it has returned, that counts the findings since then.
+- The restrictions are just the stretches that are below the line speed, in order, with those speeds.
+- A restriction's work has each defect that slows it, with its role, its repair and deadline if it's
+  open, and its window to measure. It has the repair of each other open defect that could spoil
+  one of those measurements, and nothing else.
+
+Findings
+- Each finding goes into exactly one defect's history, and stays there. That holds for one run, and
+  for all the records of a replay. The histories have no other findings.
+- That defect is of its kind and within tolerance. After the run it's open, with that size.
+- Two findings of one run are never the same defect.
+
+Grades and deadlines
+- After a run, an uncleared defect has earned the band of its latest size, and one more grade each
+  for growing, clustered and recurring, as far as the worst. Those three are true of its history and
+  of where the uncleared defects are.
+- One that's new or has returned after clearing gets just that grade, and that grade's days from the
+  run. Any other keeps its old grade or deadline where that's stricter.
+- Until a defect clears, its grade never falls and its deadline never moves later.
+
+Repairs and clearing
+- A repair counts for every uncleared defect of its kind in its stretch, or else for the nearest
+  within tolerance. It changes no other, and is listed as unmatched just when there's none.
 - An accepted run clears a defect exactly when that was repaired earlier, and the run measured its
   kind over its whole window and found none. A repair alone clears nothing.
-- Each finding of an accepted run goes into exactly one defect's history, and stays there. That
-  defect is of its kind, is within tolerance, and is open after the run.
-- Until a defect clears, its grade never falls and its deadline never moves later.
-- A record that's refused changes nothing.
+- A run that skipped any meter of a defect's window doesn't clear it.
+- After a replay, each cleared defect has a repair and a later clean run among the records.
+
+Records
+- A record is accepted exactly when its kinds are known, its findings or its repaired stretch are on
+  the line, its id is new, and no later record is in. One that's refused changes nothing.
+- A replay accepts its records exactly when they're valid and their ids differ. It leaves none out,
+  and gives the same register in whatever order they were filed.
+- Recording, replaying, and working out the speeds and restrictions never panic.
 
 ## What's only tested
-- That the defect chosen for a finding is the best match, against a search of every pairing.
-- Which grade and deadline a defect gets, and which defects a repair counts for, against a slow model.
-- That doing a restriction's work lifts it, and that the order of filing doesn't matter.
-- Which records are refused, reading the files, and the text of the reports.
-- That nothing panics. A million findings and 25,000 repairs take about a second and 220 MB.
+- **Which defect a finding goes to.** The proofs would allow any that's in tolerance, or a new one
+  each time, and then nothing would grow or return. That the match is the best one, and that a
+  cleared defect is forgotten after `recurrence_days`, are tested against a search of every
+  pairing, on random policies and crowded runs.
+- **That doing a restriction's work lifts it.** What's listed is proved, and so is what each repair
+  and run does, but not the whole sequence. It's tested with a check run that finds nothing, and with
+  one that finds every other open defect. Such a finding can restrict the stretch anew (see NOTES.md).
+- The order of records that have the same time, the order of a restriction's jobs, the reason that's
+  given for a refusal, and a history's entries for grades, repairs and clean measurements.
+- The command: reading the files, `--as-of`, the text of the reports, and its exit codes.
+- Time and memory. A million findings and 25,000 repairs take about a second and 220 MB.
 
-That a worse grade never allows more speed or more days is checked whenever a policy is made.
+## What's checked at run time
+Whenever a policy is made, it's checked that a worse grade never allows more speed or more days, and
+that its bands name its grades and rise with them. The proofs of speeds and deadlines rely on the
+first.

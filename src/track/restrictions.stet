@@ -8,7 +8,7 @@ import ./speeds { Limit }
 import ./stretch { Meter, Stretch }
 
 // A stretch with one speed, which is below the line speed. Once all of its jobs are done, it's back
-// at the line speed.
+// at the line speed, unless the run that measured it has raised another defect's grade.
 pub data Restriction { stretch: Stretch, speed: Speed, jobs: List<Job> }
 
 pub data Job {
