@@ -8,7 +8,7 @@ import ./records { Finding, Repair, Run }
 import ./register { Register }
 import ./replay { Records }
 import ./restrictions
-import ./samples { day, span }
+import ./samples { crack, day, run_on, sample_policy, span }
 import ./stretch { Stretch }
 
 fn rules_of(policy: Policy, kind: Str) -> Kind {
@@ -67,6 +67,11 @@ fn Fault.added_to(self, cost: Cost, finding: Finding) -> Cost {
   (cost.0 - 1, cost.1 + if @cleared is none { 0 } else { 1 }, cost.2 + (finding.at - @at).abs())
 }
 
+fn Fault.change_to(self, finding: Finding) -> Int {
+  last_measured = if @cleared is none { @sizes[@sizes.size - 1].units } else { 0 }
+  (finding.size.units - last_measured).abs()
+}
+
 // Gives each fault in turn any finding that's left, or none. It knows nothing of their order along
 // the line, and keeps the least cost for each set of findings, which has a bit for each.
 fn least_cost(faults: [Fault], policy: Policy, run: Run) -> Cost {
@@ -89,13 +94,35 @@ fn least_cost(faults: [Fault], policy: Policy, run: Run) -> Cost {
   costs.values().min() else panic("it began with one")
 }
 
-fn expect_best_match(faults: [Fault], policy: Policy, run: Run, owners: [Int]) {
-  var cost: Cost = (run.findings.size, 0, 0)
-  for index, owner in owners {
-    if faults.get(owner) is some(fault) { cost = fault.added_to(cost, run.findings[index]) }
+// Returns a match's cost and its total change in size, or none if a finding doesn't fit its fault.
+fn judge(faults: [Fault], policy: Policy, run: Run, owners: [Int]) -> (Cost, Int)? {
+  var cost: Cost = (run.findings.size, 0, 0), change = 0
+  for index, finding in run.findings {
+    fault = faults.get(owners[index]) else continue
+    if not fault.fits(policy, finding, run.time) { return none }
+
+    cost = fault.added_to(cost, finding)
+    change += fault.change_to(finding)
   }
 
-  expect cost == least_cost(faults, policy, run)
+  (cost, change)
+}
+
+fn expect_best_match(faults: [Fault], policy: Policy, run: Run, owners: [Int]) {
+  chosen = judge(faults, policy, run, owners) else panic("a finding doesn't fit its defect")
+  expect chosen.0 == least_cost(faults, policy, run)
+
+  // Where that's tied, no finding would fit better by size if it traded for another fault.
+  for index, finding in run.findings {
+    for other, fault in faults {
+      if not fault.fits(policy, finding, run.time) { continue }
+
+      var traded = copy owners
+      if owners.find(other) is some(rival) { traded[rival] = owners[index] }
+      traded[index] = other
+      if judge(faults, policy, run, traded) is some(judged) { expect chosen <= judged }
+    }
+  }
 }
 
 fn model_findings(edit faults: List<Fault>, policy: Policy, run: Run, owners: [Int]) {
@@ -235,6 +262,30 @@ test "defects, grades, deadlines and speeds agree with the model" (seed: u64) {
     expect_same_defects(register, faults)
     expect_same_restrictions(register, faults)
   }
+}
+
+type Offset = Int where 0 <= it <= 5
+data Crack { offset: Offset, size: Reading, is_missed: Bool }
+type Spot = List<Crack> where it.size <= 8
+
+fn expect_no_change(first: [Finding], second: [Finding]) {
+  var register = Register(sample_policy())
+  register.record_run(run_on(1, first))
+  register.record_run(run_on(2, second))
+  expect register.defects.map(defect => defect.size) == first.map(finding => finding.size)
+}
+
+test "faults that haven't changed keep their sizes, where distance can't tell them apart" (
+  spot: Spot,
+) {
+  seen = spot.filter(fault => not fault.is_missed)
+  together = spot.map(fault => crack(1002, fault.size))
+  apart = spot.map(fault => crack(1000 + fault.offset, fault.size))
+  seen_apart = seen.map(fault => crack(1000 + fault.offset, fault.size))
+
+  expect_no_change(together, seen_apart)
+  expect_no_change(apart, seen_apart)
+  expect_no_change(apart, together)
 }
 
 // Records a restriction's repairs, and returns a run that measures only what it asks for.
