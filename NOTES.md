@@ -31,6 +31,8 @@ Matching
 - Two findings of one run are never the same defect, however close they are.
 - A run's findings are matched together: as many as possible, then reopening as few cleared defects
   as possible, then by the least total distance.
+- Sizes settle what's still tied. Findings go to the defects whose latest sizes are closest, with a
+  cleared defect's taken as 0, so that no finding would fit better by trading for another defect.
 - A finding below every band is still a defect, of the mildest grade.
 - A finding counts even if it's outside what its run covered or measures.
 - Defects are numbered in the order that they were found, so filing an earlier run late renumbers them.

@@ -3,9 +3,9 @@ part proofs/register
 
 import ./clusters { is_in_cluster }
 import ./defect { Defect, Entry, entry_for, readings_in }
-import ./matching { Target, shares_none }
+import ./matching { Sighting, Target, shares_none }
 import ./policy { Name, Policy }
-import ./records { Repair, Run }
+import ./records { Finding, Repair, Run }
 import ./refusal { Refusal, is_valid_repair, is_valid_run }
 import ./stretch { Distance, Meter, is_covered }
 import ./survey { Survey }
@@ -407,13 +407,13 @@ fn match_findings(defects: [Defect], policy: Policy, run: Run) -> List<Size?> {
       defect => defect.kind == name and defect.may_be_found(policy, run.time),
     )
 
-    // Sizes settle ties, or two faults on one meter could swap readings and seem to have grown.
+    // Ordering each meter by size makes the match the same however a run lists its findings.
     found.sort_by(index => (run.findings[index].at, run.findings[index].size))
     known.sort_by(index => (defects[index].at, defects[index].size))
 
-    positions = found.map(index => run.findings[index].at)
+    sightings = found.map(index => sighting_of(run.findings[index]))
     targets = known.map(index => target_for(defects[index]))
-    pairs = matching.pair_up(positions, targets, kind.tolerance)
+    pairs = matching.pair_up(sightings, targets, kind.tolerance)
     prove has_no_repeats(known)
     prove every finding, paired in pairs {
       if paired is some(target) {
@@ -434,8 +434,12 @@ fn match_findings(defects: [Defect], policy: Policy, run: Run) -> List<Size?> {
   owners
 }
 
+fn sighting_of(finding: Finding) -> Sighting { Sighting { at: finding.at, size: finding.size } }
+
+// A cleared defect was last measured clean, so its old size says nothing of a finding.
 fn target_for(defect: Defect) -> Target {
-  Target { at: defect.at, is_cleared: defect.is_cleared() }
+  is_cleared = defect.is_cleared()
+  Target { at: defect.at, size: if is_cleared { 0 } else { defect.size }, is_cleared }
 }
 
 fn index_new_defects(edit by_position: List<Size>, defects: [Defect]) {
