@@ -32,6 +32,10 @@ def run(hour, faults, covered):
             "findings": findings}
 
 
+def repair(hour, stretch):
+    return {"id": f"W{hour}", "time": time_at(hour), "kind": "dip", "stretch": stretch}
+
+
 def stretch_of(faults):
     return {"from": faults[0] * SPACING - 10, "to": faults[-1] * SPACING + 10}
 
@@ -41,6 +45,28 @@ def short_runs():
     parts = [range(first, first + 100) for first in range(0, FAULTS, 100)]
     runs = [run(hour, part, [stretch_of(part)]) for hour, part in enumerate(parts * 20)]
     return {"runs": runs}, FAULTS
+
+
+def scattered_findings():
+    runs = [run(hour, range(hour % 500, FAULTS, 500), [LINE]) for hour in range(5000)]
+    return {"runs": runs}, FAULTS
+
+
+def defects_that_come_and_go():
+    parts = [range(first, first + 10) for first in reversed(range(0, FAULTS, 10))]
+    runs, repairs = [], []
+    for number, part in enumerate(parts):
+        covered = [stretch_of(part)]
+        runs += [run(3 * number, part, covered), run(3 * number + 2, [], covered)]
+        repairs.append(repair(3 * number + 1, stretch_of(part)))
+
+    return {"runs": runs, "repairs": repairs}, 0
+
+
+def coverage_in_pieces():
+    pieces = [{"from": at, "to": at + 9} for at in range(0, LINE["to"], 10)]
+    runs = [run(0, range(FAULTS), [LINE]), run(2, [], pieces)]
+    return {"runs": runs, "repairs": [repair(1, LINE)]}, 0
 
 
 def seconds_used():
@@ -72,5 +98,6 @@ def passes(shape):
     return result.returncode == 0 and listed == uncleared
 
 
-results = [passes(shape) for shape in [short_runs]]
+shapes = [short_runs, scattered_findings, defects_that_come_and_go, coverage_in_pieces]
+results = [passes(shape) for shape in shapes]
 sys.exit(0 if all(results) else 1)
