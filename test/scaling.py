@@ -11,7 +11,7 @@ from datetime import datetime, timedelta
 
 FAULTS = 50_000
 SPACING = 40
-LINE = {"from": 0, "to": FAULTS * SPACING}
+LINE = {"from": -10, "to": FAULTS * SPACING}
 TIMES_READING = 20
 
 POLICY = {
@@ -64,7 +64,7 @@ def defects_that_come_and_go():
 
 
 def coverage_in_pieces():
-    pieces = [{"from": at, "to": at + 9} for at in range(0, LINE["to"], 10)]
+    pieces = [{"from": at, "to": at + 9} for at in range(LINE["from"], LINE["to"], 10)]
     runs = [run(0, range(FAULTS), [LINE]), run(2, [], pieces)]
     return {"runs": runs, "repairs": [repair(1, LINE)]}, 0
 

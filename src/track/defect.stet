@@ -260,14 +260,30 @@ pub spec fn Defect.is_cleared_by(self, run: Run) -> Bool {
   @status is :repaired(time) and time < run.time and measured_clean(run, @kind, @window)
 }
 
-internal fn Defect.clear_if_clean(edit self, survey: Survey) {
-  claim @is_cleared() == ((old self).is_cleared() or (old self).is_cleared_by(survey.run))
+internal fn Defect.is_clean_in(self, survey: Survey) -> Bool {
+  claim result == @is_cleared_by(survey.run)
 
-  run = survey.run
-  if @status is :repaired(time) and time < run.time and survey.is_clean(@kind, @window) {
-    @status = :cleared(run.time)
-    @history.push(Entry { time: run.time, record: run.id, event: :cleared })
-  }
+  @status is :repaired(time) and time < survey.run.time and survey.is_clean(@kind, @window)
+}
+
+// This run has cleared it, and it's otherwise as it was.
+pub spec fn Defect.is_closed(self, was: Defect, run: Run) -> Bool {
+  opaque
+
+  @status == :cleared(run.time)
+    and @grade == was.grade
+    and @due == was.due
+    and @continues(was)
+    and @finding_count() == was.finding_count()
+    and every entry: Entry { @times_found(entry) == was.times_found(entry) }
+}
+
+internal fn Defect.clear(edit self, run: Run) {
+  proved require @is_cleared_by(run)
+  claim @is_closed(old self, run)
+
+  @status = :cleared(run.time)
+  @history.push(Entry { time: run.time, record: run.id, event: :cleared })
 }
 
 // It's been assessed and graded at this time, and is otherwise as it was.
@@ -283,6 +299,16 @@ pub spec fn Defect.is_regraded(self, was: Defect, policy: Policy, time: Moment) 
     and @size == was.size
     and @finding_count() == was.finding_count()
     and every entry: Entry { @times_found(entry) == was.times_found(entry) }
+}
+
+// Its assessment is true, and its grade is as bad as that earns.
+pub spec fn Defect.is_up_to_date(self, policy: Policy) -> Bool {
+  @is_assessed(policy) and @grade >= @assessment.earns(policy)
+}
+
+pub proof fn needs_no_regrading(defect: Defect, policy: Policy, time: Moment) {
+  require defect.is_up_to_date(policy), defect.is_due_in_time(policy, time)
+  claim defect.is_regraded(defect, policy, time)
 }
 
 // Raises the grade if it's now earned a higher one.

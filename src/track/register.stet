@@ -1,13 +1,14 @@
 // Keeps every defect of a line, and updates them as records arrive in order of time.
 part proofs/register
 
-import ./clusters { is_in_cluster }
-import ./defect { Defect, Entry, entry_for, readings_in }
+import ./area { Area }
+import ./clusters { is_in_cluster, neighbors }
+import ./defect { Defect, Entry, entry_for, needs_no_regrading, readings_in }
 import ./matching { Sighting, Target, shares_none }
-import ./policy { Name, Policy }
+import ./policy { ClusterRule, Name, Policy }
 import ./records { Finding, Repair, Run }
 import ./refusal { Refusal, is_valid_repair, is_valid_run }
-import ./stretch { Distance, Meter, is_covered }
+import ./stretch { Distance, Meter, Stretch, is_covered }
 import ./survey { Survey }
 
 pub type Register {
@@ -17,11 +18,13 @@ pub type Register {
   // The repairs that had no defect to mend. They may have a wrong place, kind or time.
   pub readonly unmatched_repairs: List<Repair> = [],
   by_position: List<Size> = [],  // The index of every defect, in order along the line.
+  repaired: Set<Size> = Set(),   // The indexes of those that are waiting for a clean measurement.
   record_ids: Set<Text> = Set(),
   latest: Moment? = none,
 }
   claim have_true_windows(@defects, @policy)
   claim is_in_position_order(@by_position, @defects)
+  claim has_every_repaired(@repaired, @defects)
   // Each uncleared defect's band and escalations are the true ones.
   claim all_assessed(@defects, @policy)
   // None is graded below what those earn, or has longer than its grade allows from the last record.
@@ -69,6 +72,12 @@ spec fn is_in_position_order(indexes: [Size], defects: [Defect]) -> Bool {
     and (every index in 0..defects.size { indexes.has(index) })
     and has_no_repeats(indexes)
     and indexes.sorted((a, b) => defects[a].at < defects[b].at)
+}
+
+spec fn has_every_repaired(indexes: Set<Size>, defects: [Defect]) -> Bool {
+  (every index in indexes { index < defects.size }) and every index, defect in defects {
+    if defect.status is :repaired(_) { indexes.has(index) }
+  }
 }
 
 spec fn uncleared_positions(defects: [Defect]) -> [Meter] {
@@ -245,13 +254,17 @@ pub fn Register.record_run(edit self, run: Run) {
   }
 
   @admit(run.id, run.time)
-  join_findings(edit @defects, @policy, run)
+  found = join_findings(edit @defects, @by_position, @policy, run)
   index_new_defects(edit @by_position, @defects)
-  clear_repaired(edit @defects, run)
+  cleared = clear_repaired(edit @defects, edit @repaired, run)
   prove all_continue(@defects, old @defects)  // The proof is slow without this.
   prove has_starting_grades(@defects, old @defects, @policy, run.time)
   prove every defect in @defects { defect.is_due_in_time(@policy, run.time) }
-  regrade(edit @defects, @by_position, @policy, run)
+  changed = found + cleared
+  prove every index in changed { index < @defects.size }
+  changes = changed.map(index => @defects[index].at)
+  proof the_rest_are_settled(changed, changes, @defects, old @defects, @policy)
+  regrade(edit @defects, @by_position, changes, @policy, run)
   prove every defect in @defects {
     defect.is_cleared()
       or @policy.due_after(defect.assessment.earns(@policy), run.time)
@@ -314,7 +327,7 @@ pub fn Register.record_repair(edit self, repair: Repair) {
 
   @admit(repair.id, repair.time)
   tolerance = @policy.kind(repair.kind).tolerance
-  if not mend_nearest(edit @defects, @by_position, repair, tolerance) {
+  if not mend_nearest(edit @defects, edit @repaired, @by_position, repair, tolerance) {
     @unmatched_repairs.push(repair)
   }
 
@@ -329,10 +342,17 @@ fn Register.admit(edit self, record: Name, time: Moment) {
   @latest = time
 }
 
-// Adds each finding to the defect that it matches, or to a new one.
-fn join_findings(edit defects: List<Defect>, policy: Policy, run: Run) {
+// Adds each finding to the defect that it matches, or to a new one, and returns their indexes.
+fn join_findings(
+  edit defects: List<Defect>,
+  by_position: [Size],
+  policy: Policy,
+  run: Run,
+) -> List<Size> {
   proved require is_valid_run(policy, run), have_true_windows(defects, policy)
+  proved require is_in_position_order(by_position, defects)
   claim never panics
+  claim differ_only_at(result, defects, old defects)
   claim has_joined(defects, old defects, run, run.findings.size)
   claim has_one_each(defects, old defects)
   claim keeps_readings(defects, old defects)
@@ -348,8 +368,10 @@ fn join_findings(edit defects: List<Defect>, policy: Policy, run: Run) {
     defects[index].status is :open and defects[index].has_true_window(policy)
   }
 
-  owners = match_findings(defects, policy, run)
+  owners = match_findings(defects, by_position, policy, run)
+  var found = List<Size>()
   for index, owner in owners {
+    invariant differ_only_at(found, defects, old defects)
     invariant has_one_each(defects, old defects)
     invariant keeps_readings(defects, old defects)
     invariant has_starting_grades(defects, old defects, policy, run.time)
@@ -368,17 +390,21 @@ fn join_findings(edit defects: List<Defect>, policy: Policy, run: Run) {
       }
     }
 
+    found.push(owner else defects.size)
     if owner is some(known) {
       defects[known].add_finding(policy, run, index)
     } else {
       defects.push(Defect(policy, run, index))
     }
   }
+
+  found
 }
 
 // Returns the index of each finding's defect, or none if it's new.
-fn match_findings(defects: [Defect], policy: Policy, run: Run) -> List<Size?> {
+fn match_findings(defects: [Defect], by_position: [Size], policy: Policy, run: Run) -> List<Size?> {
   proved require is_valid_run(policy, run), have_true_windows(defects, policy)
+  proved require is_in_position_order(by_position, defects)
   claim never panics
   claim result.size == run.findings.size
   claim shares_none(result)
@@ -402,10 +428,11 @@ fn match_findings(defects: [Defect], policy: Policy, run: Run) -> List<Size?> {
     var found = indexes_where(run.findings, finding => finding.kind == name)
     if found.is_empty() { continue }
 
-    var known = indexes_where(
-      defects,
-      defect => defect.kind == name and defect.may_be_found(policy, run.time),
-    )
+    reach = Area.around(found.map(index => run.findings[index].at), kind.tolerance)
+    var known = indexes_in(reach, defects, by_position)
+    known.retain(index => {
+      defects[index].kind == name and defects[index].may_be_found(policy, run.time)
+    })
 
     // Ordering each meter by size makes the match the same however a run lists its findings.
     found.sort_by(index => (run.findings[index].at, run.findings[index].size))
@@ -442,24 +469,96 @@ fn target_for(defect: Defect) -> Target {
   Target { at: defect.at, size: if is_cleared { 0 } else { defect.size }, is_cleared }
 }
 
-fn index_new_defects(edit by_position: List<Size>, defects: [Defect]) {
-  proved require by_position.size <= defects.size
-  proved require is_permutation(
-    by_position.map(index => Int(index)),
-    range_list(0, by_position.size),
-  )
-  claim is_in_position_order(by_position, defects)
+// Returns the indexes of the defects in an area, in order along the line. A run finds its defects
+// this way, and never visits them all, since a register may hold many years of them.
+fn indexes_in(area: Area, defects: [Defect], by_position: [Size]) -> List<Size> {
+  proved require is_in_position_order(by_position, defects)
+  claim never panics
+  claim result == by_position.filter(index => area.has(defects[index].at))
+  claim has_no_repeats(result)
+  claim every index, defect in defects { result.has(index) == area.has(defect.at) }
 
-  for index in by_position.size..defects.size {
-    invariant is_permutation(by_position.map(each => Int(each)), range_list(0, index))
+  var indexes = List<Size>(), next = 0
+  for done, part in area.parts {
+    invariant indexes == by_position[..next].filter(index => area.has(defects[index].at))
+    invariant every place in next..by_position.size {
+      every earlier in area.parts[..done] { earlier.to < defects[by_position[place]].at }
+    }
 
-    by_position.push(index)
+    next += by_position[next..].partition_point(index => defects[index].at < part.from)
+    while next < by_position.size and defects[by_position[next]].at <= part.to {
+      invariant indexes == by_position[..next].filter(index => area.has(defects[index].at))
+      invariant every place in next..by_position.size {
+        part.from <= defects[by_position[place]].at
+      }
+
+      indexes.push(by_position[next])
+      next += 1
+    }
   }
 
-  by_position.sort_by(index => defects[index].at)
+  indexes
 }
 
-fn clear_repaired(edit defects: [Defect], run: Run) {
+fn index_new_defects(edit by_position: List<Size>, defects: [Defect]) {
+  proved require by_position.size <= defects.size
+  proved require is_in_position_order(by_position, defects[..by_position.size])
+  claim never panics
+  claim is_in_position_order(by_position, defects)
+
+  if by_position.size == defects.size { return }
+
+  var new = List<Size>()
+  for index in by_position.size..defects.size {
+    invariant is_permutation((by_position + new).map(each => Int(each)), range_list(0, index))
+    invariant every each in new { each < defects.size }
+
+    new.push(index)
+  }
+
+  spec all = by_position + new
+  new.sort_by(index => defects[index].at)
+  by_position = merge(by_position, new, defects)
+  prove is_permutation(by_position, all)
+  proof permutation_map(by_position, all, each => Int(each))
+}
+
+spec fn are_along_the_line(indexes: [Size], defects: [Defect]) -> Bool {
+  (every index in indexes { index < defects.size })
+    and indexes.sorted((a, b) => defects[a].at < defects[b].at)
+}
+
+// It only searches the longer list and copies it in blocks, which is far quicker than a sort.
+fn merge(many: [Size], few: [Size], defects: [Defect]) -> List<Size> {
+  proved require are_along_the_line(many, defects), are_along_the_line(few, defects)
+  claim never panics
+  claim is_permutation(result, many + few) and are_along_the_line(result, defects)
+
+  var merged = List<Size>(), next = 0
+  for done, index in few {
+    invariant next <= many.size and is_permutation(merged, many[..next] + few[..done])
+    invariant are_along_the_line(merged, defects)
+    invariant every placed in merged {
+      (every place in next..many.size { defects[placed].at <= defects[many[place]].at })
+        and every place in done..few.size { defects[placed].at <= defects[few[place]].at }
+    }
+
+    end = next + many[next..].partition_point(other => defects[other].at <= defects[index].at)
+    merged.extend(many[next..end])
+    merged.push(index)
+    next = end
+  }
+
+  merged.extend(many[next..])
+  merged
+}
+
+// Returns the indexes of the defects that it cleared.
+fn clear_repaired(edit defects: [Defect], edit repaired: Set<Size>, run: Run) -> List<Size> {
+  proved require has_every_repaired(repaired, defects)
+  claim never panics
+  claim has_every_repaired(repaired, defects)
+  claim differ_only_at(result, defects, old defects)
   claim has_same_findings(defects, old defects)
   claim all_continue(defects, old defects)
   claim every index, was in old defects { defects[index].finding_count() == was.finding_count() }
@@ -473,15 +572,38 @@ fn clear_repaired(edit defects: [Defect], run: Run) {
   }
 
   survey = Survey(run)
-  for edit defect in defects { defect.clear_if_clean(survey) }
+  cleared = repaired.keys().filter(index => defects[index].is_clean_in(survey))
+  prove every index, defect in defects { cleared.has(index) == defect.is_cleared_by(run) }
+  for done, index in cleared {
+    invariant every each, was in old defects {
+      if cleared[..done].has(each) {
+        defects[each].is_closed(was, run)
+      } else {
+        defects[each] == was
+      }
+    }
+
+    defects[index].clear(run)
+  }
+
+  repaired.retain(index => defects[index].status is :repaired(_))
+  cleared
 }
 
+// Grades the defects whose grades could have changed, given where a run has found or cleared one.
 // Every defect that hasn't cleared counts toward a cluster, whatever its kind, and whether or not
 // this run saw it.
-fn regrade(edit defects: [Defect], by_position: [Size], policy: Policy, run: Run) {
+fn regrade(
+  edit defects: [Defect],
+  by_position: [Size],
+  changes: [Meter],
+  policy: Policy,
+  run: Run,
+) {
   proved require is_in_position_order(by_position, defects)
   proved require have_true_windows(defects, policy)
   proved require every defect in defects { defect.is_due_in_time(policy, run.time) }
+  proved require is_settled_beyond(changes, defects, policy)
   claim never panics
   claim all_assessed(defects, policy)
   claim all_regraded(defects, old defects, policy, run.time)
@@ -489,29 +611,42 @@ fn regrade(edit defects: [Defect], by_position: [Size], policy: Policy, run: Run
   claim all_continue(defects, old defects)
   claim every index, was in old defects { defects[index].status == was.status }
 
-  standing = by_position.filter(index => not defects[index].is_cleared())
-  positions = standing.map(index => defects[index].at)
-  prove is_permutation(positions, uncleared_positions(defects)) by {
-    indexes_give_positions(by_position, defects)
+  // A change can make or break a cluster for its neighbors, which depends on their neighbors too.
+  affected = Area.around(changes, policy.cluster.within)
+  context = Area.around(changes, 2 * policy.cluster.within)
+  standing =
+    indexes_in(context, defects, by_position).filter(index => not defects[index].is_cleared())
+  prove has_no_repeats(standing)
+  prove every index, defect in defects {
+    standing.has(index) == (not defect.is_cleared() and context.has(defect.at))
   }
 
+  prove every defect in defects {
+    if affected.has(defect.at) { context.has(defect.at) }
+  }
+
+  positions = standing.map(index => defects[index].at)
   is_clustered = clusters.mark(positions, policy.cluster)
   prove every place, index in standing {
-    is_clustered[place]
-      == is_in_cluster(defects[index].at, uncleared_positions(defects), policy.cluster)
+    if affected.has(defects[index].at) {
+      is_clustered[place]
+        == is_in_cluster(defects[index].at, uncleared_positions(defects), policy.cluster)
+    }
   } by {
-    clusters.order_is_ignored(
-      defects[index].at,
-      positions,
-      uncleared_positions(defects),
-      policy.cluster,
-    )
+    area_shows_cluster(defects[index].at, context, positions, by_position, defects, policy.cluster)
   }
 
-  prove has_no_repeats(standing)
+  prove every defect in defects {
+    if not defect.is_cleared() and not affected.has(defect.at) {
+      defect.is_regraded(defect, policy, run.time)
+    }
+  } by {
+    needs_no_regrading(defect, policy, run.time)
+  }
+
   for place, index in standing {
     invariant every each, was in old defects {
-      if standing[..place].has(each) {
+      if standing[..place].has(each) and affected.has(was.at) {
         defects[each].is_regraded(was, policy, run.time)
       } else {
         defects[each] == was
@@ -519,11 +654,15 @@ fn regrade(edit defects: [Defect], by_position: [Size], policy: Policy, run: Run
     }
 
     invariant every done in 0..place {
-      defects[standing[done]].assessment.is_clustered == is_clustered[done]
+      if affected.has(positions[done]) {
+        defects[standing[done]].assessment.is_clustered == is_clustered[done]
+      }
     }
 
     prove not standing[..place].has(index) and defects[index] == (old defects)[index]
-    defects[index].regrade(policy, run, is_clustered[place])
+    if affected.covers(Stretch { from: positions[place], to: positions[place] }) {
+      defects[index].regrade(policy, run, is_clustered[place])
+    }
   }
 
   proof regrading_keeps_the_rest(defects, old defects, policy, run.time)
@@ -532,12 +671,15 @@ fn regrade(edit defects: [Defect], by_position: [Size], policy: Policy, run: Run
 // Returns false if no defect is in reach.
 fn mend_nearest(
   edit defects: [Defect],
+  edit repaired: Set<Size>,
   by_position: [Size],
   repair: Repair,
   tolerance: Distance,
 ) -> Bool {
   proved require is_in_position_order(by_position, defects)
+  proved require has_every_repaired(repaired, defects)
   claim never panics
+  claim has_every_repaired(repaired, defects)
   claim has_mended(defects, old defects, repair, tolerance)
   claim every index, was in old defects { defects[index].is_graded_as(was) }
   claim result == (old defects).any(was => was.is_in_reach_of(repair, tolerance))
@@ -568,6 +710,7 @@ fn mend_nearest(
     prove not nearby[..done].has(index) and defects[index] == (old defects)[index]
     if repair.stretch.distance_to(defects[index].at) == nearest {
       defects[index].add_repair(repair)
+      repaired.add(index)
     }
   }
 

@@ -2,7 +2,7 @@
 import json { Json }
 
 // This bound is only here so that sums of positions and distances can't overflow.
-const max_meters = 1_000_000_000_000_000_000
+internal const max_meters = 1_000_000_000_000_000_000
 
 // A position may be negative, since some lines begin before their zero post.
 pub type Meter = Int where -max_meters <= it <= max_meters
@@ -45,22 +45,4 @@ pub fn Stretch.around(self, center: Stretch, reach: Distance) -> Stretch {
 
 pub spec fn is_covered(meter: Int, parts: [Stretch]) -> Bool {
   any part in parts { part.from <= meter <= part.to }
-}
-
-// Returns the first meter of this stretch that none of the parts has. The parts may touch or
-// overlap, and have to be in order of their starts.
-pub fn Stretch.first_gap(self, parts: [Stretch]) -> Meter? {
-  proved require parts.is_sorted_by(part => part.from)
-  claim if result is some(gap) { @has(gap) and not is_covered(gap, parts) }
-  claim if result is none {
-    every meter in @from..=@to { is_covered(meter, parts) }
-  }
-
-  var next: Int = @from
-  for part in parts {
-    if part.from > next { break }
-    next = max(next, part.to + 1)
-  }
-
-  if next <= @to { next } else { none }
 }

@@ -1,12 +1,5 @@
 import ./samples { span }
 
-test "parts that touch leave no gap, and one missing meter is a gap" {
-  expect span(5, 15).first_gap([span(0, 9), span(10, 20)]) is none
-  expect span(5, 15).first_gap([span(0, 9), span(11, 20)]) == 10
-  expect span(5, 15).first_gap([span(0, 14), span(2, 3)]) == 15
-  expect span(5, 5).first_gap([]) == 5
-}
-
 test "the track around a place stops at the ends of the line" {
   expect span(0, 100).around(span(50, 52), 5) == span(45, 57)
   expect span(0, 100).around(span(2, 2), 5) == span(0, 7)

@@ -1,4 +1,5 @@
 // Decides where a run counts as a clean measurement.
+import ./area { Area }
 import ./records { Finding, Run }
 import ./stretch { Stretch, is_covered }
 
@@ -9,9 +10,9 @@ pub spec fn measured_clean(run: Run, kind: Str, place: Stretch) -> Bool {
     and not run.findings.any(finding => finding.kind == kind and place.has(finding.at))
 }
 
-// A run, with its stretches and findings in order of position.
-pub type Survey { pub readonly run: read Run, covered: List<Stretch>, findings: List<Finding> }
-  claim is_permutation(@covered, @run.covered) and @covered.is_sorted_by(part => part.from)
+// A run, with its stretches joined up and its findings in order of position.
+pub type Survey { pub readonly run: read Run, covered: Area, findings: List<Finding> }
+  claim every meter: Int { @covered.has(meter) == is_covered(meter, @run.covered) }
   claim is_permutation(@findings, @run.findings) and @findings.is_sorted_by(finding => finding.at)
 
 pub fn Survey.new(run: Run) -> Survey {
@@ -19,7 +20,7 @@ pub fn Survey.new(run: Run) -> Survey {
 
   Survey {
     run,
-    covered: run.covered.sorted_by(part => part.from),
+    covered: Area.of(run.covered),
     findings: run.findings.sorted_by(finding => finding.at),
   }
 }
@@ -28,7 +29,7 @@ pub fn Survey.is_clean(self, kind: Str, place: Stretch) -> Bool {
   claim result == measured_clean(@run, kind, place)
 
   @run.measures.any(measured => measured == kind)
-    and place.first_gap(@covered) is none
+    and @covered.covers(place)
     and not @has_finding(kind, place)
 }
 

@@ -115,3 +115,126 @@ spec fn all_regraded(defects: [Defect], earlier: [Defect], policy: Policy, time:
     }
   }
 }
+
+// Each defect that's new or has changed has its index in the list.
+spec fn differ_only_at(indexes: [Size], defects: [Defect], earlier: [Defect]) -> Bool {
+  (every index in indexes { index < defects.size }) and every index, defect in defects {
+    indexes.has(index) or (index < earlier.size and defect == earlier[index])
+  }
+}
+
+spec fn is_near_any(at: Int, changes: [Meter], reach: Int) -> Bool {
+  any change in changes { change - reach <= at <= change + reach }
+}
+
+// Each uncleared defect that's too far from the changes to share a cluster is graded as it should
+// be.
+spec fn is_settled_beyond(changes: [Meter], defects: [Defect], policy: Policy) -> Bool {
+  every defect in defects {
+    defect.is_cleared()
+      or is_near_any(defect.at, changes, policy.cluster.within)
+      or (defect.is_up_to_date(policy)
+        and defect.assessment.is_clustered
+          == is_in_cluster(defect.at, uncleared_positions(defects), policy.cluster))
+  }
+}
+
+proof fn same_neighbors(at: Int, defects: [Defect], earlier: [Defect], rule: ClusterRule) {
+  require defects.size >= earlier.size
+  require every index, was in earlier { defects[index].at == was.at }
+  require every index, defect in defects {
+    if at - rule.within <= defect.at <= at + rule.within {
+      index < earlier.size and defect.is_cleared() == earlier[index].is_cleared()
+    }
+  }
+
+  claim neighbors(at, uncleared_positions(defects), rule)
+    == neighbors(at, uncleared_positions(earlier), rule)
+
+  if defects.size > 0 {
+    same_neighbors(
+      at,
+      defects[..defects.size - 1],
+      earlier[..min(earlier.size, defects.size - 1)],
+      rule,
+    )
+  }
+}
+
+proof fn the_rest_are_settled(
+  changed: [Size],
+  changes: [Meter],
+  defects: [Defect],
+  earlier: [Defect],
+  policy: Policy,
+) {
+  require differ_only_at(changed, defects, earlier), defects.size >= earlier.size
+  require every index, was in earlier { defects[index].at == was.at }
+  require every index in changed { changes.has(defects[index].at) }
+  require all_assessed(earlier, policy)
+  require every was in earlier {
+    was.is_cleared() or was.grade >= was.assessment.earns(policy)
+  }
+
+  claim is_settled_beyond(changes, defects, policy)
+
+  prove every defect in defects {
+    if not is_near_any(defect.at, changes, policy.cluster.within) {
+      is_in_cluster(defect.at, uncleared_positions(defects), policy.cluster)
+        == is_in_cluster(defect.at, uncleared_positions(earlier), policy.cluster)
+    }
+  } by {
+    same_neighbors(defect.at, defects, earlier, policy.cluster)
+    clusters.only_neighbors_count(defect.at, uncleared_positions(defects), policy.cluster)
+    clusters.only_neighbors_count(defect.at, uncleared_positions(earlier), policy.cluster)
+  }
+}
+
+proof fn area_has_neighbors(
+  at: Int,
+  area: Area,
+  indexes: [Size],
+  defects: [Defect],
+  rule: ClusterRule,
+) {
+  require every index in indexes { index < defects.size }
+  require every meter: Meter {
+    if at - rule.within <= meter <= at + rule.within { area.has(meter) }
+  }
+
+  claim neighbors(
+    at,
+    positions_by_index(indexes.filter(index => area.has(defects[index].at)), defects),
+    rule,
+  ) == neighbors(at, positions_by_index(indexes, defects), rule)
+
+  if indexes.size > 0 {
+    area_has_neighbors(at, area, indexes[..indexes.size - 1], defects, rule)
+  }
+}
+
+// An area that has all of a meter's neighbors shows whether it's in a cluster.
+proof fn area_shows_cluster(
+  at: Int,
+  area: Area,
+  positions: [Meter],
+  by_position: [Size],
+  defects: [Defect],
+  rule: ClusterRule,
+) {
+  require is_in_position_order(by_position, defects)
+  require every meter: Meter {
+    if at - rule.within <= meter <= at + rule.within { area.has(meter) }
+  }
+
+  require positions
+    == positions_by_index(by_position.filter(index => area.has(defects[index].at)), defects)
+  claim is_in_cluster(at, positions, rule) == is_in_cluster(at, uncleared_positions(defects), rule)
+
+  whole_line = positions_by_index(by_position, defects)
+  area_has_neighbors(at, area, by_position, defects, rule)
+  clusters.only_neighbors_count(at, positions, rule)
+  clusters.only_neighbors_count(at, whole_line, rule)
+  indexes_give_positions(by_position, defects)
+  clusters.order_is_ignored(at, whole_line, uncleared_positions(defects), rule)
+}
