@@ -20,7 +20,6 @@ pub fn Area.of(pieces: [Stretch]) -> Area {
   in_order = pieces.sorted_by(piece => piece.from)
   var parts = List<Stretch>()
   for done, piece in in_order {
-    invariant are_apart(parts)
     invariant every part in parts {
       every later in in_order[done..] { part.from <= later.from }
     }

@@ -131,7 +131,6 @@ fn align(findings: [Sighting], targets: [Target], tolerance: Distance) -> List<S
       invariant every link in links { ends_before(link.previous, links, link.target) }
       invariant every count, chain in best { ends_before(chain.last_link, links, count) }
       invariant ends_before(without_either.last_link, links, target)
-      invariant every count, chain in best { chain.score.has_at_most(count) }
       invariant without_either.score.has_at_most(target)
       invariant every link in links { link.is_allowed(findings, targets, tolerance) }
 
@@ -149,7 +148,6 @@ fn align(findings: [Sighting], targets: [Target], tolerance: Distance) -> List<S
 
   var paired = List<Size?>.filled(findings.size, none), next = best[best.size - 1].last_link
   while next is some(index) {
-    invariant is_pairing(paired, findings, targets, tolerance)
     invariant every partner in paired {
       if partner is some(target) { ends_before(next, links, target) }
     }

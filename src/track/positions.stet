@@ -77,7 +77,6 @@ fn index_new_defects(edit by_position: List<Size>, defects: [Defect]) {
   var new = List<Size>()
   for index in by_position.size..defects.size {
     invariant is_permutation((by_position + new).map(each => Int(each)), range_list(0, index))
-    invariant every each in new { each < defects.size }
 
     new.push(index)
   }

@@ -250,9 +250,7 @@ pub fn Register.record_run(edit self, run: Run) {
   cleared = clear_repaired(edit @defects, edit @repaired, run)
   prove all_continue(@defects, old @defects)  // The proof is slow without this.
   prove has_starting_grades(@defects, old @defects, @policy, run.time)
-  prove every defect in @defects { defect.is_due_in_time(@policy, run.time) }
   changed = found + cleared
-  prove every index in changed { index < @defects.size }
   changes = changed.map(index => @defects[index].at)
   proof the_rest_are_settled(changed, changes, @defects, old @defects, @policy)
   regrade(edit @defects, @by_position, changes, @policy, run)

@@ -185,6 +185,7 @@ fn register_of(records: [Record], take policy: Policy) -> Register {
 
   var register = Register(policy)
   for done, record in records {
+    // A defect is only repaired or cleared by the record that's being added.
     invariant every defect in register.defects { bear_out(records, defect, register.policy) }
     invariant every earlier in records[..done] {
       if earlier is :run(run) { has_findings_of(register.defects, run) }

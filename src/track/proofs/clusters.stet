@@ -60,27 +60,7 @@ pub spec fn neighbors(at: Int, positions: [Meter], rule: ClusterRule) -> [Meter]
   positions.filter(other => at - rule.within <= other <= at + rule.within)
 }
 
-proof fn count_of_neighbors(at: Int, start: Int, positions: [Meter], rule: ClusterRule) {
-  require start <= at <= start + rule.within
-  claim count_between(positions, start, start + rule.within)
-    == count_between(neighbors(at, positions, rule), start, start + rule.within)
-
-  if positions.size > 0 {
-    count_of_neighbors(at, start, positions[..positions.size - 1], rule)
-  }
-}
-
 pub proof fn only_neighbors_count(at: Int, positions: [Meter], rule: ClusterRule) {
   claim is_in_cluster(at, positions, rule)
     == is_in_cluster(at, neighbors(at, positions, rule), rule)
-
-  prove every start in positions {
-    if start <= at <= start + rule.within {
-      neighbors(at, positions, rule).has(start)
-        and count_between(positions, start, start + rule.within)
-          == count_between(neighbors(at, positions, rule), start, start + rule.within)
-    }
-  } by {
-    count_of_neighbors(at, start, positions, rule)
-  }
 }

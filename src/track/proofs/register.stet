@@ -234,6 +234,8 @@ proof fn area_shows_cluster(
   whole_line = positions_by_index(by_position, defects)
   area_has_neighbors(at, area, by_position, defects, rule)
   clusters.only_neighbors_count(at, positions, rule)
+
+  // The whole line has the same neighbors, so it gives the same answer.
   clusters.only_neighbors_count(at, whole_line, rule)
   indexes_give_positions(by_position, defects)
   clusters.order_is_ignored(at, whole_line, uncleared_positions(defects), rule)
