@@ -2,6 +2,16 @@
 
 ## Open questions
 SPEC.md is silent on these. Each has the answer that the program gives today.
+- **Should size count for more than a meter or two in a match?** It only settles ties, so the nearer
+  finding wins however unlikely its size. With the example's policy, a crack of 9 at 1000 m that's next
+  reported as 12 at 1001 m, beside a new one of 1 at 1000 m, isn't seen to grow, and gets 80 km/h and
+  not 30. And with cracks of 1 at 1000 m and 25 at 1003 m, a report of 25 at 1001 m closes the line.
+  Weighing size against distance would need a number in the policy.
+- **Does a repair that's midway between two defects count for both?** Yes, though the crew may have
+  mended one. The other leaves the list of repairs. It's recurring if the next run finds it, and it
+  clears if that run misses it. Counting the repair for neither, with a warning, would be stricter.
+- **What if two runs have the same time, and only one finds a repaired defect?** Their ids decide. If
+  the clean one is first, the defect clears and returns, so its grade starts again and may be lower.
 - **Can a defect clear with no repair?** No. A run that passes over it and finds nothing may have
   missed it. To close a false alarm, record the site visit as a repair.
 - **Can a grade fall before the defect clears?** No, not after a smaller reading, and not when the
@@ -23,12 +33,14 @@ SPEC.md is silent on these. Each has the answer that the program gives today.
 3. A defect clears only when it's been repaired, and a later run has measured it clean.
 4. Each finding belongs to exactly one defect, of its own kind and within tolerance.
 5. Until a defect clears, its grade never falls and its deadline never moves later.
-6. Doing the work that's listed for a restriction lifts it.
+6. Doing the work that's listed for a restriction lifts it, unless the run that checks it raises
+   another defect's grade (see the open questions).
 7. A record that's refused changes nothing, and the order in which records are filed doesn't matter.
 
 ## Other rules
 Matching
-- Two findings of one run are never the same defect, however close they are.
+- Two findings of one run are never the same defect, however close they are. So a fault that one run
+  reports twice is two defects, which count toward a cluster.
 - A run's findings are matched together: as many as possible, then reopening as few cleared defects
   as possible, then by the least total distance.
 - Sizes settle what's still tied. Findings go to the defects whose latest sizes are closest, with a
@@ -39,6 +51,7 @@ Matching
 
 Grades and deadlines
 - Defects are graded after each run. Escalation stops at the worst grade.
+- A history has an entry when a grade rises, so it has none for the mildest grade.
 - Every defect that hasn't cleared counts toward a cluster, whatever its kind, even if it's repaired.
 - A defect is recurring from its first return on. Further returns add no more grades.
 - A deadline is the earliest that any of the defect's grades has given, each counted from the run

@@ -122,14 +122,16 @@ Records
 - **Which defect a finding goes to.** The proofs would allow any that's in tolerance, or a new one
   each time, and then nothing would grow or return. That the match is the best one, and that a
   cleared defect is forgotten after `recurrence_days`, are tested against a search of every
-  pairing, on random policies and crowded runs.
+  pairing, on random policies and crowded runs. That sizes settle a tie is tested against every
+  trade of two findings' defects. Among three or more faults, a longer chain of trades may fit better.
 - **That doing a restriction's work lifts it.** What's listed is proved, and so is what each repair
   and run does, but not the whole sequence. It's tested with a check run that finds nothing, and with
   one that finds every other open defect. Such a finding can restrict the stretch anew (see NOTES.md).
 - The order of records that have the same time, the order of a restriction's jobs, the reason that's
   given for a refusal, and a history's entries for grades, repairs and clean measurements.
 - The command: reading the files, `--as-of`, the text of the reports, and its exit codes.
-- Time and memory. A million findings and 25,000 repairs take about a second and 220 MB.
+- That it finishes, and its time and memory. A million findings take about a second and 220 MB, in
+  20 runs or in 10,000. Thousands of faults within one tolerance of each other take far more.
 
 ## What's checked at run time
 Whenever a policy is made, it's checked that a worse grade never allows more speed or more days, and
