@@ -1,5 +1,8 @@
 // These tests run the real main on a simulated machine.
+import json
 import server/scenarios { CommandResult, run_command, start_command, write_file }
+import ./track/replay { Records }
+import ./track/samples { crack, repair_on, run_on }
 
 const policy_json: Str = embed "../example/policy.json"
 const autumn_json: Str = embed "../example/autumn.json"
@@ -173,6 +176,63 @@ test "a repair of nothing gets a warning" with scenarios {
     expect result.exit_code == 0
     expect result.stderr
       == "trackdefects: warning: W2: there was no twist to repair from 8300 to 8350 m\n"
+  })
+}
+
+// Returns a report on these records as of day 9, which is in January 1970.
+fn report_on(report: Str, records: Records) -> CommandResult {
+  write_file("records", json.encode(records))
+  run_command("{report} policy records --as-of 1970-01-10T00:00:00Z")
+}
+
+test "a repair midway between two defects gets a warning, and both stay listed" with scenarios {
+  with_tool(() => {
+    records = Records {
+      runs: [run_on(7, [crack(1000, 6), crack(1008, 25)])],
+      repairs: [repair_on(8, 1004, 1004)],
+    }
+
+    work = """
+      D2 crack at 1008 m is severe
+        repair by 1970-01-11T00:00:00Z
+        measure 1003 to 1013 m clean
+      D1 crack at 1000 m is minor
+        repair by 1970-03-09T00:00:00Z
+        measure 995 to 1005 m clean
+      """
+    warning = "W8: the crack at 1000 m is as near as the one at 1008 m, so it counts for neither"
+    expect report_on("work", records)
+      == CommandResult { stdout: "{work}\n", stderr: "trackdefects: warning: {warning}\n" }
+  })
+}
+
+test "only a repair that's midway leaves its nearest defects' restriction in place" with scenarios {
+  with_tool(() => {
+    findings = [(1000, 1008), (2000, 2008), (3000, 3000), (4000, 4008)].flat_map(
+      ((minor, severe)) => [crack(minor, 6), crack(severe, 25)]
+    )
+    records = Records {
+      runs: [run_on(1, findings), run_on(8, [])],
+      repairs: [
+        repair_on(2, 1003, 1005),  // It's midway.
+        repair_on(3, 2005, 2005),  // It's nearer to the severe crack.
+        repair_on(4, 3002, 3002),  // Both cracks are on one meter.
+        repair_on(5, 4000, 4008),  // Both are in its stretch.
+      ],
+    }
+
+    speeds = """
+      from     to  km/h
+         0    944   160
+       945    952   120
+       953   1063    30
+      1064   1944   160
+      1945   2055   120
+      2056  20000   160
+      """
+    warning = "W2: the crack at 1000 m is as near as the one at 1008 m, so it counts for neither"
+    expect report_on("speeds", records)
+      == CommandResult { stdout: "{speeds}\n", stderr: "trackdefects: warning: {warning}\n" }
   })
 }
 

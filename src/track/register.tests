@@ -162,6 +162,17 @@ test "a repair beside two defects counts for the nearer one of its kind" {
   expect register.statuses() == [:open, :repaired(day(2)), :open]
 }
 
+test "a repair midway between two defects counts for neither, so neither can clear" {
+  var register = Register(sample_policy())
+  register.record_run(run_on(1, [crack(1000, 6), crack(1008, 25)]))
+  reach = each(0..4)
+  register.record_repair(repair_on(2, 1004 - reach, 1004 + reach))
+  expect register.statuses() == [:open, :open]
+
+  register.record_run(run_on(3, []))
+  expect register.statuses() == [:open, :open]
+}
+
 test "a repair that matches nothing is listed, and doesn't count for a later defect" {
   var register = Register(sample_policy())
   register.record_repair(repair_on(1, 1000, 1000))
