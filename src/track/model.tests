@@ -40,6 +40,8 @@ fn Fault.fits(self, policy: Policy, finding: Finding, time: Moment) -> Bool {
   finding.kind == @kind and @is_near(finding.at) and not is_forgotten
 }
 
+fn Fault.may_need(self, repair: Repair) -> Bool { @kind == repair.kind and @cleared is none }
+
 fn Fault.grade(self) -> Int { @grades.max() else panic("the run that found it graded it") }
 
 fn Fault.speed_at(self, policy: Policy, meter: Int) -> Int {
@@ -191,19 +193,20 @@ fn model_grading(edit faults: List<Fault>, policy: Policy, time: Moment) {
   }
 }
 
-// Widens the repair a meter at a time, until it has something to mend.
+// Widens the repair a meter at a time, until it meets a fault. If that takes in one at each end at
+// once, it mends neither.
 fn model_repair(edit faults: List<Fault>, policy: Policy, repair: Repair) {
+  standing = faults.filter(fault => fault.may_need(repair)).map(fault => fault.at)
   for slack in 0..=rules_of(policy, repair.kind).tolerance {
-    var is_used = false
+    (from, to) = (repair.stretch.from - slack, repair.stretch.to + slack)
+    if not standing.any(at => from <= at <= to) { continue }
+    if slack > 0 and standing.has(from) and standing.has(to) { return }
+
     for edit fault in faults {
-      is_inside = repair.stretch.from - slack <= fault.at <= repair.stretch.to + slack
-      if is_inside and fault.kind == repair.kind and fault.cleared is none {
-        fault.repaired = repair.time
-        is_used = true
-      }
+      if fault.may_need(repair) and from <= fault.at <= to { fault.repaired = repair.time }
     }
 
-    if is_used { return }
+    return
   }
 }
 

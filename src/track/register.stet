@@ -159,13 +159,15 @@ spec fn is_open_in(defects: [Defect], run: Run, index: Size) -> Bool {
   any defect in defects { defect.is_open_with(run, index) }
 }
 
-// The repair is within tolerance of the defect, and is no nearer to another that it could be of.
+// The defect is in the repair's stretch. Or it's within tolerance, and nearer than any on another
+// meter that the repair could be of.
 spec fn counts_for(repair: Repair, defect: Defect, defects: [Defect], tolerance: Distance) -> Bool {
-  defect.is_in_reach_of(repair, tolerance) and every other in defects {
-    if other.is_in_reach_of(repair, tolerance) {
-      repair.stretch.distance_to(defect.at) <= repair.stretch.distance_to(other.at)
-    }
-  }
+  defect.is_in_reach_of(repair, tolerance)
+    and (repair.stretch.has(defect.at) or every other in defects {
+      if other.is_in_reach_of(repair, tolerance) and other.at != defect.at {
+        repair.stretch.distance_to(defect.at) < repair.stretch.distance_to(other.at)
+      }
+    })
 }
 
 // The defects that the repair counts for are repaired, and the others are just as they were.
@@ -294,6 +296,15 @@ pub fn Register.record_repair(edit self, repair: Repair) {
         and not was.is_cleared()
         and repair.stretch.has(was.at) {
       @defects[index].status == :repaired(repair.time)
+    }
+  }
+
+  // One repair never signs off two places, unless the crew worked on both.
+  claim every one, was in old @defects {
+    every other, neighbor in old @defects {
+      if @defects[one] != was and @defects[other] != neighbor and was.at != neighbor.at {
+        repair.stretch.has(was.at) and repair.stretch.has(neighbor.at)
+      }
     }
   }
 
