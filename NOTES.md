@@ -7,9 +7,6 @@ SPEC.md is silent on these. Each has the answer that the program gives today.
   reported as 12 at 1001 m, beside a new one of 1 at 1000 m, isn't seen to grow, and gets 80 km/h and
   not 30. And with cracks of 1 at 1000 m and 25 at 1003 m, a report of 25 at 1001 m closes the line.
   Weighing size against distance would need a number in the policy.
-- **Does a repair that's midway between two defects count for both?** Yes, though the crew may have
-  mended one. The other leaves the list of repairs. It's recurring if the next run finds it, and it
-  clears if that run misses it. Counting the repair for neither, with a warning, would be stricter.
 - **What if two runs have the same time, and only one finds a repaired defect?** Their ids decide. If
   the clean one is first, the defect clears and returns, so its grade starts again and may be lower.
 - **Can a defect clear with no repair?** No. A run that passes over it and finds nothing may have
@@ -36,6 +33,7 @@ SPEC.md is silent on these. Each has the answer that the program gives today.
 6. Doing the work that's listed for a restriction lifts it, unless the run that checks it raises
    another defect's grade (see the open questions).
 7. A record that's refused changes nothing, and the order in which records are filed doesn't matter.
+8. A repair that could as well be for a defect on its other side signs off neither, and is warned of.
 
 ## Other rules
 Matching
@@ -61,8 +59,11 @@ Grades and deadlines
 
 Repairs and work
 - A repair counts for each uncleared defect of its kind that was first reported in its stretch. If
-  there's none, it counts for the nearest within tolerance, or for all that tie. If there's none
-  again, the command warns of it.
+  there's none, it counts for the nearest within tolerance, and for all of those if they share a meter.
+- If the nearest are equally near on its two sides, it counts for no defect, even if one of them has
+  already been repaired.
+- A repair that counts for no defect is still accepted. The command warns of each, in the order that
+  they take effect.
 - One run has to cover a whole window. Two that each cover a part don't add up.
 - A restriction's work includes repairing any open defect of the same kind whose window overlaps one
   that has to be measured.

@@ -51,6 +51,12 @@ A **run** has the time that it began, the kinds that it `measures`, the stretche
 and its findings. A **repair** has the time that it ended, a kind and a stretch. A repaired defect
 keeps its restriction until a later run covers its whole window, and finds none of its kind there.
 
+A repair with no uncleared defect of its kind in its stretch counts for the nearest within tolerance.
+If there's none, or the nearest are equally near on its two sides, it counts for nothing. The command
+then warns, and still exits with 0. To settle it, correct the repair's stretch.
+
+    trackdefects: warning: W2: the crack at 1000 m is as near as the one at 1008 m, so it counts for neither
+
 ## The library
 It's in src/track, and uses no files and no clock. This program goes in src/:
 
@@ -74,7 +80,8 @@ fn main() {
 
 To add records as they arrive, in order of time, call `register.record_run(run)` and
 `register.record_repair(repair)`, which fail with a `Refusal`. `register.defects` has the histories,
-and `restrictions.allowed_speeds(register)` has the speeds.
+and `restrictions.allowed_speeds(register)` has the speeds. `register.unmatched_repairs` has each
+`repair` that counted for nothing, with its `reason`: `:nothing_in_reach` or `:midway(lower, higher)`.
 
 ## What's proved
 These hold for every policy and all records, taking Stet's standard library as given.
@@ -105,7 +112,10 @@ Grades and deadlines
 
 Repairs and clearing
 - A repair counts for every uncleared defect of its kind in its stretch, or else for the nearest
-  within tolerance. It changes no other, and is listed as unmatched just when there's none.
+  within tolerance, if those are all on one meter. It changes no other. So it never signs off two
+  places, unless both are in its stretch.
+- A repair is added to the end of the unmatched ones just when it counts for no defect. Its reason is
+  true: nothing was in reach, or the nearest were on the two meters that it names, one on each side.
 - An accepted run clears a defect exactly when that was repaired earlier, and the run measured its
   kind over its whole window and found none. A repair alone clears nothing.
 - A run that skipped any meter of a defect's window doesn't clear it.
@@ -129,7 +139,7 @@ Records
   one that finds every other open defect. Such a finding can restrict the stretch anew (see NOTES.md).
 - The order of records that have the same time, the order of a restriction's jobs, the reason that's
   given for a refusal, and a history's entries for grades, repairs and clean measurements.
-- The command: reading the files, `--as-of`, the text of the reports, and its exit codes.
+- The command: reading the files, `--as-of`, the text of the reports and warnings, and its exit codes.
 - That it finishes, and its time and memory. A million findings take about a second and 220 MB, in
   20 runs or in 10,000. Thousands of faults within one tolerance of each other take far more.
 

@@ -52,12 +52,7 @@ fn load_register(options: Options, now: Moment) -> Register {
 fn run(options: Options) {
   now = options.as_of else Clock.now()
   register = load_register(options, now)
-  for repair in register.unmatched_repairs {
-    _ = report_problem(
-      0,
-      "warning: {repair.id}: there was no {repair.kind} to repair from {repair.stretch}",
-    )
-  }
+  for unmatched in register.unmatched_repairs { _ = report_problem(0, "warning: {unmatched}") }
 
   report = match options.report {
     :speeds => reports.speed_table(register)

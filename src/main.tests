@@ -236,6 +236,22 @@ test "only a repair that's midway leaves its nearest defects' restriction in pla
   })
 }
 
+test "warnings of both sorts come in the order that their repairs take effect" with scenarios {
+  with_tool(() => {
+    records = Records {
+      runs: [run_on(1, [crack(1008, 1), crack(1000, 1)])],
+      repairs: [repair_on(4, 40, 40), repair_on(2, 20, 20), repair_on(3, 1004, 1004)],
+    }
+
+    warnings = """
+      trackdefects: warning: W2: there was no crack to repair from 20 to 20 m
+      trackdefects: warning: W3: the crack at 1000 m is as near as the one at 1008 m, so it counts for neither
+      trackdefects: warning: W4: there was no crack to repair from 40 to 40 m
+      """
+    expect report_on("speeds", records).stderr == "{warnings}\n"
+  })
+}
+
 fn failure(exit_code: u8, message: Str) -> CommandResult {
   CommandResult { exit_code, stderr: "trackdefects: {message}\n" }
 }

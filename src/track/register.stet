@@ -10,13 +10,14 @@ import ./records { Finding, Repair, Run }
 import ./refusal { Refusal, is_valid_repair, is_valid_run }
 import ./stretch { Distance, Meter, Stretch, is_covered }
 import ./survey { Survey }
+import ./unmatched { UnmatchedRepair }
 
 pub type Register {
   pub readonly policy: Policy,
   // In the order that they were first found. None is ever removed, so an index names a defect.
   pub readonly defects: List<Defect> = [],
-  // The repairs that had no defect to mend. They may have a wrong place, kind or time.
-  pub readonly unmatched_repairs: List<Repair> = [],
+  // The repairs that counted for no defect, in the order that they took effect.
+  pub readonly unmatched_repairs: List<UnmatchedRepair> = [],
   by_position: List<Size> = [],  // The index of every defect, in order along the line.
   repaired: Set<Size> = Set(),   // The indexes of those that are waiting for a clean measurement.
   record_ids: Set<Text> = Set(),
@@ -170,6 +171,28 @@ spec fn counts_for(repair: Repair, defect: Defect, defects: [Defect], tolerance:
     })
 }
 
+spec fn counts_for_any(repair: Repair, defects: [Defect], tolerance: Distance) -> Bool {
+  any defect in defects { counts_for(repair, defect, defects, tolerance) }
+}
+
+// The reason is true of the defects that the repair could be of.
+spec fn is_true_reason(
+  reason: unmatched.Reason,
+  repair: Repair,
+  defects: [Defect],
+  tolerance: Distance,
+) -> Bool {
+  match reason {
+    :nothing_in_reach => not defects.any(defect => defect.is_in_reach_of(repair, tolerance))
+    :midway(lower, higher) => repair.stretch.from - lower == higher - repair.stretch.to > 0
+      and defects.any(defect => defect.is_in_reach_of(repair, tolerance) and defect.at == lower)
+      and defects.any(defect => defect.is_in_reach_of(repair, tolerance) and defect.at == higher)
+      and every defect in defects {
+        if lower < defect.at < higher { not defect.is_in_reach_of(repair, tolerance) }
+      }
+  }
+}
+
 // The defects that the repair counts for are repaired, and the others are just as they were.
 spec fn has_mended(
   defects: [Defect],
@@ -266,7 +289,8 @@ pub fn Register.record_run(edit self, run: Run) {
 }
 
 // A repair counts for each defect of its kind in its stretch. If there's none, it counts for the
-// nearest one within tolerance, since a crew's position differs from a train's.
+// nearest within tolerance, since a crew's position differs from a train's. If those are on both of
+// its sides it counts for neither, since the crew may have mended just one.
 pub fn Register.record_repair(edit self, repair: Repair) {
   claim never panics
 
@@ -308,17 +332,18 @@ pub fn Register.record_repair(edit self, repair: Repair) {
     }
   }
 
-  // It counts for just the nearest defects in its reach, and is listed if it has none.
+  // It counts for just the nearest defects in its reach, or else is listed with the reason.
   claim if succeeds {
     @policy.kinds.get(repair.kind) is some(kind)
       and has_mended(@defects, old @defects, repair, kind.tolerance)
-      and @unmatched_repairs
-        == old @unmatched_repairs
-          + if (old @defects).any(was => was.is_in_reach_of(repair, kind.tolerance)) {
-            []
-          } else {
-            [repair]
-          }
+      and if counts_for_any(repair, old @defects, kind.tolerance) {
+        @unmatched_repairs == old @unmatched_repairs
+      } else {
+        @unmatched_repairs.last() is some(listed)
+          and @unmatched_repairs == old @unmatched_repairs + [listed]
+          and listed.repair == repair
+          and is_true_reason(listed.reason, repair, old @defects, kind.tolerance)
+      }
   }
 
   if refusal.reason_against_repair(@policy, repair) is some(reason) {
@@ -327,8 +352,8 @@ pub fn Register.record_repair(edit self, repair: Repair) {
 
   @admit(repair.id, repair.time)
   tolerance = @policy.kind(repair.kind).tolerance
-  if not mend_nearest(edit @defects, edit @repaired, @by_position, repair, tolerance) {
-    @unmatched_repairs.push(repair)
+  if mend_nearest(edit @defects, edit @repaired, @by_position, repair, tolerance) is some(reason) {
+    @unmatched_repairs.push(UnmatchedRepair { repair, reason })
   }
 
   proof same_uncleared_positions(@defects, old @defects)
@@ -584,21 +609,22 @@ fn regrade(
   proof regrading_keeps_the_rest(defects, old defects, policy, run.time)
 }
 
-// Returns false if no defect is in reach.
+// If the repair counts for no defect, this returns why.
 fn mend_nearest(
   edit defects: [Defect],
   edit repaired: Set<Size>,
   by_position: [Size],
   repair: Repair,
   tolerance: Distance,
-) -> Bool {
+) -> unmatched.Reason? {
   proved require is_in_position_order(by_position, defects)
   proved require has_every_repaired(repaired, defects)
   claim never panics
   claim has_every_repaired(repaired, defects)
   claim has_mended(defects, old defects, repair, tolerance)
   claim every index, was in old defects { defects[index].is_graded_as(was) }
-  claim result == (old defects).any(was => was.is_in_reach_of(repair, tolerance))
+  claim (result is none) == counts_for_any(repair, old defects, tolerance)
+  claim if result is some(reason) { is_true_reason(reason, repair, old defects, tolerance) }
   claim has_same_findings(defects, old defects)
   claim all_continue(defects, old defects)
   claim every index, was in old defects {
@@ -607,8 +633,13 @@ fn mend_nearest(
   }
 
   nearby = indexes_in_reach(defects, by_position, repair, tolerance)
-  nearest =
-    nearby.map(index => repair.stretch.distance_to(defects[index].at)).min() else return false
+  places = nearby.map(index => defects[index].at)
+  nearest = places.map(at => repair.stretch.distance_to(at)).min() else return :nothing_in_reach
+  (lower, higher) = (repair.stretch.from - nearest, repair.stretch.to + nearest)
+  if nearest > 0 and places.any(at => at == lower) and places.any(at => at == higher) {
+    return :midway(lower, higher)
+  }
+
   prove every index in nearby {
     counts_for(repair, defects[index], defects, tolerance)
       == (repair.stretch.distance_to(defects[index].at) == nearest)
@@ -631,7 +662,7 @@ fn mend_nearest(
   }
 
   proof mending_keeps_the_rest(defects, old defects, repair, tolerance)
-  true
+  none
 }
 
 fn indexes_where<T>(items: [T], is_wanted: pure fn(T) -> Bool) -> List<Size> {

@@ -95,6 +95,10 @@ fn with_repaired_crack() -> Register {
 
 fn Register.statuses(self) -> List<defect.Status> { @defects.map(each => each.status) }
 
+fn Register.unmatched(self) -> List<(Text, unmatched.Reason)> {
+  @unmatched_repairs.map(listed => ("{listed.repair.id}", listed.reason))
+}
+
 test "a defect clears after a repair and then a clean run" {
   var register = with_repaired_crack()
   expect register.statuses() == [:repaired(day(2))]
@@ -168,9 +172,31 @@ test "a repair midway between two defects counts for neither, so neither can cle
   reach = each(0..4)
   register.record_repair(repair_on(2, 1004 - reach, 1004 + reach))
   expect register.statuses() == [:open, :open]
+  expect register.unmatched() == [("W2", :midway(1000, 1008))]
 
   register.record_run(run_on(3, []))
   expect register.statuses() == [:open, :open]
+}
+
+test "a repair that's midway doesn't fall to a further defect" {
+  var register = Register(sample_policy())
+  register.record_run(run_on(1, [crack(1006, 1), crack(1002, 1), crack(1002, 1), crack(1000, 1)]))
+  register.record_repair(repair_on(2, 1004, 1004))
+  expect register.statuses() == [:open, :open, :open, :open]
+  expect register.unmatched() == [("W2", :midway(1002, 1006))]
+}
+
+test "a defect on a repair's other side is a rival until it has cleared" {
+  var register = Register(sample_policy())
+  register.record_run(run_on(1, [crack(1000, 1), crack(1008, 1), twist(1000, 1)]))
+  register.record_repair(repair_on(2, 1000, 1000))
+  register.record_repair(repair_on(3, 1004, 1004))
+  expect register.statuses() == [:repaired(day(2)), :open, :open]
+
+  register.record_run(run_on(4, []))
+  register.record_repair(repair_on(5, 1004, 1004))
+  expect register.statuses() == [:cleared(day(4)), :repaired(day(5)), :open]
+  expect register.unmatched() == [("W3", :midway(1000, 1008))]
 }
 
 test "a repair that matches nothing is listed, and doesn't count for a later defect" {
@@ -179,7 +205,7 @@ test "a repair that matches nothing is listed, and doesn't count for a later def
   register.record_run(run_on(2, [crack(1000, 1)]))
   register.record_repair(repair_on(3, 1006, 1100))
   expect register.statuses() == [:open]
-  expect register.unmatched_repairs.map(repair => "{repair.id}") == ["W1", "W3"]
+  expect register.unmatched() == [("W1", :nothing_in_reach), ("W3", :nothing_in_reach)]
 }
 
 test "a bad repair is refused" {
