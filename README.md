@@ -57,6 +57,12 @@ then warns, and still exits with 0. To settle it, correct the repair's stretch.
 
     trackdefects: warning: W2: the crack at 1000 m is as near as the one at 1008 m, so it counts for neither
 
+Records take effect in order of time. At the same time, runs come before repairs, and then go in order
+of id, compared as text, so R10 is before R9. **That order can change a speed.** Say that two runs have
+the same time, and only one finds a repaired defect. If the clean one is first, the defect clears and
+returns, so its grade starts again, and may be lower than if it had never cleared. Give each run its
+true time.
+
 ## The library
 It's in src/track, and uses no files and no clock. This program goes in src/:
 

@@ -25,6 +25,18 @@ test "runs of the same time go in order of id" {
   expect records.replay(sample_policy()).defects.map(each => Int(each.at)) == [1000]
 }
 
+test "of two runs of the same time, the ids decide whether a repaired defect's grade starts again" {
+  (clean_id, grade) = each(("R10", "minor"), ("R90", "severe"))
+  clean = Run { ..run_on(9, []), id: clean_id }
+  records = Records {
+    runs: [run_on(1, [crack(1000, 25)]), run_on(9, [crack(1000, 1)]), clean],
+    repairs: [repair_on(2, 1000, 1000)],
+  }
+
+  register = records.replay(sample_policy())
+  expect register.policy.grades[register.defects[0].grade].name == grade
+}
+
 test "dropping later records shows the line as it was" {
   var records = filed_late()
   expect records.find_after(day(2)) == "R3" and records.find_after(day(3)) is none
