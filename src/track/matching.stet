@@ -2,7 +2,7 @@
 //
 // Taking the nearest defect for each finding isn't enough. If a run reads 3 m long, it reports
 // defects at 100 and 104 as 103 and 107. Giving 103 to 104 would leave 107 as a third defect.
-import ./policy { Reading }
+import ./policy { Reading, SizePerMeter }
 import ./stretch { Distance, Meter }
 
 // A finding, without its kind.
@@ -16,27 +16,47 @@ spec fn is_in_reach(finding: Sighting, target: Target, tolerance: Distance) -> B
 }
 
 // What a set of pairs is judged by.
-data Score { pairs: Int = 0, reopened: Int = 0, meters_off: i128 = 0, size_off: i128 = 0 }
+data Score {
+  pairs: Int = 0,
+  reopened: Int = 0,
+  meters_off: i128 = 0,
+  size_off: i128 = 0,            // In thousandths.
+  uncleared_size_off: i128 = 0,  // The part of that which counts toward misfit.
+}
 
 // It's of no more than `count` pairs, so its sums are far from overflowing.
 spec fn Score.has_at_most(self, count: Int) -> Bool {
   0 <= @reopened <= @pairs <= count
     and 0 <= @meters_off <= count << 62
-    and 0 <= @size_off <= count << 63
+    and 0 <= @uncleared_size_off <= @size_off <= count << 63
 }
 
 fn Score.with_pair(self, finding: Sighting, target: Target) -> Score {
+  change = (finding.size.units - target.size.units).abs()
   Score {
     pairs: @pairs + 1,
     reopened: @reopened + if target.is_cleared { 1 } else { 0 },
     meters_off: @meters_off + (finding.at - target.at).abs(),
-    size_off: @size_off + (finding.size.units - target.size.units).abs(),
+    size_off: @size_off + change,
+    uncleared_size_off: @uncleared_size_off + if target.is_cleared { 0 } else { change },
   }
 }
 
-fn Score.beats(self, other: Score) -> Bool {
+// Returns the total misfit as whole meters and the size that's left over. As a single number, it
+// would have to be rounded, or could overflow.
+fn Score.misfit(self, size_per_meter: SizePerMeter) -> (i128, i128) {
+  rate = size_per_meter.units
+  (@meters_off + @uncleared_size_off / rate, @uncleared_size_off % rate)
+}
+
+fn Score.beats(self, other: Score, size_per_meter: SizePerMeter?) -> Bool {
   if @pairs != other.pairs { return @pairs > other.pairs }
   if @reopened != other.reopened { return @reopened < other.reopened }
+  if size_per_meter is some(rate) {
+    (mine, theirs) = (@misfit(rate), other.misfit(rate))
+    if mine != theirs { return mine < theirs }
+  }
+
   if @meters_off != other.meters_off { return @meters_off < other.meters_off }
   @size_off < other.size_off
 }
@@ -85,16 +105,21 @@ pub spec fn is_pairing(
 }
 
 // Returns each finding's target, or none if it's a new defect. It pairs as many as it can, then
-// reopens as few cleared defects as it can, and then keeps the total distance least. Sizes settle
-// what's still tied, or two faults could swap readings, which would hide or invent growth. Both
-// lists have to be in order of position.
-pub fn pair_up(findings: [Sighting], targets: [Target], tolerance: Distance) -> List<Size?> {
+// reopens as few cleared defects as it can, then seeks the least misfit if it has a size per meter,
+// and then the least distance. Sizes settle what's still tied, or two faults could swap readings,
+// which would hide or invent growth. Both lists have to be in order of position.
+pub fn pair_up(
+  findings: [Sighting],
+  targets: [Target],
+  tolerance: Distance,
+  size_per_meter: SizePerMeter? = none,
+) -> List<Size?> {
   require findings.is_sorted_by(finding => finding.at), targets.is_sorted_by(target => target.at)
   claim never panics
   claim is_pairing(result, findings, targets, tolerance)
 
-  var paired = align(findings, targets, tolerance)
-  trade_partners(edit paired, findings, targets, tolerance)
+  var paired = align(findings, targets, tolerance, size_per_meter)
+  trade_partners(edit paired, findings, targets, tolerance, size_per_meter)
   paired
 }
 
@@ -108,7 +133,12 @@ fn reach_of(finding: Sighting, targets: [Target], tolerance: Distance) -> (Size,
 
 // Returns the best pairing in which no two pairs cross, by aligning the two lists as a diff does.
 // Uncrossing two pairs never adds distance, so only sizes can make another pairing better.
-fn align(findings: [Sighting], targets: [Target], tolerance: Distance) -> List<Size?> {
+fn align(
+  findings: [Sighting],
+  targets: [Target],
+  tolerance: Distance,
+  size_per_meter: SizePerMeter?,
+) -> List<Size?> {
   proved require findings.is_sorted_by(finding => finding.at)
   proved require targets.is_sorted_by(target => target.at)
   claim never panics
@@ -138,8 +168,11 @@ fn align(findings: [Sighting], targets: [Target], tolerance: Distance) -> List<S
       previous = without_either.last_link
       without_either = best[target + 1]
 
-      if best[target].score.beats(best[target + 1].score) { best[target + 1] = best[target] }
-      if score.beats(best[target + 1].score) {
+      if best[target].score.beats(best[target + 1].score, size_per_meter) {
+        best[target + 1] = best[target]
+      }
+
+      if score.beats(best[target + 1].score, size_per_meter) {
         best[target + 1] = Chain { score, last_link: links.size }
         links.push(Link { finding, target, previous })
       }
@@ -177,6 +210,7 @@ fn trade_partners(
   findings: [Sighting],
   targets: [Target],
   tolerance: Distance,
+  size_per_meter: SizePerMeter?,
 ) {
   proved require is_pairing(paired, findings, targets, tolerance)
   proved require targets.is_sorted_by(target => target.at)
@@ -217,7 +251,7 @@ fn trade_partners(
           traded = traded.with_pair(findings[other], targets[target])
         }
 
-        if not traded.beats(kept) { continue }
+        if not traded.beats(kept, size_per_meter) { continue }
 
         paired[finding] = wanted
         holders[wanted] = finding

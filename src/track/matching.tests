@@ -19,6 +19,26 @@ test "a defect that's still there is chosen before a nearer one that has cleared
   expect pair_up([seen(101)], [cleared(100), known(104)], 5) == [some(1)]
 }
 
+test "two faults that are reported in the other order keep their sizes" {
+  findings = [Sighting { at: 100, size: 25 }, seen(101)]
+  targets = [known(100), Target { ..known(101), size: 25 }]
+  expect pair_up(findings, targets, 5, 1) == [some(1), some(0)]
+  expect pair_up(findings, targets, 5, 24) == [some(0), some(1)]
+}
+
+test "misfit is exact for the largest sizes and distances" {
+  far = 1_000_000_000_000_000_000
+  most = Int.max_value()
+  findings = List.filled(40, Sighting { at: 0, size: Reading.units(most) })
+  small = List.filled(40, Target { at: far - 1, size: 0, is_cleared: false })
+  large = List.filled(40, Target { at: far, size: Reading.units(most), is_cleared: false })
+
+  // The large ones are a meter further off, which at most just makes up for their size.
+  (units, takes_large) = each((1, true), (most - 1, true), (most, false))
+  paired = pair_up(findings, small + large, far, SizePerMeter.units(units))
+  expect paired.all(choice => choice is some(target) and (target >= 40) == takes_large)
+}
+
 type Near = Int where 0 <= it <= 14
 type Small = Int where 0 <= it <= 9
 type Few<T> = List<T> where it.size <= 5

@@ -10,6 +10,9 @@ pub type Speed = Int where it >= 0
 // How large a fault is, in whatever unit its kind is measured in. Larger is worse.
 pub type Reading = Decimal(3) where it >= 0
 
+// A difference of this much in size counts like one meter of distance in a match.
+pub type SizePerMeter = Decimal(3) where it > 0
+
 pub type Days = Int where it >= 0
 
 // A grade's position in the policy's list, so a higher rank is worse.
@@ -22,9 +25,10 @@ pub data Grade {
 }
 
 pub data Kind {
-  tolerance: Distance,        // How far from a defect a finding of it may be reported.
-  bands: Map<Text, Reading>,  // For a grade's name, the smallest reading that earns it.
-  growth: Reading,            // A defect that has gained this much is growing.
+  tolerance: Distance,                   // How far from a defect a finding of it may be reported.
+  bands: Map<Text, Reading>,             // For a grade's name, the smallest reading that earns it.
+  growth: Reading,                       // A defect that has gained this much is growing.
+  size_per_meter: SizePerMeter? = none,  // Without it, sizes only settle a tie in distance.
 } where growth > 0, "its growth has to be above 0"
 
 // Defects are a cluster if `count` of them lie with the first and last `within` meters apart.

@@ -32,3 +32,12 @@ test "a policy that contradicts itself is refused" {
   expect refusal(`"line_speed": 160`, `"line_speed": 0`).contains("line speed")
   expect refusal(`"tolerance": 5`, `"tolerance": -5`).contains("tolerance")
 }
+
+fn with_size_per_meter(number: Str) -> Text {
+  refusal(`"growth": 1`, `"growth": 1, "size_per_meter": ` + number)
+}
+
+test "a size per meter is above 0, with up to three decimals" {
+  expect with_size_per_meter(each("0.001", "1", "2.5", "1000000")) == "accepted"
+  expect with_size_per_meter(each("0", "-1", "0.0004", "1.0005")).contains("size_per_meter")
+}

@@ -465,7 +465,7 @@ fn match_findings(defects: [Defect], by_position: [Size], policy: Policy, run: R
 
     sightings = found.map(index => sighting_of(run.findings[index]))
     targets = known.map(index => target_for(defects[index]))
-    pairs = matching.pair_up(sightings, targets, kind.tolerance)
+    pairs = matching.pair_up(sightings, targets, kind.tolerance, kind.size_per_meter)
     prove has_no_repeats(known)
     prove every finding, paired in pairs {
       if paired is some(target) {

@@ -1,4 +1,4 @@
-import ./samples { crack, day, repair_on, run_on, sample_policy, span, twist }
+import ./samples { crack, day, policy_with, repair_on, run_on, sample_policy, span, twist }
 
 fn Register.grades(self) -> List<Text> {
   @defects.map(defect => "{@policy.grades[defect.grade].name}")
@@ -268,6 +268,48 @@ test "two faults don't swap readings when only one of the runs puts them on one 
   register.record_run(run_on(1, [crack(1000, 25), crack(1000 + first_gap, 1)]))
   register.record_run(run_on(2, [crack(1002, 25), crack(1002 + second_gap, 1)]))
   expect register.grades() == ["severe", "watch"]
+}
+
+test "with a size per meter, a crack's growth isn't hidden by a small new one that's nearer" {
+  var register = Register(policy_with(1))
+  register.record_run(run_on(1, [crack(1000, 9)]))
+  register.record_run(run_on(2, [crack(1000, 1), crack(1001, 12)]))
+  expect register.reported_positions() == [[1000, 1001], [1000]]
+  expect register.grades() == ["severe", "watch"]
+}
+
+fn grades_after_drift(policy: Policy) -> List<Text> {
+  var register = Register(policy)
+  register.record_run(run_on(1, [crack(1000, 1), crack(1003, 25)]))
+  register.record_run(run_on(2, [crack(1001, 25)]))
+  register.grades()
+}
+
+test "only with a size per meter is a large crack told from a small one that's nearer" {
+  expect grades_after_drift(policy_with(1)) == ["watch", "severe"]
+  expect grades_after_drift(policy_with(none)) == ["critical", "severe"]
+}
+
+test "distance settles a tie in misfit, a thousandth breaks it, and tolerance outranks it" {
+  var register = Register(policy_with(2))
+  pairs = [crack(1000, 6), crack(1004, 10), crack(2000, 6), crack(2004, 10.001)]
+  register.record_run(run_on(1, pairs + [crack(3000, 25), crack(3007, 1)]))
+  register.record_run(run_on(2, [crack(1001, 10), crack(2001, 10.001), crack(3006, 25)]))
+  expect register.reported_positions()
+    == [[1000, 1001], [1004], [2000], [2004, 2001], [3000], [3007, 3006]]
+  expect register.grades() == ["severe", "major", "minor", "major", "severe", "critical"]
+}
+
+test "a repaired defect's size counts toward misfit, and a cleared one's doesn't" {
+  var register = Register(policy_with(1))
+  register.record_run(run_on(1, [crack(1000, 6), crack(2000, 25), crack(2004, 1)]))
+  register.record_repair(repair_on(2, 1000, 1000))
+  register.record_repair(repair_on(3, 2000, 2000))
+  register.record_run(run_on(4, [crack(2001, 1)]))
+  register.record_run(run_on(5, [crack(1001, 25), crack(1004, 6)]))
+  expect register.reported_positions() == [[1000, 1001], [2000], [2004, 2001], [1004]]
+  expect register.statuses() == [:open, :cleared(day(5)), :open, :open]
+  expect register.grades() == ["critical", "severe", "watch", "minor"]
 }
 
 test "a repair that didn't hold raises the grade" {

@@ -1,12 +1,20 @@
 // Values that the library's tests share.
 import json
-import ./policy { Policy, Reading }
+import ./policy { Policy, Reading, SizePerMeter }
 import ./records { Finding, Repair, Run }
 import ./stretch { Meter, Stretch }
 
 pub const policy_json: Str = embed "../../example/policy.json"
 
 pub fn sample_policy() -> Policy { json.decode_strict<Policy>(policy_json) }
+
+// The sample policy, with this size per meter for its cracks.
+pub fn policy_with(size_per_meter: SizePerMeter?) -> Policy {
+  policy = sample_policy()
+  var kinds = copy policy.kinds
+  if edit kinds.get("crack") is some(kind) { kind.size_per_meter = size_per_meter }
+  Policy { ..policy, kinds }
+}
 
 pub fn span(from: Meter, to: Meter) -> Stretch { Stretch { from, to } }
 
