@@ -1,7 +1,7 @@
 // Makes random policies for a short line, and long, random histories that crowd it with faults.
 import json
 import random { Rng }
-import ./policy { ClusterRule, Grade, Kind, Policy, Reading }
+import ./policy { ClusterRule, Grade, Kind, Policy, Reading, SizePerMeter }
 import ./records { Finding, Repair, Run }
 import ./register { Register }
 import ./samples { day, span }
@@ -99,7 +99,13 @@ fn random_kind(edit rng: Rng, grades: [Grade]) -> Kind {
   }
 
   rng.shuffle(edit bands)
-  Kind { tolerance: rng.below(5), bands: Map.of_pairs(bands), growth: reading(rng.between(1, 4)) }
+  rates: List<SizePerMeter> = [0.001, 0.333, 1, 2, 50]
+  Kind {
+    tolerance: rng.below(5),
+    bands: Map.of_pairs(bands),
+    growth: reading(rng.between(1, 4)),
+    size_per_meter: if rng.below(2) == 0 { none } else { rng.choice(rates) },
+  }
 }
 
 fn random_steps(edit rng: Rng, policy: Policy) -> List<Step> {

@@ -108,3 +108,54 @@ test "no other pairing is better" (
     }
   }
 }
+
+// It's multiplied by the size per meter, to make it whole.
+fn misfit(findings: [Sighting], targets: [Target], paired: [Size?], rate: SizePerMeter) -> Int {
+  var total = 0
+  for finding, choice in paired {
+    target = targets[choice else continue]
+    total += (findings[finding].at - target.at).abs() * rate.units
+    if not target.is_cleared {
+      total += (findings[finding].size.units - target.size.units).abs()
+    }
+  }
+
+  total
+}
+
+// It differs only by two findings that swap, or by one that takes a free target or another's.
+fn is_one_trade(paired: [Size?], other: [Size?]) -> Bool {
+  moved = List
+    .filled_by(paired.size, finding => finding)
+    .filter(finding => paired[finding] != other[finding])
+  [one, two] = moved else return moved.size == 1
+  other[one] == paired[two] and other[two] == paired[one]
+}
+
+test "with a size per meter, no trade is better, nor any pairing of two and two" (
+  reported: Few<(Near, Small)>,
+  defects: Few<(Near, Small, Bool)>,
+  tolerance: Near,
+  units: Small,
+) {
+  rate = SizePerMeter.units(1 + units)
+  findings = reported.sorted().map(((at, size)) => Sighting { at, size: Reading.units(size) })
+  targets = defects.sorted()
+    .map(((at, size, is_cleared)) => Target { at, size: Reading.units(size), is_cleared })
+
+  paired = pair_up(findings, targets, tolerance, rate)
+  pairings = all_pairings(findings, targets, tolerance)
+  ranks = pairings.map(pairing => {
+    (left_over, reopened, meters) = cost(findings, targets, pairing)
+    change = size_change(findings, targets, pairing)
+    (left_over, reopened, misfit(findings, targets, pairing, rate), meters, change)
+  })
+
+  chosen = ranks[pairings.find(paired) else panic("it isn't a pairing")]
+  for index, other in pairings {
+    expect (chosen.0, chosen.1) <= (ranks[index].0, ranks[index].1)
+    if is_one_trade(paired, other) or max(findings.size, targets.size) <= 2 {
+      expect chosen <= ranks[index]
+    }
+  }
+}

@@ -8,7 +8,7 @@ import ./records { Finding, Repair, Run }
 import ./register { Register }
 import ./replay { Records }
 import ./restrictions
-import ./samples { crack, day, run_on, sample_policy, span }
+import ./samples { crack, day, policy_with, run_on, span }
 import ./stretch { Stretch }
 
 fn rules_of(policy: Policy, kind: Str) -> Kind {
@@ -62,22 +62,28 @@ fn owners_in(register: Register, run: Run) -> List<Int> {
   owners.flatten()
 }
 
-// New defects, defects reopened and meters off. Less is better.
-type Cost = (Int, Int, Int)
+// New defects, defects reopened, misfit, meters off and change in size. Less is better.
+type Cost = (Int, Int, Int, Int, Int)
 
-fn Fault.added_to(self, cost: Cost, finding: Finding) -> Cost {
-  (cost.0 - 1, cost.1 + if @cleared is none { 0 } else { 1 }, cost.2 + (finding.at - @at).abs())
-}
-
-fn Fault.change_to(self, finding: Finding) -> Int {
+// The misfit is multiplied by the size per meter, to make it whole. A kind without one has none.
+fn Fault.added_to(self, cost: Cost, policy: Policy, finding: Finding) -> Cost {
+  meters = (finding.at - @at).abs()
   last_measured = if @cleared is none { @sizes[@sizes.size - 1].units } else { 0 }
-  (finding.size.units - last_measured).abs()
+  change = (finding.size.units - last_measured).abs()
+  misfit = if rules_of(policy, @kind).size_per_meter is some(rate) {
+    meters * rate.units + if @cleared is none { change } else { 0 }
+  } else {
+    0
+  }
+
+  reopened = if @cleared is none { 0 } else { 1 }
+  (cost.0 - 1, cost.1 + reopened, cost.2 + misfit, cost.3 + meters, cost.4 + change)
 }
 
 // Gives each fault in turn any finding that's left, or none. It knows nothing of their order along
 // the line, and keeps the least cost for each set of findings, which has a bit for each.
 fn least_cost(faults: [Fault], policy: Policy, run: Run) -> Cost {
-  var costs = Map<Int, Cost>.of_pairs([(0, (run.findings.size, 0, 0))])
+  var costs = Map<Int, Cost>.of_pairs([(0, (run.findings.size, 0, 0, 0, 0))])
   for fault in faults {
     before = copy costs
     for index, finding in run.findings {
@@ -87,7 +93,7 @@ fn least_cost(faults: [Fault], policy: Policy, run: Run) -> Cost {
       for used, cost in before {
         if (used & bit) != 0 { continue }
 
-        longer = fault.added_to(cost, finding)
+        longer = fault.added_to(cost, policy, finding)
         costs[used | bit] = min(longer, costs.get(used | bit) else longer)
       }
     }
@@ -96,25 +102,44 @@ fn least_cost(faults: [Fault], policy: Policy, run: Run) -> Cost {
   costs.values().min() else panic("it began with one")
 }
 
-// Returns a match's cost and its total change in size, or none if a finding doesn't fit its fault.
-fn judge(faults: [Fault], policy: Policy, run: Run, owners: [Int]) -> (Cost, Int)? {
-  var cost: Cost = (run.findings.size, 0, 0), change = 0
+// Returns a match's cost, or none if a finding doesn't fit its fault.
+fn judge(faults: [Fault], policy: Policy, run: Run, owners: [Int]) -> Cost? {
+  var cost: Cost = (run.findings.size, 0, 0, 0, 0)
   for index, finding in run.findings {
     fault = faults.get(owners[index]) else continue
     if not fault.fits(policy, finding, run.time) { return none }
 
-    cost = fault.added_to(cost, finding)
-    change += fault.change_to(finding)
+    cost = fault.added_to(cost, policy, finding)
   }
 
-  (cost, change)
+  cost
 }
 
+// Splits the indexes of a run's findings into groups that have no fault to compete for between
+// them.
+fn crowds_in(faults: [Fault], policy: Policy, run: Run) -> List<List<Int>> {
+  var crowds = List.filled_by(run.findings.size, index => List.filled(1, Int(index)))
+  for fault in faults {
+    rivals =
+      crowds.filter(crowd => crowd.any(index => fault.fits(policy, run.findings[index], run.time)))
+    crowds.retain(crowd => not rivals.has(crowd))
+    if not rivals.is_empty() { crowds.push(rivals.flatten()) }
+  }
+
+  crowds
+}
+
+// The run has just one crowd's findings, so they're all of one kind.
 fn expect_best_match(faults: [Fault], policy: Policy, run: Run, owners: [Int]) {
   chosen = judge(faults, policy, run, owners) else panic("a finding doesn't fit its defect")
-  expect chosen.0 == least_cost(faults, policy, run)
+  least = least_cost(faults, policy, run)
+  in_reach =
+    faults.count(fault => run.findings.any(finding => fault.fits(policy, finding, run.time)))
+  expect chosen.0 == least.0 and chosen.1 == least.1
+  if rules_of(policy, run.findings[0].kind).size_per_meter is none { expect chosen.3 == least.3 }
+  if run.findings.size <= 2 and in_reach <= 2 { expect chosen == least }
 
-  // Where that's tied, no finding would fit better by size if it traded for another fault.
+  // In any crowd, no finding would fit better if it traded for another fault.
   for index, finding in run.findings {
     for other, fault in faults {
       if not fault.fits(policy, finding, run.time) { continue }
@@ -129,7 +154,11 @@ fn expect_best_match(faults: [Fault], policy: Policy, run: Run, owners: [Int]) {
 
 fn model_findings(edit faults: List<Fault>, policy: Policy, run: Run, owners: [Int]) {
   expect Set.of(owners).size == owners.size
-  expect_best_match(faults, policy, run, owners)
+  for crowd in crowds_in(faults, policy, run) {
+    part = Run { ..run, findings: crowd.map(index => run.findings[index]) }
+    expect_best_match(faults, policy, part, crowd.map(index => owners[index]))
+  }
+
   for index, finding in run.findings {
     if owners[index] == faults.size {
       for other, fault in faults {
@@ -271,8 +300,8 @@ type Offset = Int where 0 <= it <= 5
 data Crack { offset: Offset, size: Reading, is_missed: Bool }
 type Spot = List<Crack> where it.size <= 8
 
-fn expect_no_change(first: [Finding], second: [Finding]) {
-  var register = Register(sample_policy())
+fn expect_no_change(policy: Policy, first: [Finding], second: [Finding]) {
+  var register = Register(policy)
   register.record_run(run_on(1, first))
   register.record_run(run_on(2, second))
   expect register.defects.map(defect => defect.size) == first.map(finding => finding.size)
@@ -286,9 +315,19 @@ test "faults that haven't changed keep their sizes, where distance can't tell th
   apart = spot.map(fault => crack(1000 + fault.offset, fault.size))
   seen_apart = seen.map(fault => crack(1000 + fault.offset, fault.size))
 
-  expect_no_change(together, seen_apart)
-  expect_no_change(apart, seen_apart)
-  expect_no_change(apart, together)
+  policy = policy_with(each(none, 1))
+  expect_no_change(policy, together, seen_apart)
+  expect_no_change(policy, apart, seen_apart)
+  expect_no_change(policy, apart, together)
+}
+
+test "two faults of very different sizes keep them, wherever in tolerance they're reported" (
+  first: (Offset, Offset),
+  second: (Offset, Offset),
+) {
+  before = [crack(1000 + first.0, 1), crack(1000 + first.1, 6.001)]
+  after = [crack(1000 + second.0, 1), crack(1000 + second.1, 6.001)]
+  expect_no_change(policy_with(1), before, each(after[..], after[..1], after[1..]))
 }
 
 // Records a restriction's repairs, and returns a run that measures only what it asks for.
@@ -346,7 +385,7 @@ test "doing the work that's listed for a restriction lifts it" (seed: u64, reads
     noisy.record_run(run)
     expect restriction.jobs.all(job => job.role == :masks or noisy.defects[job.defect].is_cleared())
 
-    // And it's lifted, unless a finding is nearer to a neighbor, and raises that one's grade. The
+    // And it's lifted, unless a finding fits a neighbor better, and raises that one's grade. The
     // register can't tell that from a neighbor that has really grown or returned.
     owners = owners_in(noisy, run)
     raised = owners.filter(owner => {
