@@ -41,6 +41,7 @@ Its numbers are made up, and aren't from any railway's standard.
 | a kind's `tolerance` | How far a finding may be from where its defect was first reported. That much on each side is the defect's *window* |
 | a kind's `bands` | The smallest size that earns each grade. Sizes have up to three decimals |
 | a kind's `growth` | A defect that's this much above its smallest size is *growing* |
+| a kind's `size_per_meter` | Optional. In a match, a difference of this much in size counts like one meter of distance. It's above 0, with up to three decimals |
 | `cluster` | `count` defects `within` so many meters are *clustered* |
 | `recurrence_days` | A defect that's found after its repair, or up to this long after it cleared, is *recurring* |
 | `margin` | How far a restriction reaches beyond the window, on each side |
@@ -62,6 +63,22 @@ of id, compared as text, so R10 is before R9. **That order can change a speed.**
 the same time, and only one finds a repaired defect. If the clean one is first, the defect clears and
 returns, so its grade starts again, and may be lower than if it had never cleared. Give each run its
 true time.
+
+### Telling close faults apart
+A run matches as many of its findings as tolerance allows, and reopens as few cleared defects as it
+can. Then it goes by distance, and sizes only settle a tie. With `size_per_meter` it goes by *misfit*
+first: the distance in meters, plus the difference from the defect's latest size divided by
+`size_per_meter`. For a cleared defect, that's just the distance. Size never makes a new defect.
+
+To choose the number, look at faults that have no close neighbor. Divide how much their sizes usually
+change between runs, growth included, by how many meters their positions usually shift. If that's
+about 2 in size and 2 m, use 1. A smaller number trusts size more, so a fault that grows quickly may be
+taken for a larger neighbor. A larger one trusts position more, so a run that's a meter off may swap
+two faults. The command replays every record, so a new number can change past matches and today's
+speeds. Compare `history` before and after.
+
+**A match is still a judgment, and close faults can still be confused.** That can hide growth, or
+invent it. Where defects of one kind have overlapping windows, check them on site.
 
 ## The library
 It's in src/track, and uses no files and no clock. This program goes in src/:
@@ -136,10 +153,11 @@ Records
 
 ## What's only tested
 - **Which defect a finding goes to.** The proofs would allow any that's in tolerance, or a new one
-  each time, and then nothing would grow or return. That the match is the best one, and that a
-  cleared defect is forgotten after `recurrence_days`, are tested against a search of every
-  pairing, on random policies and crowded runs. That sizes settle a tie is tested against every
-  trade of two findings' defects. Among three or more faults, a longer chain of trades may fit better.
+  each time, and then nothing would grow or return. A search of every pairing, on random policies and
+  crowded runs, tests that the most findings are matched and the fewest defects reopened, that the
+  distance is least for a kind without `size_per_meter`, and that a cleared defect is forgotten after
+  `recurrence_days`. It also tests that the match is the very best for up to two findings and two
+  defects. In a larger crowd no single trade fits better, by misfit or by size, but a chain of them may.
 - **That doing a restriction's work lifts it.** What's listed is proved, and so is what each repair
   and run does, but not the whole sequence. It's tested with a check run that finds nothing, and with
   one that finds every other open defect. Such a finding can restrict the stretch anew (see NOTES.md).

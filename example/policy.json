@@ -13,7 +13,8 @@
     "crack": {
       "tolerance": 5,
       "bands": {"minor": 5, "major": 10, "severe": 20, "critical": 40},
-      "growth": 3
+      "growth": 3,
+      "size_per_meter": 1
     },
     "twist": {
       "tolerance": 10,

@@ -2,7 +2,7 @@
 import json
 import server/scenarios { CommandResult, run_command, start_command, write_file }
 import ./track/replay { Records }
-import ./track/samples { crack, repair_on, run_on }
+import ./track/samples { crack, policy_with, repair_on, run_on }
 
 const policy_json: Str = embed "../example/policy.json"
 const autumn_json: Str = embed "../example/autumn.json"
@@ -252,6 +252,44 @@ test "warnings of both sorts come in the order that their repairs take effect" w
   })
 }
 
+test "the example's cracks are told apart by size, unless the policy leaves that out"
+    with scenarios {
+  with_tool(() => {
+    grown = [run_on(7, [crack(1000, 9)]), run_on(8, [crack(1000, 1), crack(1001, 12)])]
+    restrictions = """
+      945 to 1055 m: 30 km/h
+        D1 crack at 1000 m is severe (major by size, growing), and sets this speed
+          repair by 1970-01-12T00:00:00Z
+          measure 995 to 1005 m clean
+        D2 crack at 1000 m is watch, and could spoil the measurement
+          repair by 1970-07-08T00:00:00Z
+      """
+    expect report_on("restrictions", Records { runs: grown }).stdout == "{restrictions}\n"
+
+    drifted = Records {
+      runs: [run_on(7, [crack(1000, 1), crack(1003, 25)]), run_on(8, [crack(1001, 25)])],
+    }
+
+    by_misfit = """
+      from     to  km/h
+         0    947   160
+       948   1058    30
+      1059  20000   160
+      """
+    expect report_on("speeds", drifted).stdout == "{by_misfit}\n"
+
+    write_file("policy", json.encode(policy_with(none)))
+    by_distance = """
+      from     to  km/h
+         0    944   160
+       945   1055     0
+      1056   1058    30
+      1059  20000   160
+      """
+    expect report_on("speeds", drifted).stdout == "{by_distance}\n"
+  })
+}
+
 fn failure(exit_code: u8, message: Str) -> CommandResult {
   CommandResult { exit_code, stderr: "trackdefects: {message}\n" }
 }
@@ -279,6 +317,16 @@ test "bad input gives a message and no report" with scenarios {
     write_file("typo", winter_json.replace("runs", "run"))
     expect run_command("speeds policy typo")
       == failure(1, "typo: line 2: run isn't allowed here. Did you mean runs?")
+  })
+}
+
+test "a bad size per meter refuses the policy, and is named" with scenarios {
+  number = each("0", "-1", "1.0005")
+  with_tool(() => {
+    write_file("policy", policy_json.replace(`"size_per_meter": 1`, `"size_per_meter": ` + number))
+    result = run_command("speeds {example}")
+    expect result.exit_code == 1 and result.stdout.is_empty()
+    expect result.stderr.contains("size_per_meter")
   })
 }
 

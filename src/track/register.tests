@@ -234,28 +234,28 @@ test "a defect that grows slowly is raised a grade once it's gained enough" {
 }
 
 test "two faults on one meter don't seem to grow when a run lists them the other way" {
-  var register = Register(sample_policy())
+  var register = Register(policy_with(each(none, 1)))
   register.record_run(run_on(1, [crack(1000, 9), crack(1000, 1)]))
   register.record_run(run_on(2, [crack(1002, 1), crack(1002, 9)]))
   expect register.grades() == ["minor", "watch"]
 }
 
 test "a crack's growth isn't hidden by a small new one on the same meter" {
-  var register = Register(sample_policy())
+  var register = Register(policy_with(each(none, 1)))
   register.record_run(run_on(1, [crack(1000, 9)]))
   register.record_run(run_on(2, [crack(1000, 12), crack(1000, 1)]))
   expect register.grades() == ["severe", "watch"]
 }
 
 test "a crack doesn't seem to grow when a run misses the small one on its meter" {
-  var register = Register(sample_policy())
+  var register = Register(policy_with(each(none, 1)))
   register.record_run(run_on(1, [crack(1000, 25), crack(1000, 1)]))
   register.record_run(run_on(2, [crack(1000, 25)]))
   expect register.grades() == ["severe", "watch"]
 }
 
 test "a finding midway between two defects goes to the one of its size" {
-  var register = Register(sample_policy())
+  var register = Register(policy_with(each(none, 1)))
   (large, small) = each((998, 1002), (1002, 998))
   register.record_run(run_on(1, [crack(large, 25), crack(small, 1)]))
   register.record_run(run_on(2, [crack(1000, 25)]))
@@ -263,7 +263,7 @@ test "a finding midway between two defects goes to the one of its size" {
 }
 
 test "two faults don't swap readings when only one of the runs puts them on one meter" {
-  var register = Register(sample_policy())
+  var register = Register(policy_with(each(none, 1)))
   (first_gap, second_gap) = each((0, 1), (1, 0))
   register.record_run(run_on(1, [crack(1000, 25), crack(1000 + first_gap, 1)]))
   register.record_run(run_on(2, [crack(1002, 25), crack(1002 + second_gap, 1)]))
