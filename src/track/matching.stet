@@ -49,7 +49,8 @@ fn Score.misfit(self, size_per_meter: SizePerMeter) -> (i128, i128) {
   (@meters_off + @uncleared_size_off / rate, @uncleared_size_off % rate)
 }
 
-fn Score.beats(self, other: Score, size_per_meter: SizePerMeter?) -> Bool {
+// A dense crowd spends most of its time here, and is much slower if this isn't inlined.
+inline fn Score.beats(self, other: Score, size_per_meter: SizePerMeter?) -> Bool {
   if @pairs != other.pairs { return @pairs > other.pairs }
   if @reopened != other.reopened { return @reopened < other.reopened }
   if size_per_meter is some(rate) {
