@@ -124,6 +124,8 @@ Findings
   for all the records of a replay. The histories have no other findings.
 - That defect is of its kind and within tolerance. After the run it's open, with that size.
 - Two findings of one run are never the same defect.
+- Given two matches' totals of distance and size, their misfits are compared with no rounding or
+  overflow. Adding up those totals, and finding the best match, are only tested.
 
 Grades and deadlines
 - After a run, an uncleared defect has earned the band of its latest size, and one more grade each

@@ -42,6 +42,11 @@ fn Score.with_pair(self, finding: Sighting, target: Target) -> Score {
   }
 }
 
+// The total misfit times the size per meter, in thousandths.
+spec fn Score.scaled_misfit(self, size_per_meter: SizePerMeter) -> Int {
+  @meters_off * size_per_meter.units + @uncleared_size_off
+}
+
 // Returns the total misfit as whole meters and the size that's left over. As a single number, it
 // would have to be rounded, or could overflow.
 fn Score.misfit(self, size_per_meter: SizePerMeter) -> (i128, i128) {
@@ -51,6 +56,15 @@ fn Score.misfit(self, size_per_meter: SizePerMeter) -> (i128, i128) {
 
 // A dense crowd spends most of its time here, and is much slower if this isn't inlined.
 inline fn Score.beats(self, other: Score, size_per_meter: SizePerMeter?) -> Bool {
+  proved require @uncleared_size_off >= 0, other.uncleared_size_off >= 0
+
+  // Misfit comes before distance and size, and nothing is rounded.
+  claim if size_per_meter is some(rate) and @pairs == other.pairs and @reopened == other.reopened {
+    result
+      == ((@scaled_misfit(rate), @meters_off, @size_off)
+        < (other.scaled_misfit(rate), other.meters_off, other.size_off))
+  }
+
   if @pairs != other.pairs { return @pairs > other.pairs }
   if @reopened != other.reopened { return @reopened < other.reopened }
   if size_per_meter is some(rate) {
