@@ -40,3 +40,8 @@ expect_lines speeds ' 40$' 25000
 expect_lines restrictions '40 km/h' 25000
 expect_lines work 'repair by' 25000
 expect_lines history 'found at' 1025000
+
+# These faults are too far apart to compete, so weighing their sizes changes nothing.
+mv out by_distance
+sed 's/"growth": 1/&, "size_per_meter": 0.5/' policy > weighted
+"$PROGRAM" history weighted records | cmp - by_distance
