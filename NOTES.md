@@ -25,7 +25,7 @@ Matching
   defect's latest, divided by `size_per_meter`. Nothing is rounded. For a cleared defect, it's just
   the distance. A difference in size never makes a new defect.
 - With at most two findings and two defects in reach of each other, the match is the best one. In a
-  larger crowd, no single trade has less misfit.
+  larger crowd no single trade fits better, though a chain of them may.
 - Sizes settle what's still tied. Findings go to the defects whose latest sizes are closest, with a
   cleared defect's taken as 0, so that no finding would fit better by trading for another defect.
 - A finding below every band is still a defect, of the mildest grade.
