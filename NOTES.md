@@ -13,6 +13,10 @@ None.
    another defect's grade.
 7. A record that's refused changes nothing, and the order in which records are filed doesn't matter.
 8. A repair that could as well be for a defect on its other side signs off neither, and is warned of.
+9. A clamp eases only its own defect, only while it holds, and never restores the line speed.
+10. However often it's clamped, an unrepaired defect is never eased past its deadline.
+11. Clamps change no match, grade, deadline or clearing, and without them every report is as it was.
+12. A clamp that has lapsed or failed never holds again.
 
 ## Other rules
 Matching
@@ -41,7 +45,7 @@ Grades and deadlines
 - A defect is recurring from its first return on. Further returns add no more grades.
 - A deadline is the earliest that any of the defect's grades has given, each counted from the run
   that gave it, in days of 24 hours. A repair that didn't hold doesn't extend it.
-- A missed deadline is shown as overdue, and changes no speed.
+- A missed deadline is shown as overdue. It changes no speed, except that a clamp lapses.
 - When a cleared defect returns, its grade, deadline and growth start again.
 
 Repairs and work
@@ -63,13 +67,28 @@ Repairs and work
   have grown or returned. An open defect isn't preferred to a repaired one, since that could hide a
   repair that failed.
 
+Clamps
+- A clamp picks its defects as a repair of that one meter would. So it doesn't pass over a nearer
+  defect that it can't be fitted to, and a repaired defect counts in a tie.
+- A clamp that isn't fitted leaves an earlier one as it was, and adds nothing to a history.
+- A clamp of a kind that has no `clamp` is accepted, and warned of like any other that isn't fitted.
+- A warning that names a defect gives where that was first reported, and not where the clamp was.
+- A clamp's growth is counted from the defect's latest size when it was fitted, so a new clamp starts
+  that count again. The defect's own growth doesn't start again.
+- Only a clamp that holds can fail. One that has lapsed, or whose defect clears, ends with no entry.
+- After `then`, the `clamps` report gives the defect's own speed. A neighbor's may be lower.
+- The time that a caller gives for speeds only decides which clamps hold. It takes back no later
+  record, so a clamp that has since failed or been replaced eases nothing at an earlier time.
+
 Records
-- At the same time, runs come before repairs, and then records go in order of id. That's for a replay,
-  which the command always does. Records that a caller adds one by one take effect as they're added.
+- At the same time, runs come first, then clamps, then repairs, each in order of id. That's for a
+  replay, which the command always does. Records that a caller adds one by one take effect as they're
+  added.
 - So if two runs have the same time and only one finds a repaired defect, their ids decide. If the
   clean one is first, the defect clears and returns, so its grade starts again and may be lower.
 - A line has one track and one line speed. For several, keep a policy and records for each.
 - A `size_per_meter` has to be above 0, with up to three decimals, or the policy is refused.
-- A repeated id, an unknown kind or field, or a finding or repair that's off the line is refused, and
-  the command then prints no report. A run may cover track beyond the line's ends.
+- A `clamp` needs both `days` and `speeds`. Its `speeds` may be empty, and then it fits no defect.
+- A repeated id, an unknown kind or field, or a finding, clamp or repair that's off the line is
+  refused, and the command then prints no report. A run may cover track beyond the line's ends.
 - The command refuses a record from the future, unless `--as-of` is given.
