@@ -14,7 +14,8 @@
       "tolerance": 5,
       "bands": {"minor": 5, "major": 10, "severe": 20, "critical": 40},
       "growth": 3,
-      "size_per_meter": 1
+      "size_per_meter": 1,
+      "clamp": {"days": 2, "speeds": {"severe": 80, "critical": 30}}
     },
     "twist": {
       "tolerance": 10,

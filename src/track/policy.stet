@@ -24,11 +24,16 @@ pub data Grade {
   repair_days: Days,
 }
 
+// A clamp holds for at most `days`. For a grade's name, `speeds` has what a clamped defect allows.
+pub data ClampRule { days: Days, speeds: Map<Text, Speed> }
+  where days >= 1, "a clamp has to hold for at least 1 day"
+
 pub data Kind {
   tolerance: Distance,                   // How far from a defect a finding of it may be reported.
   bands: Map<Text, Reading>,             // For a grade's name, the smallest reading that earns it.
   growth: Reading,                       // A defect that has gained this much is growing.
   size_per_meter: SizePerMeter? = none,  // Without it, sizes only settle a tie in distance.
+  clamp: ClampRule? = none,
 } where growth > 0, "its growth has to be above 0"
 
 // Defects are a cluster if `count` of them lie with the first and last `within` meters apart.
@@ -49,7 +54,12 @@ pub data Policy {
     has_unique_names(grades), "two grades have the same name",
     is_mildest_first(grades), "a grade allows more speed or more days than a milder one",
     kinds.all((_, kind) => kind.has_only(grades)), "a band names a grade that isn't listed",
-    kinds.all((_, kind) => kind.has_rising_bands(grades)), "bands have to rise with the grades"
+    kinds.all((_, kind) => kind.has_rising_bands(grades)), "bands have to rise with the grades",
+    kinds.all((_, kind) => kind.clamps_only(grades)), "a clamp names a grade that isn't listed",
+    kinds.all((_, kind) => kind.has_easing_clamps(grades, line_speed)),
+    "a clamp's grade needs a speed, and the clamp's has to be between that and the line speed",
+    kinds.all((_, kind) => is_mildest_first(kind.clamped_grades(grades))),
+    "with a clamp, a grade allows more speed than a milder one"
 
 pub Policy is Json
 
@@ -99,6 +109,28 @@ fn Kind.has_rising_bands(self, grades: [Grade]) -> Bool {
   }
 
   true
+}
+
+pub fn Kind.clamp_speed(self, grade: Grade) -> Speed? {
+  rule = try @clamp
+  rule.speeds.get(grade.name)
+}
+
+fn Kind.clamps_only(self, grades: [Grade]) -> Bool {
+  rule = @clamp else return true
+  rule.speeds.all((name, _) => grades.any(grade => grade.name == name))
+}
+
+fn Kind.has_easing_clamps(self, grades: [Grade], line_speed: Speed) -> Bool {
+  grades.all(grade => {
+    eased = @clamp_speed(grade) else return true
+    grade.speed is some(own) and own < eased < line_speed
+  })
+}
+
+// Returns the grades with this kind's clamp speeds in place of their own.
+fn Kind.clamped_grades(self, grades: [Grade]) -> List<Grade> {
+  grades.map(grade => Grade { ..grade, speed: @clamp_speed(grade) else grade.speed })
 }
 
 fn Kind.reaches(self, grade: Grade, size: Reading) -> Bool {

@@ -1,6 +1,6 @@
 import ./policy { ClusterRule }
 import ./records { Finding }
-import ./samples { crack, day, repair_on, run_on, sample_policy, span, twist }
+import ./samples { crack, day, repair_on, run_on, sample_policy, span, twist, without_clamps }
 
 fn after_run(findings: [Finding]) -> Register {
   var register = Register(sample_policy())
@@ -59,7 +59,7 @@ test "a finding that may be a failed repair restricts the line, though the liste
 }
 
 test "on a slow line, a grade that allows the line speed restricts nothing" {
-  var register = Register(Policy { ..sample_policy(), line_speed: 80 })
+  var register = Register(Policy { ..without_clamps(), line_speed: 80 })
   register.record_run(run_on(0, [crack(1000, 12), crack(1050, 20)]))
   expect summary(register) == ["995 to 1105 m at 30: 1 governs"]
 }

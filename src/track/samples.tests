@@ -16,6 +16,13 @@ pub fn policy_with(size_per_meter: SizePerMeter?) -> Policy {
   Policy { ..policy, kinds }
 }
 
+pub fn without_clamps() -> Policy {
+  policy = sample_policy()
+  var kinds = copy policy.kinds
+  for _, edit kind in kinds { kind.clamp = none }
+  Policy { ..policy, kinds }
+}
+
 pub fn span(from: Meter, to: Meter) -> Stretch { Stretch { from, to } }
 
 pub fn day(number: Int) -> Moment { Moment.epoch() + 24h * number }
