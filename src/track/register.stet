@@ -632,12 +632,57 @@ fn mend_nearest(
       or (was.is_in_reach_of(repair, tolerance) and defects[index].status == :repaired(repair.time))
   }
 
+  picked = match pick_nearest(defects, by_position, repair, tolerance) {
+    :defects(indexes) => indexes
+    :unmatched(reason) => return reason
+  }
+
+  for done, index in picked {
+    invariant every each, was in old defects {
+      if picked[..done].has(each) {
+        defects[each].is_mended(was, repair)
+      } else {
+        defects[each] == was
+      }
+    }
+
+    prove not picked[..done].has(index) and defects[index] == (old defects)[index]
+    defects[index].add_repair(repair)
+    repaired.add(index)
+  }
+
+  proof mending_keeps_the_rest(defects, old defects, repair, tolerance)
+  none
+}
+
+type Pick = defects(List<Size>) | unmatched(unmatched.Reason)
+
+// Returns the indexes of the defects that a repair counts for, or why there are none.
+fn pick_nearest(
+  defects: [Defect],
+  by_position: [Size],
+  repair: Repair,
+  tolerance: Distance,
+) -> Pick {
+  proved require is_in_position_order(by_position, defects)
+  claim never panics
+  claim (result is :defects(_)) == counts_for_any(repair, defects, tolerance)
+  claim if result is :unmatched(reason) { is_true_reason(reason, repair, defects, tolerance) }
+  claim if result is :defects(indexes) {
+    has_no_repeats(indexes)
+      and (every index in indexes { index < defects.size })
+      and every index, defect in defects {
+        indexes.has(index) == counts_for(repair, defect, defects, tolerance)
+      }
+  }
+
   nearby = indexes_in_reach(defects, by_position, repair, tolerance)
   places = nearby.map(index => defects[index].at)
-  nearest = places.map(at => repair.stretch.distance_to(at)).min() else return :nothing_in_reach
+  nearest =
+    places.map(at => repair.stretch.distance_to(at)).min() else return :unmatched(:nothing_in_reach)
   (lower, higher) = (repair.stretch.from - nearest, repair.stretch.to + nearest)
   if nearest > 0 and places.any(at => at == lower) and places.any(at => at == higher) {
-    return :midway(lower, higher)
+    return :unmatched(:midway(lower, higher))
   }
 
   prove every index in nearby {
@@ -645,24 +690,7 @@ fn mend_nearest(
       == (repair.stretch.distance_to(defects[index].at) == nearest)
   }
 
-  for done, index in nearby {
-    invariant every each, was in old defects {
-      if nearby[..done].has(each) and repair.stretch.distance_to(was.at) == nearest {
-        defects[each].is_mended(was, repair)
-      } else {
-        defects[each] == was
-      }
-    }
-
-    prove not nearby[..done].has(index) and defects[index] == (old defects)[index]
-    if repair.stretch.distance_to(defects[index].at) == nearest {
-      defects[index].add_repair(repair)
-      repaired.add(index)
-    }
-  }
-
-  proof mending_keeps_the_rest(defects, old defects, repair, tolerance)
-  none
+  :defects(nearby.filter(index => repair.stretch.distance_to(defects[index].at) == nearest))
 }
 
 fn indexes_where<T>(items: [T], is_wanted: pure fn(T) -> Bool) -> List<Size> {
