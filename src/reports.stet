@@ -100,6 +100,7 @@ fn event_text(policy: Policy, event: Event) -> Text {
   match event {
     :found(_, at, size) => "found at {at} m, size {size.text().without_trailing_zeros()}"
     :graded(grade, why) => "graded {grade_text(policy, grade, why)}"
+    :clamped(until) => "clamped until {time_text(until)}"
     :repaired => "repaired"
     :cleared => "measured clean"
   }

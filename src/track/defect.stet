@@ -1,9 +1,11 @@
 // One lasting defect, and all that can happen to it.
+import ./fitting { Fitting }
 import ./grading { Assessment }
 import ./policy { Name, Policy, Rank, Reading }
-import ./records { Finding, Repair, Run }
+import ./records { Clamp, Finding, Repair, Run }
 import ./stretch { Distance, Meter, Stretch }
 import ./survey { Survey, measured_clean }
+import ./warning { Obstacle }
 
 pub type Status =
   | open
@@ -15,6 +17,7 @@ pub data Entry { time: Moment, record: Name, event: Event }
 pub type Event =
   | found(index: Size, at: Meter, size: Reading)  // The index is among that run's findings.
   | graded(grade: Rank, why: Assessment)
+  | clamped(until: Moment)
   | repaired
   | cleared
 
@@ -33,6 +36,7 @@ pub type Defect {
   has_returned: Bool = false,
   // As of the latest run. The grade may be higher than this earns, since a grade doesn't fall.
   pub readonly assessment: Assessment = Assessment {},
+  pub readonly clamp: Fitting? = none,
   pub readonly history: List<Entry> = [],
 }
   // Each of its findings is within tolerance.
@@ -59,7 +63,7 @@ pub spec fn readings_in(history: [Entry]) -> [Reading] {
   match last.event {
     :found(_, _, size) => earlier + [size]
     :cleared => []
-    :graded(_, _) | :repaired => earlier
+    :graded(_, _) | :clamped(_) | :repaired => earlier
   }
 }
 
@@ -235,6 +239,49 @@ internal fn Defect.is_in_reach_of(self, repair: Repair, tolerance: Distance) -> 
       and repair.stretch.from - tolerance <= @at <= repair.stretch.to + tolerance)
 
   repair.stretch.distance_to(@at) <= tolerance and @kind == repair.kind and not @is_cleared()
+}
+
+// It's open, isn't overdue, and has a clamp speed for its grade.
+pub spec fn Defect.can_take(self, clamp: Clamp, policy: Policy) -> Bool {
+  @status is :open and clamp.time <= @due and policy.clamp_allows(@kind, @grade) is not none
+}
+
+// It has this clamp, for the clamp's days or until its deadline, and is otherwise as it was.
+pub spec fn Defect.is_clamped(self, was: Defect, clamp: Clamp, policy: Policy) -> Bool {
+  opaque
+
+  @clamp is some(fitting)
+    and policy.kinds.get(@kind) is some(kind)
+    and kind.clamp is some(rule)
+    and fitting.since == clamp.time
+    and fitting.until == min(clamp.time + 24h * rule.days, @due)
+    and policy.clamp_allows(@kind, @grade) == fitting.speed
+    and fitting.size == @size
+    and @status == was.status
+    and @is_graded_as(was)
+    and @continues(was)
+    and every entry: Entry { @times_found(entry) == was.times_found(entry) }
+}
+
+// Replaces any earlier clamp with this one, or else returns why it can't be fitted.
+internal fn Defect.fit(edit self, clamp: Clamp, policy: Policy) -> Obstacle? {
+  require not @is_cleared()
+  proved require policy.kinds.has(@kind), @grade < policy.grades.size
+  claim never panics
+  claim (result is none) == (old self).can_take(clamp, policy)
+  claim if result is none { @is_clamped(old self, clamp, policy) } else { self == old self }
+
+  if @status is :repaired(_) { return :repaired }
+  if clamp.time > @due { return :overdue }
+
+  grade = policy.grades[@grade].name
+  rule = policy.kind(@kind).clamp else return :grade(grade)
+  speed = rule.speeds.get(grade) else return :grade(grade)
+
+  until = min(clamp.time + 24h * rule.days, @due)
+  @clamp = Fitting { since: clamp.time, until, speed, size: @size }
+  @history.push(Entry { time: clamp.time, record: clamp.id, event: :clamped(until) })
+  none
 }
 
 // It's waiting for a clean measurement after this repair, and is otherwise as it was.

@@ -111,7 +111,7 @@ fn Kind.has_rising_bands(self, grades: [Grade]) -> Bool {
   true
 }
 
-pub fn Kind.clamp_speed(self, grade: Grade) -> Speed? {
+fn Kind.clamp_speed(self, grade: Grade) -> Speed? {
   rule = try @clamp
   rule.speeds.get(grade.name)
 }
@@ -167,6 +167,12 @@ internal fn Policy.kind(self, name: Str) -> read Kind {
 // Returns the part of the line where a finding may be of a defect that was first reported at `at`.
 internal fn Policy.window(self, kind: Str, at: Meter) -> Stretch {
   @line.around(Stretch { from: at, to: at }, @kind(kind).tolerance)
+}
+
+// If a clamp can be fitted to this kind at this grade, this is the speed that it allows.
+pub spec fn Policy.clamp_allows(self, kind: Str, rank: Int) -> Speed? {
+  rule = try (try @kinds.get(kind)).clamp
+  rule.speeds.get((try @grades.get(rank)).name)
 }
 
 // The grade's repair days after `since`. For a grade that isn't listed, there are none.

@@ -22,5 +22,16 @@ pub data Repair {
   stretch: Stretch,
 }
 
+// A clamp lets trains pass over a defect slowly, until it's repaired.
+pub data Clamp { id: Name, time: Moment, kind: Name, at: Meter }
+
 pub Run is Json
 pub Repair is Json
+pub Clamp is Json
+
+// A clamp is checked, and picks its defects, as this repair of its one meter would.
+pub fn Clamp.as_repair(self) -> Repair {
+  claim result.kind == @kind and result.stretch.from == @at and result.stretch.to == @at
+
+  Repair { id: @id, time: @time, kind: @kind, stretch: Stretch { from: @at, to: @at } }
+}

@@ -1,6 +1,6 @@
 // Why a record can't go in the register.
 import ./policy { Name, Policy }
-import ./records { Repair, Run }
+import ./records { Clamp, Repair, Run }
 import ./stretch { Meter }
 
 pub data Refusal { record: Name, reason: Reason }
@@ -29,6 +29,10 @@ pub spec fn is_valid_repair(policy: Policy, repair: Repair) -> Bool {
   policy.kinds.has(repair.kind)
     and policy.line.from <= repair.stretch.from
     and repair.stretch.to <= policy.line.to
+}
+
+pub spec fn is_valid_clamp(policy: Policy, clamp: Clamp) -> Bool {
+  policy.kinds.has(clamp.kind) and policy.line.from <= clamp.at <= policy.line.to
 }
 
 // A finding outside the run's own covered stretches is accepted, since it's still a fault.

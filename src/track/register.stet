@@ -1,16 +1,17 @@
 // Keeps every defect of a line, and updates them as records arrive in order of time.
-part positions, proofs/register
+part clamping, positions, proofs/register
 
 import ./area { Area }
 import ./clusters { is_in_cluster, neighbors }
 import ./defect { Defect, Entry, entry_for, needs_no_regrading, readings_in }
 import ./matching { Sighting, Target, shares_none }
 import ./policy { ClusterRule, Name, Policy }
-import ./records { Finding, Repair, Run }
-import ./refusal { Refusal, is_valid_repair, is_valid_run }
+import ./records { Clamp, Finding, Repair, Run }
+import ./refusal { Refusal, is_valid_clamp, is_valid_repair, is_valid_run }
 import ./stretch { Distance, Meter, Stretch, is_covered }
 import ./survey { Survey }
 import ./unmatched { UnmatchedRepair }
+import ./warning { Warning }
 
 pub type Register {
   pub readonly policy: Policy,
@@ -18,6 +19,8 @@ pub type Register {
   pub readonly defects: List<Defect> = [],
   // The repairs that counted for no defect, in the order that they took effect.
   pub readonly unmatched_repairs: List<UnmatchedRepair> = [],
+  // Those repairs and the clamps that weren't fitted, in the order that they took effect.
+  pub readonly warnings: List<Warning> = [],
   by_position: List<Size> = [],  // The index of every defect, in order along the line.
   repaired: Set<Size> = Set(),   // The indexes of those that are waiting for a clean measurement.
   record_ids: Set<Text> = Set(),
@@ -337,10 +340,11 @@ pub fn Register.record_repair(edit self, repair: Repair) {
     @policy.kinds.get(repair.kind) is some(kind)
       and has_mended(@defects, old @defects, repair, kind.tolerance)
       and if counts_for_any(repair, old @defects, kind.tolerance) {
-        @unmatched_repairs == old @unmatched_repairs
+        @unmatched_repairs == old @unmatched_repairs and @warnings == old @warnings
       } else {
         @unmatched_repairs.last() is some(listed)
           and @unmatched_repairs == old @unmatched_repairs + [listed]
+          and @warnings == old @warnings + [Warning.unmatched_repair(listed)]
           and listed.repair == repair
           and is_true_reason(listed.reason, repair, old @defects, kind.tolerance)
       }
@@ -353,7 +357,9 @@ pub fn Register.record_repair(edit self, repair: Repair) {
   @admit(repair.id, repair.time)
   tolerance = @policy.kind(repair.kind).tolerance
   if mend_nearest(edit @defects, edit @repaired, @by_position, repair, tolerance) is some(reason) {
-    @unmatched_repairs.push(UnmatchedRepair { repair, reason })
+    listed = UnmatchedRepair { repair, reason }
+    @unmatched_repairs.push(listed)
+    @warnings.push(:unmatched_repair(listed))
   }
 
   proof same_uncleared_positions(@defects, old @defects)

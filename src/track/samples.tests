@@ -1,7 +1,7 @@
 // Values that the library's tests share.
 import json
 import ./policy { Policy, Reading, SizePerMeter }
-import ./records { Finding, Repair, Run }
+import ./records { Clamp, Finding, Repair, Run }
 import ./stretch { Meter, Stretch }
 
 pub const policy_json: Str = embed "../../example/policy.json"
@@ -43,4 +43,8 @@ pub fn run_on(number: Int, findings: [Finding]) -> Run {
 
 pub fn repair_on(number: Int, from: Meter, to: Meter) -> Repair {
   Repair { id: "W{number}", time: day(number), kind: "crack", stretch: span(from, to) }
+}
+
+pub fn clamp_on(number: Int, at: Meter) -> Clamp {
+  Clamp { id: "C{number}", time: day(number), kind: "crack", at }
 }

@@ -13,10 +13,11 @@ pub UnmatchedRepair is Shown {
     Repair { id, kind, stretch, .. } = @repair
     match @reason {
       :nothing_in_reach => "{id}: there was no {kind} to repair from {stretch}"
-      :midway(lower, higher) => {
-        tie = "the {kind} at {lower} m is as near as the one at {higher} m"
-        "{id}: {tie}, so it counts for neither"
-      }
+      :midway(lower, higher) => "{id}: {tie_text(kind, lower, higher)}"
     }
   }
+}
+
+internal fn tie_text(kind: Str, lower: Meter, higher: Meter) -> Text {
+  "the {kind} at {lower} m is as near as the one at {higher} m, so it counts for neither"
 }

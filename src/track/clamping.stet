@@ -1,0 +1,75 @@
+// How the register records a clamp.
+part of register
+
+// The clamp picks the defect, as a repair of its one meter would.
+spec fn picks(clamp: Clamp, defect: Defect, defects: [Defect], policy: Policy) -> Bool {
+  policy.kinds.get(clamp.kind) is some(kind)
+    and counts_for(clamp.as_repair(), defect, defects, kind.tolerance)
+}
+
+// It's fitted to the defects that it picks and that can take it. The others are just as they were.
+spec fn has_clamped(defects: [Defect], earlier: [Defect], clamp: Clamp, policy: Policy) -> Bool {
+  defects.size == earlier.size and every index, was in earlier {
+    if picks(clamp, was, earlier, policy) and was.can_take(clamp, policy) {
+      defects[index].is_clamped(was, clamp, policy)
+    } else {
+      defects[index] == was
+    }
+  }
+}
+
+// A clamp picks its defects as a repair of its one meter would. It's fitted to each that's open,
+// isn't overdue and has a clamp speed for its grade, and the rest are warned of.
+pub fn Register.record_clamp(edit self, clamp: Clamp) {
+  claim never panics
+
+  // A valid clamp is accepted, unless its id is taken or a later record is already in.
+  claim succeeds
+    == (is_valid_clamp(@policy, clamp)
+      and not (old self).has_record(clamp.id)
+      and not (old self).has_record_after(clamp.time))
+  claim if succeeds { @has_added(old self, clamp.id, clamp.time) }
+  claim if fails { identical(self, old self) }
+  claim if succeeds { has_clamped(@defects, old @defects, clamp, @policy) }
+
+  // It changes no finding, grade, deadline or status.
+  claim all_continue(@defects, old @defects) and @defects.size == (old @defects).size
+  claim has_same_findings(@defects, old @defects)
+  claim every index, was in old @defects {
+    @defects[index].is_graded_as(was) and @defects[index].status == was.status
+  }
+
+  if refusal.reason_against_repair(@policy, clamp.as_repair()) is some(reason) {
+    fail Refusal { record: clamp.id, reason }
+  }
+
+  @admit(clamp.id, clamp.time)
+  @warnings.append(clamp_nearest(edit @defects, @by_position, clamp, @policy))
+  proof same_uncleared_positions(@defects, old @defects)
+}
+
+fn clamp_nearest(
+  edit defects: [Defect],
+  by_position: [Size],
+  clamp: Clamp,
+  policy: Policy,
+) -> List<Warning> {
+  proved require is_in_position_order(by_position, defects), policy.kinds.has(clamp.kind)
+  claim never panics
+  claim has_clamped(defects, old defects, clamp, policy)
+
+  tolerance = policy.kind(clamp.kind).tolerance
+  picked = match pick_nearest(defects, by_position, clamp.as_repair(), tolerance) {
+    :defects(indexes) => indexes.sorted()
+    :unmatched(reason) => return [:unmatched_clamp(clamp, reason)]
+  }
+
+  var warnings = List<Warning>()
+  for index in picked {
+    if defects[index].fit(clamp, policy) is some(obstacle) {
+      warnings.push(:unfitted_clamp(clamp, index, defects[index].at, obstacle))
+    }
+  }
+
+  warnings
+}

@@ -1,0 +1,96 @@
+// Follows clamps through a register.
+import ./records { Clamp, Finding }
+import ./refusal { Refusal }
+import ./register { Register }
+import ./samples { clamp_on, crack, day, repair_on, run_on, sample_policy, twist }
+
+// A crack of 25 is severe and due on day 3, and one of 42 is critical and due on day 1.
+fn after_run(findings: [Finding]) -> Register {
+  var register = Register(sample_policy())
+  register.record_run(run_on(0, findings))
+  register
+}
+
+fn clamped_until(register: Register) -> List<Moment?> {
+  register.defects.map(defect => defect.clamp?.until)
+}
+
+fn warnings(register: Register) -> List<Text> { register.warnings.map(warning => warning.text()) }
+
+test "a clamp has its grade's speed, and holds for its days or until the deadline" {
+  var register = after_run([crack(1000, 25), crack(1000, 42)])
+  register.record_clamp(clamp_on(0, 1005))
+  expect register.defects[0].clamp == Fitting { since: day(0), until: day(2), speed: 80, size: 25 }
+  expect register.defects[1].clamp == Fitting { since: day(0), until: day(1), speed: 30, size: 42 }
+  expect warnings(register).is_empty()
+}
+
+test "a new clamp replaces the old one, and never reaches past the deadline" {
+  var register = after_run([crack(1000, 25)])
+  for number in 0..=4 {
+    register.record_clamp(clamp_on(number, 1000))
+    expect clamped_until(register) == [day(min(number + 2, 3))]
+  }
+
+  expect warnings(register) == ["C4: the crack at 1000 m is overdue, so the clamp doesn't count"]
+}
+
+test "a clamp picks the nearest defect of its kind, even if it can't be fitted there" {
+  var register = after_run([crack(1000, 25), crack(1007, 1), twist(2000, 7)])
+  register.record_clamp(clamp_on(1, 1004))
+  register.record_clamp(clamp_on(2, 2000))
+  register.record_clamp(Clamp { ..clamp_on(3, 2001), kind: "twist" })
+  expect clamped_until(register) == [none, none, none]
+  expect warnings(register) == [
+    "C1: the crack at 1007 m is watch, so the clamp doesn't count",
+    "C2: there was no crack to clamp at 2000 m",
+    "C3: the twist at 2000 m is severe, so the clamp doesn't count",
+  ]
+}
+
+test "a clamp midway between two defects is fitted to neither, even if one is repaired" {
+  var register = after_run([crack(1000, 25), crack(1008, 25)])
+  if each(true, false) { register.record_repair(repair_on(1, 1000, 1000)) }
+  register.record_clamp(clamp_on(1, 1004))
+  expect clamped_until(register) == [none, none]
+  expect warnings(register)
+    == ["C1: the crack at 1000 m is as near as the one at 1008 m, so it counts for neither"]
+}
+
+test "each defect that a clamp isn't fitted to is warned of, by number, for the first reason" {
+  var register = after_run([crack(1000, 12), crack(1000, 1), crack(1000, 42)])
+  register.record_repair(repair_on(1, 1000, 1000))
+  register.record_run(run_on(2, [crack(1000, 12), crack(1000, 1)]))
+  register.record_clamp(clamp_on(4, 1000))
+  register.record_repair(repair_on(17, 0, 0))
+  register.record_clamp(clamp_on(17, 1000))
+  expect warnings(register) == [
+    "C4: the crack at 1000 m is overdue, so the clamp doesn't count",
+    "C4: the crack at 1000 m is major, so the clamp doesn't count",
+    "C4: the crack at 1000 m is repaired, so the clamp doesn't count",
+    "W17: there was no crack to repair from 0 to 0 m",
+    "C17: the crack at 1000 m is overdue, so the clamp doesn't count",
+    "C17: the crack at 1000 m is overdue, so the clamp doesn't count",
+    "C17: the crack at 1000 m is repaired, so the clamp doesn't count",
+  ]
+  expect register.unmatched_repairs.map(listed => "{listed.repair.id}") == ["W17"]
+}
+
+test "a bad clamp is refused" {
+  var register = after_run([crack(1000, 25)])
+  before = copy register
+  good = clamp_on(0, 1000)
+  expect register.record_clamp(Clamp { ..good, id: "R0" }) fails Refusal {
+    reason: :repeated_id,
+    ..,
+  }
+
+  expect register.record_clamp(clamp_on(-1, 1000)) fails Refusal { reason: :out_of_order, .. }
+  expect register.record_clamp(clamp_on(0, -1)) fails Refusal { reason: :off_the_line(-1), .. }
+  expect register.record_clamp(Clamp { ..good, kind: "dip" }) fails Refusal {
+    record: "C0",
+    reason: :unknown_kind("dip"),
+  }
+
+  expect register == before
+}
