@@ -101,6 +101,7 @@ fn event_text(policy: Policy, event: Event) -> Text {
     :found(_, at, size) => "found at {at} m, size {size.text().without_trailing_zeros()}"
     :graded(grade, why) => "graded {grade_text(policy, grade, why)}"
     :clamped(until) => "clamped until {time_text(until)}"
+    :clamp_failed => "clamp failed"
     :repaired => "repaired"
     :cleared => "measured clean"
   }

@@ -18,6 +18,7 @@ pub type Event =
   | found(index: Size, at: Meter, size: Reading)  // The index is among that run's findings.
   | graded(grade: Rank, why: Assessment)
   | clamped(until: Moment)
+  | clamp_failed
   | repaired
   | cleared
 
@@ -36,6 +37,7 @@ pub type Defect {
   has_returned: Bool = false,
   // As of the latest run. The grade may be higher than this earns, since a grade doesn't fall.
   pub readonly assessment: Assessment = Assessment {},
+  // It may have lapsed, so ask `clamp_at`. One that has failed is gone.
   pub readonly clamp: Fitting? = none,
   pub readonly history: List<Entry> = [],
 }
@@ -63,7 +65,7 @@ pub spec fn readings_in(history: [Entry]) -> [Reading] {
   match last.event {
     :found(_, _, size) => earlier + [size]
     :cleared => []
-    :graded(_, _) | :clamped(_) | :repaired => earlier
+    :graded(_, _) | :clamped(_) | :clamp_failed | :repaired => earlier
   }
 }
 
@@ -241,6 +243,12 @@ internal fn Defect.is_in_reach_of(self, repair: Repair, tolerance: Distance) -> 
   repair.stretch.distance_to(@at) <= tolerance and @kind == repair.kind and not @is_cleared()
 }
 
+// Returns its clamp, if that holds at this time.
+pub fn Defect.clamp_at(self, time: Moment) -> Fitting? {
+  fitting = try @clamp
+  if fitting.holds(time) { fitting } else { none }
+}
+
 // It's open, isn't overdue, and has a clamp speed for its grade.
 pub spec fn Defect.can_take(self, clamp: Clamp, policy: Policy) -> Bool {
   @status is :open and clamp.time <= @due and policy.clamp_allows(@kind, @grade) is not none
@@ -254,7 +262,7 @@ pub spec fn Defect.is_clamped(self, was: Defect, clamp: Clamp, policy: Policy) -
     and policy.kinds.get(@kind) is some(kind)
     and kind.clamp is some(rule)
     and fitting.since == clamp.time
-    and fitting.until == min(clamp.time + 24h * rule.days, @due)
+    and fitting.until == some(min(clamp.time + 24h * rule.days, @due))
     and policy.clamp_allows(@kind, @grade) == fitting.speed
     and fitting.size == @size
     and @status == was.status
@@ -299,6 +307,7 @@ internal fn Defect.add_repair(edit self, repair: Repair) {
   claim @is_mended(old self, repair)
 
   @status = :repaired(repair.time)
+  if edit @clamp is some(fitting) and fitting.holds(repair.time) { fitting.until = none }
   @history.push(Entry { time: repair.time, record: repair.id, event: :repaired })
 }
 
@@ -330,6 +339,7 @@ internal fn Defect.clear(edit self, run: Run) {
   claim @is_closed(old self, run)
 
   @status = :cleared(run.time)
+  @clamp = none
   @history.push(Entry { time: run.time, record: run.id, event: :cleared })
 }
 
@@ -358,7 +368,7 @@ pub proof fn needs_no_regrading(defect: Defect, policy: Policy, time: Moment) {
   claim defect.is_regraded(defect, policy, time)
 }
 
-// Raises the grade if it's now earned a higher one.
+// Raises the grade if it's now earned a higher one, and ends a clamp that it has outgrown.
 internal fn Defect.regrade(edit self, policy: Policy, run: Run, is_clustered: Bool) {
   require not @is_cleared()
   proved require @has_true_window(policy), @is_due_in_time(policy, run.time)
@@ -374,9 +384,21 @@ internal fn Defect.regrade(edit self, policy: Policy, run: Run, is_clustered: Bo
   }
 
   earned = @assessment.grade(policy)
-  if earned <= @grade { return }
+  is_raised = earned > @grade
+  if is_raised {
+    @grade = earned
+    @due = min(@due, policy.deadline(earned, run.time))
+    @history.push(Entry { time: run.time, record: run.id, event: :graded(earned, @assessment) })
+  }
 
-  @grade = earned
-  @due = min(@due, policy.deadline(earned, run.time))
-  @history.push(Entry { time: run.time, record: run.id, event: :graded(earned, @assessment) })
+  fitting = @clamp else return
+  is_found_again = fitting.until is none and @status is :open
+  if is_raised or is_found_again or grading.is_growing(kind, fitting.size, @size) {
+    @clamp = none
+
+    // One that had already lapsed doesn't fail.
+    if fitting.holds(run.time) {
+      @history.push(Entry { time: run.time, record: run.id, event: :clamp_failed })
+    }
+  }
 }

@@ -1,5 +1,5 @@
 // Follows clamps through a register.
-import ./records { Clamp, Finding }
+import ./records { Clamp, Finding, Repair, Run }
 import ./refusal { Refusal }
 import ./register { Register }
 import ./samples { clamp_on, crack, day, repair_on, run_on, sample_policy, twist }
@@ -93,4 +93,97 @@ test "a bad clamp is refused" {
   }
 
   expect register == before
+}
+
+// The crack at 1000 m has this size, and was clamped on day 0.
+fn with_clamped_crack(size: policy.Reading) -> Register {
+  var register = after_run([crack(1000, size)])
+  register.record_clamp(clamp_on(0, 1000))
+  register
+}
+
+fn holds(register: Register, time: Moment) -> Bool {
+  register.defects[0].clamp_at(time) is not none
+}
+
+// Returns the first defect's entries from one record.
+fn events_of(register: Register, record: Str) -> List<Text> {
+  entries = register.defects[0].history.filter(entry => entry.record == record)
+  entries.map(entry => "{entry.event.name}")
+}
+
+test "a clamp holds from when it's fitted to its last moment" {
+  register = with_clamped_crack(25)
+  expect holds(register, each(day(0), day(2)))
+  expect not holds(register, each(day(0) - 1us, day(2) + 1us))
+}
+
+test "a clamp fails at the kind's growth above the size when it was fitted" {
+  var register = with_clamped_crack(42)
+  register.record_run(Run { ..run_on(0, [crack(1000, 40)]), id: "smaller" })
+  register.record_run(run_on(1, [crack(1000, 44.999)]))
+  expect holds(register, day(1))
+
+  register.record_run(Run { ..run_on(1, [crack(1000, 45)]), id: "larger" })
+  expect not holds(register, day(1)) and events_of(register, "larger") == ["found", "clamp_failed"]
+
+  register.record_run(Run { ..run_on(1, [crack(1000, 42)]), id: "smaller again" })
+  expect not holds(register, day(1)) and events_of(register, "smaller again") == ["found"]
+}
+
+test "a new clamp counts growth from the latest size" {
+  var register = with_clamped_crack(42)
+  register.record_run(run_on(1, [crack(1000, 44)]))
+  register.record_clamp(clamp_on(1, 1000))
+  register.record_run(Run { ..run_on(1, [crack(1000, 46.999)]), id: "larger" })
+  expect holds(register, day(1))
+}
+
+test "a clamp fails when a cluster raises its defect's grade, even if that's repaired" {
+  var register = with_clamped_crack(25)
+  if each(true, false) { register.record_repair(repair_on(1, 1000, 1000)) }
+  register.record_run(Run { ..run_on(2, [twist(1040, 1), twist(1080, 1)]), measures: ["twist"] })
+  expect not holds(register, day(2)) and events_of(register, "R2") == ["graded", "clamp_failed"]
+}
+
+test "a clamp fails once, after the run's other entries" {
+  var register = with_clamped_crack(25)
+  register.record_repair(repair_on(1, 1000, 1000))
+  register.record_run(run_on(9, [crack(1000, 40)]))
+  expect events_of(register, "R9") == ["found", "graded", "clamp_failed"]
+}
+
+test "a clamp that has lapsed doesn't fail" {
+  var register = with_clamped_crack(25)
+  register.record_run(Run { ..run_on(2, [crack(1000, 40)]), time: day(2) + 1us })
+  expect events_of(register, "R2") == ["found", "graded"]
+}
+
+test "after a repair a clamp holds until the defect clears, and not when it returns" {
+  var register = with_clamped_crack(42)
+  register.record_repair(repair_on(1, 1000, 1000))
+  register.record_clamp(clamp_on(2, 1000))
+  register.record_repair(repair_on(5, 1000, 1000))
+  register.record_run(Run { ..run_on(6, []), covered: [] })
+  expect holds(register, day(1_000_000))
+
+  register.record_run(run_on(7, []))
+  expect not holds(register, day(7)) and events_of(register, "R7") == ["cleared"]
+
+  register.record_run(run_on(8, [crack(1000, 42)]))
+  expect not holds(register, day(8)) and events_of(register, "R8") == ["found", "graded"]
+}
+
+test "a repair doesn't bring back a clamp that has lapsed" {
+  var register = with_clamped_crack(25)
+  register.record_repair(Repair { ..repair_on(2, 1000, 1000), time: day(2) + 1us })
+  expect not holds(register, day(2) + 1us)
+}
+
+test "a clamp fails if its defect is found after the repair, however small" {
+  var register = with_clamped_crack(42)
+  register.record_repair(repair_on(0, 1000, 1000))
+  register.record_run(run_on(1, [crack(1000, 1)]))
+  register.record_repair(repair_on(1, 1000, 1000))
+  expect not holds(register, day(1)) and events_of(register, "R1") == ["found", "clamp_failed"]
 }
