@@ -95,7 +95,7 @@ fn main() {
   records = json.decode_strict<Records>(io.read("example/autumn.json"))
   register = records.replay(policy)
 
-  for restriction in restrictions.current(register) {
+  for restriction in restrictions.current(register, Clock.now()) {
     Console.print("{restriction.stretch}: {restriction.speed} km/h")
   }
 }
@@ -103,7 +103,7 @@ fn main() {
 
 To add records as they arrive, in order of time, call `register.record_run(run)` and
 `register.record_repair(repair)`, which fail with a `Refusal`. `register.defects` has the histories,
-and `restrictions.allowed_speeds(register)` has the speeds. `register.unmatched_repairs` has each
+and `restrictions.allowed_speeds(register, now)` has the speeds. `register.unmatched_repairs` has each
 `repair` that counted for nothing, with its `reason`: `:nothing_in_reach` or `:midway(lower, higher)`.
 
 ## What's proved

@@ -55,7 +55,7 @@ fn run(options: Options) {
   for unmatched in register.unmatched_repairs { _ = report_problem(0, "warning: {unmatched}") }
 
   report = match options.report {
-    :speeds => reports.speed_table(register)
+    :speeds => reports.speed_table(register, now)
     :restrictions => reports.restriction_list(register, now)
     :work => reports.work_list(register, now)
     :history => reports.histories(register)

@@ -8,9 +8,9 @@ import ./track/policy { Policy, Rank, Speed }
 import ./track/register { Register }
 import ./track/restrictions { Role, Task }
 
-pub fn speed_table(register: Register) -> Text {
+pub fn speed_table(register: Register, now: Moment) -> Text {
   var rows: List<List<Text>> = [["from", "to", "km/h"]]
-  for section in restrictions.allowed_speeds(register) {
+  for section in restrictions.allowed_speeds(register, now) {
     rows.push(["{section.stretch.from}", "{section.stretch.to}", "{section.speed}"])
   }
 
@@ -19,7 +19,7 @@ pub fn speed_table(register: Register) -> Text {
 
 pub fn restriction_list(register: Register, now: Moment) -> Text {
   var report = ""
-  for restriction in restrictions.current(register) {
+  for restriction in restrictions.current(register, now) {
     add_line(edit report, "{restriction.stretch}: {speed_text(restriction.speed)}")
     for job in restriction.jobs {
       defect = register.defects[job.defect]

@@ -252,10 +252,10 @@ fn expect_same_defects(register: Register, faults: [Fault]) {
   }
 }
 
-fn expect_same_restrictions(register: Register, faults: [Fault]) {
+fn expect_same_restrictions(register: Register, faults: [Fault], now: Moment) {
   policy = register.policy
   var speeds = Map<Int, Int>()
-  for restriction in restrictions.current(register) {
+  for restriction in restrictions.current(register, now) {
     var causes = Set<(Int, Bool)>()
     for meter in restriction.stretch.from..=restriction.stretch.to {
       speeds[meter] = restriction.speed
@@ -292,7 +292,7 @@ test "defects, grades, deadlines and speeds agree with the model" (seed: u64) {
     }
 
     expect_same_defects(register, faults)
-    expect_same_restrictions(register, faults)
+    expect_same_restrictions(register, faults, day(100))
   }
 }
 
@@ -364,13 +364,14 @@ test "doing the work that's listed for a restriction lifts it" (seed: u64, reads
   var before = Register(history.policy)
   for step in history.steps { apply(edit before, step) }
 
-  for restriction in restrictions.current(before) {
+  for restriction in restrictions.current(before, day(100)) {
     var quiet = copy before
     var run = do_repairs(edit quiet, restriction)
     var noisy = copy quiet
 
     quiet.record_run(run)
-    expect not restrictions.current(quiet).any(left => left.stretch.overlaps(restriction.stretch))
+    expect not restrictions.current(quiet, run.time)
+      .any(left => left.stretch.overlaps(restriction.stretch))
 
     // Its defects clear even if the run finds all the others, as far off as tolerance allows.
     var sources = List<Int>()
@@ -393,7 +394,7 @@ test "doing the work that's listed for a restriction lifts it" (seed: u64, reads
       is_mistaken and noisy.defects[owner].grade > before.defects[owner].grade
     })
 
-    left = restrictions.current(noisy)
+    left = restrictions.current(noisy, run.time)
     for meter in meters_of(restriction.stretch) {
       limits = raised.filter_map(owner => limit_at(history.policy, noisy.defects[owner], meter))
       expect left.first_where(each => each.stretch.has(meter))?.speed

@@ -24,31 +24,40 @@ pub type Role =
 
 pub type Task = repair(at: Meter, due: Moment) | measure(Stretch)
 
-// The defect hasn't cleared, its grade has this speed, and the meter is within the margin of it.
-spec fn imposes(defect: Defect, policy: Policy, meter: Int, speed: Int) -> Bool {
+// Its grade's clamp speed while its clamp holds, and otherwise its grade's own.
+spec fn allows(defect: Defect, policy: Policy, now: Moment) -> Speed? {
+  if defect.clamp is some(fitting) and fitting.holds(now) {
+    policy.clamp_allows(defect.kind, defect.grade)
+  } else {
+    policy.grades.get(defect.grade)?.speed
+  }
+}
+
+// The defect hasn't cleared, it allows this speed, and the meter is within the margin of it.
+spec fn imposes(defect: Defect, policy: Policy, now: Moment, meter: Int, speed: Int) -> Bool {
   defect.status is not :cleared(_)
-    and defect.grade < policy.grades.size
-    and policy.grades[defect.grade].speed is some(limit)
+    and allows(defect, policy, now) is some(limit)
     and limit == speed
     and defect.window.from - policy.margin <= meter <= defect.window.to + policy.margin
 }
 
-fn limit_for(defect: Defect, policy: Policy) -> Limit? {
+fn limit_for(defect: Defect, policy: Policy, now: Moment) -> Limit? {
   if defect.is_cleared() { return none }
 
-  speed = try policy.grades[defect.grade].speed
+  speed = try (defect.clamp_at(now)?.speed else policy.grades[defect.grade].speed)
   Limit { stretch: policy.line.around(defect.window, policy.margin), speed }
 }
 
-// Returns the speed that's allowed on every part of the line, in order.
-pub fn allowed_speeds(register: Register) -> List<Limit> {
+// Returns the speed that's allowed on every part of the line, in order. The time only decides which
+// clamps hold, so it doesn't take back a later record.
+pub fn allowed_speeds(register: Register, now: Moment) -> List<Limit> {
   claim speeds.divides(result, register.policy.line.from, register.policy.line.to)
 
-  // No train is let over a defect faster than its grade allows.
+  // No train is let over a defect faster than its grade allows, or its clamp while that holds.
   claim every section in result {
     every defect in register.defects {
       every meter: Int, speed: Int {
-        if section.stretch.has(meter) and imposes(defect, register.policy, meter, speed) {
+        if section.stretch.has(meter) and imposes(defect, register.policy, now, meter, speed) {
           section.speed <= speed
         }
       }
@@ -60,19 +69,21 @@ pub fn allowed_speeds(register: Register) -> List<Limit> {
     section.speed <= register.policy.line_speed
       and every meter in section.stretch.from..=section.stretch.to {
         section.speed == register.policy.line_speed or any defect in register.defects {
-          imposes(defect, register.policy, meter, section.speed)
+          imposes(defect, register.policy, now, meter, section.speed)
         }
       }
   }
 
   policy = register.policy
-  limits = register.defects.filter_map(defect => limit_for(defect, policy))
+  limits = register.defects.filter_map(defect => limit_for(defect, policy, now))
   speeds.profile(policy.line, policy.line_speed, limits)
 }
 
-// No train passes a finding faster than its size allows, until its defect has cleared.
+// No train passes a finding faster than its size allows, until its defect has cleared. While a
+// clamp holds, that's the clamp speed for the size's grade, if there is one.
 pub proof fn speeds_answer_findings(
   register: Register,
+  now: Moment,
   defect: Defect,
   size: Reading,
   rank: Int,
@@ -82,17 +93,20 @@ pub proof fn speeds_answer_findings(
     readings_in(defect.history).has(size),
     defect.window.has(meter)
   require register.policy.calls_for(rank, defect.kind, size)
-  claim every section in allowed_speeds(register) {
+  claim every section in allowed_speeds(register, now) {
     if section.stretch.has(meter) and register.policy.grades[rank].speed is some(limit) {
-      section.speed <= limit
+      if defect.clamp_at(now) is none {
+        section.speed <= limit
+      } else {
+        section.speed <= (register.policy.clamp_allows(defect.kind, rank) else limit)
+      }
     }
   }
 
   prove rank <= defect.grade < register.policy.grades.size
-  prove if register.policy.grades[rank].speed is some(limit) {
-    register.policy.grades[defect.grade].speed is some(speed)
-      and speed <= limit
-      and imposes(defect, register.policy, meter, speed)
+  prove if register.policy.grades[rank].speed is not none {
+    allows(defect, register.policy, now) is some(speed)
+      and imposes(defect, register.policy, now, meter, speed)
   }
 }
 
@@ -116,8 +130,8 @@ spec fn are_slow_sections(restrictions: [Restriction], sections: [Limit], line_s
 }
 
 // If the defect holds some of the stretch below the line speed, this is the speed that it allows.
-spec fn slows_to(defect: Defect, policy: Policy, stretch: Stretch) -> Speed? {
-  speed = try policy.grades.get(defect.grade)?.speed
+spec fn slows_to(defect: Defect, policy: Policy, now: Moment, stretch: Stretch) -> Speed? {
+  speed = try allows(defect, policy, now)
   reaches = defect.window.from - policy.margin <= stretch.to
     and stretch.from <= defect.window.to + policy.margin
   if defect.status is not :cleared(_) and reaches and speed < policy.line_speed {
@@ -148,25 +162,25 @@ spec fn has_job_for(jobs: [Job], defect: Int) -> Bool {
   any job in jobs { job.defect == defect }
 }
 
-spec fn masks_a_cause(defect: Defect, register: Register, stretch: Stretch) -> Bool {
+spec fn masks_a_cause(defect: Defect, register: Register, now: Moment, stretch: Stretch) -> Bool {
   any other in register.defects {
-    slows_to(other, register.policy, stretch) is not none and may_mask(defect, other)
+    slows_to(other, register.policy, now, stretch) is not none and may_mask(defect, other)
   }
 }
 
 // It has one job for each defect that slows its stretch, and one to repair each other that may mask
 // those.
-spec fn has_its_work(restriction: Restriction, register: Register) -> Bool {
+spec fn has_its_work(restriction: Restriction, register: Register, now: Moment) -> Bool {
   stretch = restriction.stretch
   restriction.jobs.all_distinct(job => job.defect)
     and (every index, defect in register.defects {
       has_job_for(restriction.jobs, index)
-        == (slows_to(defect, register.policy, stretch) is not none
-          or masks_a_cause(defect, register, stretch))
+        == (slows_to(defect, register.policy, now, stretch) is not none
+          or masks_a_cause(defect, register, now, stretch))
     })
     and every job in restriction.jobs {
       register.defects.get(job.defect) is some(defect)
-        and if slows_to(defect, register.policy, stretch) is some(limit) {
+        and if slows_to(defect, register.policy, now, stretch) is some(limit) {
           job.role == (if limit == restriction.speed { Role.governs } else { Role.underlies })
             and would_clear(job.tasks, defect)
         } else {
@@ -181,35 +195,35 @@ spec fn holds_to(restrictions: [Restriction], meter: Int, speed: Int) -> Bool {
   }
 }
 
-// Returns the restrictions in order along the line.
-pub fn current(register: Register) -> List<Restriction> {
+// Returns the restrictions in order along the line, with the speeds and roles at this time.
+pub fn current(register: Register, now: Moment) -> List<Restriction> {
   claim never panics
 
   // They're the slow parts of `allowed_speeds`, and each lists just the work that it needs.
-  claim are_slow_sections(result, allowed_speeds(register), register.policy.line_speed)
+  claim are_slow_sections(result, allowed_speeds(register, now), register.policy.line_speed)
 
-  claim every restriction in result { has_its_work(restriction, register) }
+  claim every restriction in result { has_its_work(restriction, register, now) }
 
   // Wherever a defect calls for less than the line speed, a restriction says so.
   claim every defect in register.defects {
     every meter: Int, speed: Int {
-      if register.policy.line.has(meter) and imposes(defect, register.policy, meter, speed) {
+      if register.policy.line.has(meter) and imposes(defect, register.policy, now, meter, speed) {
         speed >= register.policy.line_speed or holds_to(result, meter, speed)
       }
     }
   }
 
-  whole_line = allowed_speeds(register)
+  whole_line = allowed_speeds(register, now)
   proof speeds.covers_in_order(whole_line, register.policy.line.from, register.policy.line.to)
   sections = whole_line.filter(section => section.speed < register.policy.line_speed)
   unrepaired = Unrepaired(register.defects)
 
   var restrictions = List<Restriction>()
-  for place, causes in causes_of(sections, register) {
+  for place, causes in causes_of(sections, register, now) {
     invariant restrictions.size == place
 
     // Each one so far is finished, since no section's work depends on another's.
-    invariant every restriction in restrictions { has_its_work(restriction, register) }
+    invariant every restriction in restrictions { has_its_work(restriction, register, now) }
 
     section = sections[place]
     masks = unrepaired.masking(causes)
@@ -217,7 +231,7 @@ pub fn current(register: Register) -> List<Restriction> {
     var jobs = causes + masks
     jobs.sort_by(job => (Int(job.role), job.defect))
     restriction = Restriction { stretch: section.stretch, speed: section.speed, jobs }
-    proof causes_and_masks_are_the_work(restriction, register, section, causes, listed)
+    proof causes_and_masks_are_the_work(restriction, register, now, section, causes, listed)
     restrictions.push(restriction)
   }
 
@@ -226,7 +240,7 @@ pub fn current(register: Register) -> List<Restriction> {
 }
 
 // For each section, returns a job for each defect that holds some of it below the line speed.
-fn causes_of(sections: [Limit], register: Register) -> List<List<Job>> {
+fn causes_of(sections: [Limit], register: Register, now: Moment) -> List<List<Job>> {
   proved require speeds.are_in_order(sections)
   proved require every section in sections {
     register.policy.line.from <= section.stretch.from
@@ -235,22 +249,22 @@ fn causes_of(sections: [Limit], register: Register) -> List<List<Job>> {
 
   claim result.size == sections.size
   claim every place, section in sections {
-    are_causes(result[place], register.defects.size, register, section)
+    are_causes(result[place], register.defects.size, register, now, section)
   }
 
   var causes = List.filled(sections.size, List<Job>())
   for index, defect in register.defects {
     invariant every place, section in sections {
-      are_causes(causes[place], index, register, section)
+      are_causes(causes[place], index, register, now, section)
     }
 
-    limit = limit_for(defect, register.policy) else continue
+    limit = limit_for(defect, register.policy, now) else continue
     if limit.speed >= register.policy.line_speed { continue }
 
     first = sections.partition_point(section => section.stretch.to < limit.stretch.from)
     end = sections.partition_point(section => section.stretch.from <= limit.stretch.to)
     prove every place, section in sections {
-      slows_to(defect, register.policy, section.stretch)
+      slows_to(defect, register.policy, now, section.stretch)
         == if first <= place < end { some(limit.speed) } else { none }
     }
 
@@ -260,6 +274,7 @@ fn causes_of(sections: [Limit], register: Register) -> List<List<Job>> {
           causes[each],
           if first <= each < place { index + 1 } else { index },
           register,
+          now,
           section,
         )
       }

@@ -1,6 +1,8 @@
 import ./policy { ClusterRule }
 import ./records { Finding }
-import ./samples { crack, day, repair_on, run_on, sample_policy, span, twist, without_clamps }
+import ./samples {
+  clamp_on, crack, day, repair_on, run_on, sample_policy, span, twist, without_clamps,
+}
 
 fn after_run(findings: [Finding]) -> Register {
   var register = Register(sample_policy())
@@ -8,8 +10,8 @@ fn after_run(findings: [Finding]) -> Register {
   register
 }
 
-fn summary(register: Register) -> List<Text> {
-  current(register).map(restriction => {
+fn summary(register: Register, now: Moment = day(2)) -> List<Text> {
+  current(register, now).map(restriction => {
     jobs = restriction.jobs.map(job => "{job.defect} {job.role.name}").join(", ")
     "{restriction.stretch} at {restriction.speed}: {jobs}"
   })
@@ -19,14 +21,14 @@ test "a restriction reaches the tolerance and the margin, and stays until the cl
   var register = after_run([crack(1000, 12)])
   measure = Task.measure(span(995, 1005))
   expect summary(register) == ["945 to 1055 m at 80: 0 governs"]
-  expect current(register)[0].jobs[0].tasks == [:repair(1000, day(14)), measure]
+  expect current(register, day(2))[0].jobs[0].tasks == [:repair(1000, day(14)), measure]
 
   register.record_repair(repair_on(1, 1000, 1000))
   expect summary(register) == ["945 to 1055 m at 80: 0 governs"]
-  expect current(register)[0].jobs[0].tasks == [measure]
+  expect current(register, day(2))[0].jobs[0].tasks == [measure]
 
   register.record_run(run_on(2, []))
-  expect allowed_speeds(register) == [Limit { stretch: span(0, 20_000), speed: 160 }]
+  expect allowed_speeds(register, day(2)) == [Limit { stretch: span(0, 20_000), speed: 160 }]
 }
 
 test "where restrictions overlap, the milder defect is still part of the work" {
@@ -37,7 +39,7 @@ test "where restrictions overlap, the milder defect is still part of the work" {
 test "a neighbor that could spoil the measurement is part of the work" {
   register = after_run([crack(1000, 12), crack(1010, 1)])
   expect summary(register) == ["945 to 1055 m at 80: 0 governs, 1 masks"]
-  expect current(register)[0].jobs[1].tasks == [:repair(1010, day(180))]
+  expect current(register, day(2))[0].jobs[1].tasks == [:repair(1010, day(180))]
 
   expect summary(after_run([crack(1000, 12), each(crack(1011, 1), twist(1000, 1))]))
     == ["945 to 1055 m at 80: 0 governs"]
@@ -62,4 +64,22 @@ test "on a slow line, a grade that allows the line speed restricts nothing" {
   var register = Register(Policy { ..without_clamps(), line_speed: 80 })
   register.record_run(run_on(0, [crack(1000, 12), crack(1050, 20)]))
   expect summary(register) == ["995 to 1105 m at 30: 1 governs"]
+}
+
+test "a clamp eases its own defect while it holds, and its neighbor's limit still applies" {
+  var register = after_run([crack(1000, 42), crack(1080, 25)])
+  unclamped = summary(register)
+  expect unclamped
+    == ["945 to 1055 m at 0: 0 governs, 1 underlies", "1056 to 1135 m at 30: 1 governs"]
+
+  register.record_clamp(clamp_on(0, 1000))
+  expect summary(register, day(1)) == ["945 to 1135 m at 30: 0 governs, 1 governs"]
+  expect summary(register, each(day(0) - 1us, day(1) + 1us)) == unclamped
+}
+
+test "a clamp can leave a milder defect to set the speed" {
+  var register = after_run([crack(1000, 25), twist(1000, 7)])
+  register.record_clamp(clamp_on(0, 1000))
+  expect summary(register, day(2)) == ["940 to 1060 m at 30: 1 governs, 0 underlies"]
+  expect summary(register, day(3)) == ["940 to 1060 m at 30: 0 governs, 1 governs"]
 }

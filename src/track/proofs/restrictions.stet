@@ -12,22 +12,28 @@ proof fn has_each_slow_section(restrictions: [Restriction], sections: [Limit], l
   }
 }
 
-spec fn is_cause(job: Job, register: Register, stretch: Stretch, speed: Int) -> Bool {
+spec fn is_cause(job: Job, register: Register, now: Moment, stretch: Stretch, speed: Int) -> Bool {
   register.defects.get(job.defect) is some(defect)
-    and slows_to(defect, register.policy, stretch) is some(limit)
+    and slows_to(defect, register.policy, now, stretch) is some(limit)
     and job.role == (if limit == speed { Role.governs } else { Role.underlies })
     and would_clear(job.tasks, defect)
 }
 
 // There's one job for each of the first `count` defects that slows the stretch, and no other.
-spec fn are_causes(jobs: [Job], count: Int, register: Register, section: Limit) -> Bool {
+spec fn are_causes(
+  jobs: [Job],
+  count: Int,
+  register: Register,
+  now: Moment,
+  section: Limit,
+) -> Bool {
   jobs.all_distinct(job => job.defect)
     and (every job in jobs {
-      job.defect < count and is_cause(job, register, section.stretch, section.speed)
+      job.defect < count and is_cause(job, register, now, section.stretch, section.speed)
     })
     and every index, defect in register.defects {
       index >= count
-        or slows_to(defect, register.policy, section.stretch) is none
+        or slows_to(defect, register.policy, now, section.stretch) is none
         or has_job_for(jobs, index)
     }
 }
@@ -58,15 +64,16 @@ spec fn are_masks(jobs: [Job], defects: [Defect], causes: [Job]) -> Bool {
 proof fn causes_and_masks_are_the_work(
   restriction: Restriction,
   register: Register,
+  now: Moment,
   section: Limit,
   causes: [Job],
   masks: [Job],
 ) {
   require restriction.stretch == section.stretch, restriction.speed == section.speed
-  require are_causes(causes, register.defects.size, register, section),
+  require are_causes(causes, register.defects.size, register, now, section),
     are_masks(masks, register.defects, causes)
   require is_permutation(restriction.jobs, causes + masks)
-  claim has_its_work(restriction, register)
+  claim has_its_work(restriction, register, now)
 
   permutation_distinct(restriction.jobs, causes + masks, job => job.defect)
   prove every job in restriction.jobs { causes.has(job) or masks.has(job) }
