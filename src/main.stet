@@ -10,12 +10,12 @@ import ./track/policy { Policy }
 import ./track/register { Register }
 import ./track/replay { Records }
 
-// Works out a line's defects and speed restrictions from its inspection runs and repairs.
+// Works out a line's defects and speed restrictions from its inspection runs, clamps and repairs.
 data Options {
-  report: Report,    // speeds, restrictions, work or history
+  report: Report,  // speeds, restrictions, work or history
   policy: cli.File,  // a JSON file of tolerances, severity bands and deadlines
-  records: Files,    // JSON files of runs and repairs, in any order
-  as_of: Moment?,    // leave out later records, and judge deadlines at this time instead of now
+  records: Files,  // JSON files of runs, clamps and repairs, in any order
+  as_of: Moment?,  // leave out later records, and judge deadlines and clamps at this time, not now
 }
 
 Options is cli.Cli {
@@ -52,7 +52,7 @@ fn load_register(options: Options, now: Moment) -> Register {
 fn run(options: Options) {
   now = options.as_of else Clock.now()
   register = load_register(options, now)
-  for unmatched in register.unmatched_repairs { _ = report_problem(0, "warning: {unmatched}") }
+  for warning in register.warnings { _ = report_problem(0, "warning: {warning}") }
 
   report = match options.report {
     :speeds => reports.speed_table(register, now)

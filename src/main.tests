@@ -1,8 +1,10 @@
 // These tests run the real main on a simulated machine.
 import json
 import server/scenarios { CommandResult, run_command, start_command, write_file }
+import ./track/records { Clamp, Finding, Repair, Run }
 import ./track/replay { Records }
-import ./track/samples { crack, policy_with, repair_on, run_on }
+import ./track/samples { clamp_on, crack, day, policy_with, repair_on, run_on }
+import ./track/stretch { Meter }
 
 const policy_json: Str = embed "../example/policy.json"
 const autumn_json: Str = embed "../example/autumn.json"
@@ -179,11 +181,13 @@ test "a repair of nothing gets a warning" with scenarios {
   })
 }
 
-// Returns a report on these records as of day 9, which is in January 1970.
-fn report_on(report: Str, records: Records) -> CommandResult {
+fn report_at(report: Str, records: Records, now: Moment) -> CommandResult {
   write_file("records", json.encode(records))
-  run_command("{report} policy records --as-of 1970-01-10T00:00:00Z")
+  run_command("{report} policy records --as-of {now}")
 }
+
+// Returns a report on these records as of day 9, which is in January 1970.
+fn report_on(report: Str, records: Records) -> CommandResult { report_at(report, records, day(9)) }
 
 test "a repair midway between two defects gets a warning, and both stay listed" with scenarios {
   with_tool(() => {
@@ -335,5 +339,136 @@ test "a reader that goes away ends the tool with 141" with scenarios {
     process = start_command("speeds {example}")
     process.close_output()
     expect process.wait_for_exit(1m) == 141
+  })
+}
+
+// Returns the time this many hours into 2026.
+fn hour(number: Int) -> Moment { day(20_454) + 1h * number }
+
+fn run_at(id: Str, time: Moment, findings: [Finding]) -> Run {
+  Run { ..run_on(0, findings), id, time }
+}
+
+fn clamp_at(id: Str, time: Moment, at: Meter) -> Clamp { Clamp { ..clamp_on(0, at), id, time } }
+
+fn repair_at(id: Str, time: Moment, from: Meter, to: Meter) -> Repair {
+  Repair { ..repair_on(0, from, to), id, time }
+}
+
+test "a clamp lapses after its days or at the deadline, and a later one is left out"
+    with scenarios {
+  records = Records {
+    runs: [run_at("R1", hour(0), [crack(1000, 25), crack(2000, 25), crack(3000, 42)])],
+    clamps: [
+      clamp_at("C1", hour(5), 1000),
+      clamp_at("C2", hour(5) + 1s, 2000),
+      clamp_at("C3", hour(5), 3000),
+      clamp_at("C4", hour(54), 1000),
+    ],
+  }
+
+  speeds = """
+    from     to  km/h
+       0    944   160
+     945   1055    30
+    1056   1944   160
+    1945   2055    80
+    2056   2944   160
+    2945   3055     0
+    3056  20000   160
+    """
+  with_tool(() => {
+    expect report_at("speeds", records, hour(53) + 1s) == CommandResult { stdout: "{speeds}\n" }
+  })
+}
+
+test "a history has each clamp, and its failure" with scenarios {
+  records = Records {
+    runs: [
+      run_at("R1", hour(0), [crack(1000, 41)]),
+      run_at("R2", hour(8), [crack(1000, 43.999)]),
+      run_at("R3", hour(12), [crack(1001, 44)]),
+      run_at("R5", hour(96), []),
+    ],
+    clamps: [clamp_at("C1", hour(5), 1000), clamp_at("C2", hour(12), 1000)],
+    repairs: [repair_at("W2", hour(24), 1000, 1000)],
+  }
+
+  history = """
+    D1 crack at 1000 m is cleared
+      2026-01-01T00:00:00Z R1: found at 1000 m, size 41
+      2026-01-01T00:00:00Z R1: graded critical
+      2026-01-01T05:00:00Z C1: clamped until 2026-01-02T00:00:00Z
+      2026-01-01T08:00:00Z R2: found at 1000 m, size 43.999
+      2026-01-01T12:00:00Z R3: found at 1001 m, size 44
+      2026-01-01T12:00:00Z R3: clamp failed
+      2026-01-01T12:00:00Z C2: clamped until 2026-01-02T00:00:00Z
+      2026-01-02T00:00:00Z W2: repaired
+      2026-01-05T00:00:00Z R5: measured clean
+    """
+  with_tool(() => {
+    expect report_at("history", records, hour(120)) == CommandResult { stdout: "{history}\n" }
+  })
+}
+
+test "a cluster makes a clamp fail, and a minor crack takes none" with scenarios {
+  records = Records {
+    runs: [
+      run_at("R1", hour(0), [crack(1000, 25)]),
+      run_at("R2", hour(24), [crack(1040, 1), crack(1080, 1)]),
+    ],
+    clamps: [clamp_at("C1", hour(5), 1000), clamp_at("C2", hour(24), 1040)],
+  }
+
+  history = """
+    D1 crack at 1000 m is open
+      2026-01-01T00:00:00Z R1: found at 1000 m, size 25
+      2026-01-01T00:00:00Z R1: graded severe
+      2026-01-01T05:00:00Z C1: clamped until 2026-01-03T05:00:00Z
+      2026-01-02T00:00:00Z R2: graded critical (severe by size, clustered)
+      2026-01-02T00:00:00Z R2: clamp failed
+    D2 crack at 1040 m is open
+      2026-01-02T00:00:00Z R2: found at 1040 m, size 1
+      2026-01-02T00:00:00Z R2: graded minor (watch by size, clustered)
+    D3 crack at 1080 m is open
+      2026-01-02T00:00:00Z R2: found at 1080 m, size 1
+      2026-01-02T00:00:00Z R2: graded minor (watch by size, clustered)
+    """
+  warning = "C2: the crack at 1040 m is minor, so the clamp doesn't count"
+  with_tool(() => {
+    expect report_at("history", records, hour(48))
+      == CommandResult { stdout: "{history}\n", stderr: "trackdefects: warning: {warning}\n" }
+  })
+}
+
+test "the warnings of clamps come in order among those of repairs" with scenarios {
+  records = Records {
+    repairs: [repair_on(2, 20, 20), repair_on(1, 10, 10)],
+    clamps: [clamp_on(3, 30), clamp_on(2, 20)],
+  }
+
+  warnings = """
+    trackdefects: warning: W1: there was no crack to repair from 10 to 10 m
+    trackdefects: warning: C2: there was no crack to clamp at 20 m
+    trackdefects: warning: W2: there was no crack to repair from 20 to 20 m
+    trackdefects: warning: C3: there was no crack to clamp at 30 m
+    """
+  with_tool(() => {
+    expect report_on("work", records)
+      == CommandResult { stdout: "No work.\n", stderr: "{warnings}\n" }
+  })
+}
+
+test "a bad clamp gives a message and no report" with scenarios {
+  with_tool(() => {
+    expect report_on("speeds", Records { clamps: [clamp_on(1, 20_001)] })
+      == failure(1, "C1: 20001 m isn't on the line")
+
+    write_file("records", json.encode(Records { clamps: [clamp_on(400_000, 1000)] }))
+    expect run_command("speeds policy records") == failure(1, "C400000: its time is in the future")
+
+    write_file("policy", policy_json.replace(`"severe": 80, "critical": 30`, `"critical": 40`))
+    result = run_command("speeds {example}")
+    expect result.exit_code == 1 and result.stdout.is_empty() and result.stderr.contains("clamp")
   })
 }

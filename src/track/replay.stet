@@ -4,47 +4,56 @@ part proofs/replay
 import json { Json }
 import ./defect { Defect, Entry, entry_for }
 import ./policy { Name, Policy }
-import ./records { Repair, Run }
-import ./refusal { is_valid_repair, is_valid_run }
+import ./records { Clamp, Repair, Run }
+import ./refusal { is_valid_clamp, is_valid_repair, is_valid_run }
 import ./register { Register, times_found }
 import ./survey { measured_clean }
 
-pub data Records { runs: List<Run> = [], repairs: List<Repair> = [] }
+pub data Records { runs: List<Run> = [], repairs: List<Repair> = [], clamps: List<Clamp> = [] }
 
 pub Records is Json
 
 pub fn Records.append(edit self, take other: Records) {
   claim @runs == old @runs + (old other).runs and @repairs == old @repairs + (old other).repairs
+  claim @clamps == old @clamps + (old other).clamps
 
   @runs.append(take other.runs)
   @repairs.append(take other.repairs)
+  @clamps.append(take other.clamps)
 }
 
 // Returns the id of a record that's later than `time`, if there is one.
 pub fn Records.find_after(self, time: Moment) -> Name? {
   claim (result is none)
-    == (@runs.all(run => run.time <= time) and @repairs.all(repair => repair.time <= time))
+    == (@runs.all(run => run.time <= time)
+      and @repairs.all(repair => repair.time <= time)
+      and @clamps.all(clamp => clamp.time <= time))
 
   if @runs.first_where(run => run.time > time) is some(run) { return run.id }
   if @repairs.first_where(repair => repair.time > time) is some(repair) { return repair.id }
+  if @clamps.first_where(clamp => clamp.time > time) is some(clamp) { return clamp.id }
   none
 }
 
 pub fn Records.drop_after(edit self, time: Moment) {
   claim @runs == (old @runs).filter(run => run.time <= time)
   claim @repairs == (old @repairs).filter(repair => repair.time <= time)
+  claim @clamps == (old @clamps).filter(clamp => clamp.time <= time)
 
   @runs.retain(run => run.time <= time)
   @repairs.retain(repair => repair.time <= time)
+  @clamps.retain(clamp => clamp.time <= time)
 }
 
-type Record = run(read Run) | repair(read Repair)
+type Record = run(read Run) | clamp(read Clamp) | repair(read Repair)
 
-// A run comes before a repair of the same time, so that the repair can be of what it found.
+// At the same time a run is first, so that a clamp or a repair can be of what it found. A repair is
+// last, since a repaired defect takes no clamp.
 fn Record.order(self) -> (Moment, Int, Str) {
   match self {
     :run(run) => (run.time, 0, run.id)
-    :repair(repair) => (repair.time, 1, repair.id)
+    :clamp(clamp) => (clamp.time, 1, clamp.id)
+    :repair(repair) => (repair.time, 2, repair.id)
   }
 }
 
@@ -54,18 +63,23 @@ fn Records.in_order(self) -> List<Record> {
   claim is_permutation(result, @all_records())
   claim is_in_order(result)
 
-  var records = @runs.map(run => Record.run(run)) + @repairs.map(repair => Record.repair(repair))
+  var records = @runs.map(run => Record.run(run))
+    + @clamps.map(clamp => Record.clamp(clamp))
+    + @repairs.map(repair => Record.repair(repair))
   records.sort_by(record => record.order())
   records
 }
 
 spec fn Records.all_records(self) -> [Record] {
-  @runs.map(run => Record.run(run)) + @repairs.map(repair => Record.repair(repair))
+  @runs.map(run => Record.run(run))
+    + @clamps.map(clamp => Record.clamp(clamp))
+    + @repairs.map(repair => Record.repair(repair))
 }
 
 spec fn Record.id(self) -> Str {
   match self {
     :run(run) => run.id
+    :clamp(clamp) => clamp.id
     :repair(repair) => repair.id
   }
 }
@@ -73,6 +87,7 @@ spec fn Record.id(self) -> Str {
 // Each record is valid, and has an id of its own.
 pub spec fn Records.are_valid(self, policy: Policy) -> Bool {
   (every run in @runs { is_valid_run(policy, run) })
+    and (every clamp in @clamps { is_valid_clamp(policy, clamp) })
     and (every repair in @repairs { is_valid_repair(policy, repair) })
     and @all_records().all_distinct(record => record.id())
 }
@@ -121,7 +136,9 @@ pub fn Records.replay(self, take policy: Policy) -> Register {
   claim if succeeds {
     every id: Text {
       result.has_record(id)
-        == (@runs.any(run => run.id == id) or @repairs.any(repair => repair.id == id))
+        == (@runs.any(run => run.id == id)
+          or @clamps.any(clamp => clamp.id == id)
+          or @repairs.any(repair => repair.id == id))
     }
   }
 
@@ -205,6 +222,7 @@ fn register_of(records: [Record], take policy: Policy) -> Register {
 
     match record {
       :run(run) => register.record_run(run)
+      :clamp(clamp) => register.record_clamp(clamp)
       :repair(repair) => register.record_repair(repair)
     }
   }
@@ -215,6 +233,7 @@ fn register_of(records: [Record], take policy: Policy) -> Register {
 // The order in which records are filed doesn't matter.
 pub proof fn filing_order_is_ignored(filed: Records, shuffled: Records, policy: Policy) {
   require is_permutation(filed.runs, shuffled.runs), is_permutation(filed.repairs, shuffled.repairs)
+  require is_permutation(filed.clamps, shuffled.clamps)
   claim filed.are_valid(policy) == shuffled.are_valid(policy)
   claim if filed.replay(policy) returns register {
     if shuffled.replay(policy) returns other { identical(register, other) }

@@ -1,6 +1,6 @@
-import ./records { Run }
+import ./records { Clamp, Run }
 import ./refusal { Refusal }
-import ./samples { crack, day, repair_on, run_on, sample_policy }
+import ./samples { clamp_on, crack, day, repair_on, run_on, sample_policy }
 
 fn filed_late() -> Records {
   Records {
@@ -50,4 +50,25 @@ test "a record that's filed twice is refused" {
   var records = filed_late()
   records.append(filed_late())
   expect records.replay(sample_policy()) fails Refusal { record: "R1", reason: :repeated_id }
+}
+
+test "at the same time, clamps come after runs and before repairs, in order of id" {
+  clamp = clamp_on(1, 1000)
+  records = Records {
+    runs: [run_on(1, [crack(1000, 25)])],
+    repairs: [repair_on(1, 1000, 1000)],
+    clamps: [Clamp { ..clamp, id: "Z" }, Clamp { ..clamp, id: "A" }],
+  }
+
+  expect records.replay(sample_policy()).defects[0].history.map(entry => "{entry.record}")
+    == ["R1", "R1", "A", "Z", "W1"]
+}
+
+test "a later clamp is found and dropped like any other record" {
+  var records = filed_late()
+  records.append(Records { clamps: [clamp_on(5, 1000), clamp_on(4, 1000)] })
+  expect records.find_after(day(4)) == "C5" and records.find_after(day(5)) is none
+
+  records.drop_after(day(4))
+  expect records.clamps == [clamp_on(4, 1000)]
 }

@@ -4,6 +4,7 @@ part of replay
 spec fn Record.is_valid(self, policy: Policy) -> Bool {
   match self {
     :run(run) => is_valid_run(policy, run)
+    :clamp(clamp) => is_valid_clamp(policy, clamp)
     :repair(repair) => is_valid_repair(policy, repair)
   }
 }
@@ -15,6 +16,7 @@ spec fn Record.has_finding(self, entry: Entry) -> Bool {
 spec fn Record.time(self) -> Moment {
   match self {
     :run(run) => run.time
+    :clamp(clamp) => clamp.time
     :repair(repair) => repair.time
   }
 }
