@@ -12,7 +12,7 @@ import ./track/replay { Records }
 
 // Works out a line's defects and speed restrictions from its inspection runs, clamps and repairs.
 data Options {
-  report: Report,  // speeds, restrictions, work or history
+  report: Report,  // speeds, restrictions, work, history or clamps
   policy: cli.File,  // a JSON file of tolerances, severity bands and deadlines
   records: Files,  // JSON files of runs, clamps and repairs, in any order
   as_of: Moment?,  // leave out later records, and judge deadlines and clamps at this time, not now
@@ -22,7 +22,7 @@ Options is cli.Cli {
   report as "REPORT", policy as "POLICY", records as "RECORDS", as_of as "--as-of TIME"
 }
 
-type Report = speeds | restrictions | work | history
+type Report = speeds | restrictions | work | history | clamps
 
 // With no records at all, a slip on the command line would show a line that's clear throughout.
 type Files = List<cli.File> where it.size > 0
@@ -59,6 +59,7 @@ fn run(options: Options) {
     :restrictions => reports.restriction_list(register, now)
     :work => reports.work_list(register, now)
     :history => reports.histories(register)
+    :clamps => reports.clamp_list(register, now)
   }
 
   io.with_stdout(print => print(report)) catch e {

@@ -3,7 +3,7 @@ import json
 import server/scenarios { CommandResult, run_command, start_command, write_file }
 import ./track/records { Clamp, Finding, Repair, Run }
 import ./track/replay { Records }
-import ./track/samples { clamp_on, crack, day, policy_with, repair_on, run_on }
+import ./track/samples { clamp_on, crack, day, policy_with, repair_on, run_on, span }
 import ./track/stretch { Meter }
 
 const policy_json: Str = embed "../example/policy.json"
@@ -470,5 +470,138 @@ test "a bad clamp gives a message and no report" with scenarios {
     write_file("policy", policy_json.replace(`"severe": 80, "critical": 30`, `"critical": 40`))
     result = run_command("speeds {example}")
     expect result.exit_code == 1 and result.stdout.is_empty() and result.stderr.contains("clamp")
+  })
+}
+
+test "a restriction shows the clamp of each defect that has one" with scenarios {
+  records = Records {
+    runs: [run_at("R1", hour(0), [crack(1000, 42), crack(1080, 25), crack(1160, 25)])],
+    clamps: [clamp_at("C1", hour(5), 1002), clamp_at("C2", hour(5), 1080)],
+  }
+
+  restrictions = """
+    945 to 1055 m: 30 km/h
+      D1 crack at 1000 m is critical, and sets this speed
+        clamped for 30 km/h until 2026-01-02T00:00:00Z
+        repair by 2026-01-02T00:00:00Z
+        measure 995 to 1005 m clean
+      D2 crack at 1080 m is severe, and has a milder limit here
+        clamped for 80 km/h until 2026-01-03T05:00:00Z
+        repair by 2026-01-04T00:00:00Z
+        measure 1075 to 1085 m clean
+    1056 to 1104 m: 80 km/h
+      D2 crack at 1080 m is severe, and sets this speed
+        clamped for 80 km/h until 2026-01-03T05:00:00Z
+        repair by 2026-01-04T00:00:00Z
+        measure 1075 to 1085 m clean
+    1105 to 1215 m: 30 km/h
+      D3 crack at 1160 m is severe, and sets this speed
+        repair by 2026-01-04T00:00:00Z
+        measure 1155 to 1165 m clean
+      D2 crack at 1080 m is severe, and has a milder limit here
+        clamped for 80 km/h until 2026-01-03T05:00:00Z
+        repair by 2026-01-04T00:00:00Z
+        measure 1075 to 1085 m clean
+    """
+  with_tool(() => {
+    expect report_at("restrictions", records, hour(6))
+      == CommandResult { stdout: "{restrictions}\n" }
+  })
+}
+
+test "a neighbor that could spoil the measurement shows its clamp too" with scenarios {
+  records = Records {
+    runs: [run_at("R1", hour(0), [crack(1000, 6), crack(1008, 25)])],
+    clamps: [clamp_at("C1", hour(5), 1008)],
+  }
+
+  neighbor = """
+    945 to 952 m: 120 km/h
+      D1 crack at 1000 m is minor, and sets this speed
+        repair by 2026-03-02T00:00:00Z
+        measure 995 to 1005 m clean
+      D2 crack at 1008 m is severe, and could spoil the measurement
+        clamped for 80 km/h until 2026-01-03T05:00:00Z
+        repair by 2026-01-04T00:00:00Z
+    """
+  with_tool(() => {
+    expect report_at("restrictions", records, hour(6)).stdout.starts_with(neighbor)
+  })
+}
+
+test "the work shows a repaired defect's clamp, unless it has lapsed or failed" with scenarios {
+  check = Run { ..run_at("R6", hour(120), [crack(3000, 1)]), covered: [span(2500, 3500)] }
+  records = Records {
+    runs: [run_at("R1", hour(0), [crack(1000, 25), crack(2000, 25), crack(3000, 25)]), check],
+    clamps: [
+      clamp_at("C1", hour(24), 1000),
+      clamp_at("C2", hour(0), 2000),
+      clamp_at("C3", hour(24), 3000),
+    ],
+    repairs: [repair_at("W4", hour(72), 1000, 3000)],
+  }
+
+  work = """
+    D1 crack at 1000 m is severe
+      clamped for 80 km/h until it's measured
+      measure 995 to 1005 m clean
+    D2 crack at 2000 m is severe
+      measure 1995 to 2005 m clean
+    D3 crack at 3000 m is severe (watch by size, recurring, held from earlier)
+      repair by 2026-01-04T00:00:00Z (overdue)
+      measure 2995 to 3005 m clean
+    """
+  with_tool(() => {
+    expect report_at("work", records, hour(216)) == CommandResult { stdout: "{work}\n" }
+  })
+}
+
+test "the clamps of open defects are listed, soonest to lapse first" with scenarios {
+  findings = [crack(1000, 25), crack(2000, 25), crack(3000, 42), crack(4000, 42), crack(5000, 25)]
+  records = Records {
+    runs: [run_at("R1", hour(0), findings)],
+    clamps: [
+      clamp_at("C1", hour(5), 1000),
+      clamp_at("C2", hour(5), 2000),
+      clamp_at("C3", hour(5), 3000),
+      clamp_at("C4", hour(5), 4000),
+      clamp_at("C5", hour(24), 1000),
+    ],
+    repairs: [repair_at("W2", hour(24), 4000, 4000)],
+  }
+
+  clamps = """
+    D3 crack at 3000 m: 30 km/h until 2026-01-02T00:00:00Z, then closed
+    D2 crack at 2000 m: 80 km/h until 2026-01-03T05:00:00Z, then 30 km/h
+    D1 crack at 1000 m: 80 km/h until 2026-01-04T00:00:00Z, then 30 km/h
+    """
+  with_tool(() => {
+    expect report_at("clamps", records, hour(24)) == CommandResult { stdout: "{clamps}\n" }
+  })
+}
+
+test "clamps that lapse together are listed by number" with scenarios {
+  records = Records {
+    runs: [run_at("R1", hour(0), List.filled_by(11, index => crack(11_000 - 1000 * index, 42)))],
+    clamps: List.filled_by(11, index => clamp_at("C{index}", hour(index), 1000 + 1000 * index)),
+  }
+
+  with_tool(() => {
+    report = report_at("clamps", records, hour(24)).stdout
+    expect report.lines().map(line => "{line.cut(' ').0}")
+      == List.filled_by(11, index => "D{index + 1}")
+  })
+}
+
+test "an overdue defect's clamp has lapsed, and it takes no other" with scenarios {
+  records = Records {
+    runs: [run_at("R1", hour(0), [crack(1000, 42)])],
+    clamps: [clamp_at("C1", hour(5), 1000), clamp_at("C2", hour(24) + 1s, 1000)],
+  }
+
+  warning = "C2: the crack at 1000 m is overdue, so the clamp doesn't count"
+  with_tool(() => {
+    expect report_at("clamps", records, hour(25))
+      == CommandResult { stdout: "No clamps.\n", stderr: "trackdefects: warning: {warning}\n" }
   })
 }

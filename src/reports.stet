@@ -3,6 +3,7 @@ import printf
 import time
 import unicode
 import ./track/defect { Defect, Event, Status }
+import ./track/fitting { Fitting }
 import ./track/grading { Assessment }
 import ./track/policy { Policy, Rank, Speed }
 import ./track/register { Register }
@@ -25,6 +26,7 @@ pub fn restriction_list(register: Register, now: Moment) -> Text {
       defect = register.defects[job.defect]
       grade = grade_text(register.policy, defect.grade, defect.assessment)
       add_line(edit report, "  {title(job.defect, defect)} is {grade}, and {role_text(job.role)}")
+      if defect.clamp_at(now) is some(clamp) { add_line(edit report, "    {clamp_text(clamp)}") }
       for task in job.tasks { add_line(edit report, "    {task_text(task, now)}") }
     }
   }
@@ -41,6 +43,7 @@ pub fn work_list(register: Register, now: Moment) -> Text {
 
     grade = grade_text(register.policy, defect.grade, defect.assessment)
     add_line(edit report, "{title(index, defect)} is {grade}")
+    if defect.clamp_at(now) is some(clamp) { add_line(edit report, "  {clamp_text(clamp)}") }
     for task in restrictions.tasks_for(defect) { add_line(edit report, "  {task_text(task, now)}") }
   }
 
@@ -58,6 +61,25 @@ pub fn histories(register: Register) -> Text {
   }
 
   if report.is_empty() { "No defects.\n" } else { report }
+}
+
+// Lists the open defects whose clamps hold, soonest to lapse first. A repaired one's doesn't lapse.
+pub fn clamp_list(register: Register, now: Moment) -> Text {
+  var lines = List<(Moment, Text)>()
+  for index, defect in register.defects {
+    clamp = defect.clamp_at(now) else continue
+    until = clamp.until else continue
+    own = register.policy.grades[defect.grade].speed
+      else panic("only a grade with a speed is eased")
+    eased = "{speed_text(clamp.speed)} until {time_text(until)}"
+    lines.push((until, "{title(index, defect)}: {eased}, then {speed_text(own)}"))
+  }
+
+  lines.sort_by(((until, _)) => until)
+  var report = ""
+  for (_, line) in lines { add_line(edit report, line) }
+
+  if report.is_empty() { "No clamps.\n" } else { report }
 }
 
 // Names come from the input, and one with a line break could otherwise forge a line of the report.
@@ -105,6 +127,11 @@ fn event_text(policy: Policy, event: Event) -> Text {
     :repaired => "repaired"
     :cleared => "measured clean"
   }
+}
+
+fn clamp_text(clamp: Fitting) -> Text {
+  end = clamp.until.map(until => time_text(until)) else "it's measured"
+  "clamped for {speed_text(clamp.speed)} until {end}"
 }
 
 fn task_text(task: Task, now: Moment) -> Text {
