@@ -1,18 +1,27 @@
 // Makes random policies for a short line, and long, random histories that crowd it with faults.
 import json
 import random { Rng }
-import ./policy { ClusterRule, Grade, Kind, Policy, Reading, SizePerMeter }
-import ./records { Finding, Repair, Run }
+import ./policy { ClampRule, ClusterRule, Grade, Kind, Policy, Reading, SizePerMeter, Speed }
+import ./records { Clamp, Finding, Repair, Run }
 import ./register { Register }
 import ./samples { day, span }
 
-pub type Step = run(Run) | repair(Repair)
+pub type Step = run(Run) | clamp(Clamp) | repair(Repair)
+
+pub fn Step.time(self) -> Moment {
+  match self {
+    :run(run) => run.time
+    :clamp(clamp) => clamp.time
+    :repair(repair) => repair.time
+  }
+}
 
 pub data History { policy: Policy, steps: List<Step> }
 
 pub fn apply(edit register: Register, step: Step) {
   match step {
     :run(run) => register.record_run(run)
+    :clamp(clamp) => register.record_clamp(clamp)
     :repair(repair) => register.record_repair(repair)
   }
 }
@@ -42,7 +51,10 @@ const fixed_policy = `
       {"name": "e", "speed": 0, "repair_days": 0}
     ],
     "kinds": {
-      "crack": {"tolerance": 2, "bands": {"b": 4, "d": 7}, "growth": 3},
+      "crack": {
+        "tolerance": 2, "bands": {"b": 4, "d": 7}, "growth": 3,
+        "clamp": {"days": 3, "speeds": {"b": 90, "d": 60, "e": 20}}
+      },
       "twist": {"tolerance": 3, "bands": {"c": 6}, "growth": 3}
     }
   }
@@ -55,15 +67,16 @@ fn random_policy(edit rng: Rng) -> Policy {
   far = 1_000_000_000_000_000_000 - 100
   from = [-far, -30, 1000, far][rng.below(4)]
   grades = random_grades(edit rng)
+  line_speed = 20 * rng.between(3, 6)
 
   var kinds = Map<Text, Kind>()
   for name in ["crack", "twist", "dip"][..rng.between(1, 3)] {
-    kinds[name] = random_kind(edit rng, grades)
+    kinds[name] = random_kind(edit rng, grades, line_speed)
   }
 
   Policy {
     line: span(from, from + if rng.below(4) == 0 { rng.below(4) } else { rng.between(20, 59) }),
-    line_speed: 20 * rng.between(3, 6),
+    line_speed,
     margin: rng.below(4),
     grades,
     kinds,
@@ -89,7 +102,7 @@ fn random_grades(edit rng: Rng) -> List<Grade> {
   grades
 }
 
-fn random_kind(edit rng: Rng, grades: [Grade]) -> Kind {
+fn random_kind(edit rng: Rng, grades: [Grade], line_speed: Speed) -> Kind {
   var bands = List<(Text, Reading)>(), least = rng.below(3)
   for grade in grades {
     if rng.below(2) == 0 { continue }
@@ -105,13 +118,35 @@ fn random_kind(edit rng: Rng, grades: [Grade]) -> Kind {
     bands: Map.of_pairs(bands),
     growth: reading(rng.between(1, 4)),
     size_per_meter: if rng.below(2) == 0 { none } else { rng.choice(rates) },
+    clamp: if rng.below(4) == 0 { none } else { random_clamp_rule(edit rng, grades, line_speed) },
   }
+}
+
+// Most of the grades that have room for a clamp speed get one.
+fn random_clamp_rule(edit rng: Rng, grades: [Grade], line_speed: Speed) -> ClampRule {
+  var speeds = Map<Text, Speed>(), highest = line_speed - 1
+  for grade in grades {
+    own = grade.speed else continue
+    if own < highest and rng.below(4) > 0 {
+      highest = rng.between(max(own + 1, highest - 10), highest)
+      speeds[grade.name] = highest
+    } else {
+      highest = min(highest, own)
+    }
+  }
+
+  ClampRule { days: rng.between(1, 4), speeds }
 }
 
 fn random_steps(edit rng: Rng, policy: Policy) -> List<Step> {
   line = policy.line
   var steps = List<Step>(), reported = List<Finding>(), today = 0
   for number in 0..30 {
+    if rng.below(2) == 0 and rng.choice(reported.last_items(6)) is some(finding) {
+      at = (finding.at + rng.below(2) * rng.between(-3, 3)).clamp(line.from, line.to)
+      steps.push(:clamp(Clamp { id: "C{number}", time: day(today), kind: finding.kind, at }))
+    }
+
     today += rng.below(2)
     from = rng.between(line.from, line.to)
     to = min(from + rng.below(2) * rng.below(30), line.to)

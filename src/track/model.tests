@@ -1,10 +1,10 @@
 // Tries the whole library on long, random histories of a short, crowded line, beside a slow model.
 // The model reads a policy's numbers, and calls none of the library's helpers.
 import random
-import ./defect { Defect }
+import ./defect { Defect, Entry }
 import ./histories { apply, each_history }
 import ./policy { Kind, Policy, Reading, Speed }
-import ./records { Finding, Repair, Run }
+import ./records { Clamp, Finding, Repair, Run }
 import ./register { Register }
 import ./replay { Records }
 import ./restrictions
@@ -29,6 +29,27 @@ data Fault {
   has_returned: Bool = false,
   grades: List<Int> = [],  // Every grade that it's earned since it last cleared.
   deadlines: List<Moment> = [],
+  brace: Brace? = none,
+  clamp_entries: List<Entry> = [],
+}
+
+// A fault's latest clamp. The model never takes one off, and only notes what has happened to it.
+data Brace { fitted: Moment, size: Reading, is_kept: Bool = false, has_failed: Bool = false }
+
+fn Fault.deadline(self) -> Moment {
+  @deadlines.min() else panic("the run that found it graded it")
+}
+
+fn Fault.clamp_speed(self, policy: Policy) -> Speed? {
+  rule = try rules_of(policy, @kind).clamp
+  rule.speeds.get(policy.grades[@grade()].name)
+}
+
+fn Fault.is_braced(self, policy: Policy, time: Moment) -> Bool {
+  brace = @brace else return false
+  rule = rules_of(policy, @kind).clamp else panic("it was fitted by this rule")
+  is_in_time = time - brace.fitted <= 24h * rule.days and time <= @deadline()
+  @cleared is none and not brace.has_failed and (brace.is_kept or is_in_time)
 }
 
 fn Fault.is_near(self, meter: Int, extra: Int = 0) -> Bool {
@@ -44,8 +65,12 @@ fn Fault.may_need(self, repair: Repair) -> Bool { @kind == repair.kind and @clea
 
 fn Fault.grade(self) -> Int { @grades.max() else panic("the run that found it graded it") }
 
-fn Fault.speed_at(self, policy: Policy, meter: Int) -> Int {
+fn Fault.speed_at(self, policy: Policy, meter: Int, now: Moment) -> Int {
   if @cleared is not none or not @is_near(meter, policy.margin) { return policy.line_speed }
+  if @is_braced(policy, now) {
+    return @clamp_speed(policy) else panic("its grade hasn't risen")
+  }
+
   min(policy.grades[@grade()].speed else policy.line_speed, policy.line_speed)
 }
 
@@ -173,7 +198,7 @@ fn model_findings(edit faults: List<Fault>, policy: Policy, run: Run, owners: [I
     expect fault.fits(policy, finding, run.time)
     has_returned = fault.has_returned or fault.repaired is not none
     if fault.cleared is not none {
-      fault = Fault { kind: fault.kind, at: fault.at, tolerance: fault.tolerance }
+      fault = Fault { ..fault, sizes: [], cleared: none, grades: [], deadlines: [], brace: none }
     }
 
     fault.has_returned = has_returned
@@ -222,28 +247,99 @@ fn model_grading(edit faults: List<Fault>, policy: Policy, time: Moment) {
   }
 }
 
+// `before` has the faults as they were when the run began.
+fn model_failures(
+  edit faults: List<Fault>,
+  before: [Fault],
+  policy: Policy,
+  run: Run,
+  owners: [Int],
+) {
+  for index, was in before {
+    if not was.is_braced(policy, run.time) { continue }
+
+    edit fault = faults[index]
+    is_raised = fault.grade() > was.grade()
+    edit brace = fault.brace else panic("it was braced")
+    is_worse = owners.find(index) is some(found)
+      and (was.repaired is not none
+        or run.findings[found].size >= brace.size + rules_of(policy, was.kind).growth)
+    if is_raised or is_worse {
+      brace.has_failed = true
+      fault.clamp_entries.push(Entry { time: run.time, record: run.id, event: :clamp_failed })
+    }
+  }
+}
+
 // Widens the repair a meter at a time, until it meets a fault. If that takes in one at each end at
-// once, it mends neither.
-fn model_repair(edit faults: List<Fault>, policy: Policy, repair: Repair) {
+// once, it picks neither. Returns their indexes, or the warning's words for why there are none.
+fn model_pick(faults: [Fault], policy: Policy, repair: Repair) -> (List<Int>, Text?) {
   standing = faults.filter(fault => fault.may_need(repair)).map(fault => fault.at)
   for slack in 0..=rules_of(policy, repair.kind).tolerance {
     (from, to) = (repair.stretch.from - slack, repair.stretch.to + slack)
     if not standing.any(at => from <= at <= to) { continue }
-    if slack > 0 and standing.has(from) and standing.has(to) { return }
-
-    for edit fault in faults {
-      if fault.may_need(repair) and from <= fault.at <= to { fault.repaired = repair.time }
+    if slack > 0 and standing.has(from) and standing.has(to) {
+      tie = "the {repair.kind} at {from} m is as near as the one at {to} m"
+      return ([], "{tie}, so it counts for neither")
     }
 
-    return
+    var picked = List<Int>()
+    for index, fault in faults {
+      if fault.may_need(repair) and from <= fault.at <= to { picked.push(index) }
+    }
+
+    return (picked, none)
+  }
+
+  ([], none)
+}
+
+fn model_repair(edit faults: List<Fault>, policy: Policy, repair: Repair) {
+  for index in model_pick(faults, policy, repair).0 {
+    edit fault = faults[index]
+    if fault.is_braced(policy, repair.time) and edit fault.brace is some(brace) {
+      brace.is_kept = true
+    }
+
+    fault.repaired = repair.time
   }
 }
+
+// Returns its warnings, without the clamp's id.
+fn model_clamp(edit faults: List<Fault>, policy: Policy, clamp: Clamp) -> List<Text> {
+  Clamp { id, time, kind, at } = clamp
+  (picked, tie) = model_pick(faults, policy, Repair { id, time, kind, stretch: span(at, at) })
+  if picked.is_empty() { return [tie else "there was no {kind} to clamp at {at} m"] }
+
+  var warnings = List<Text>()
+  for index in picked {
+    edit fault = faults[index]
+    var reasons = List<Text>()
+    if fault.repaired is not none { reasons.push("repaired") }
+    if fault.deadline() < time { reasons.push("overdue") }
+    if fault.clamp_speed(policy) is none { reasons.push(policy.grades[fault.grade()].name) }
+    if reasons.first() is some(reason) {
+      warnings.push("the {kind} at {fault.at} m is {reason}, so the clamp doesn't count")
+      continue
+    }
+
+    fault.brace = Brace { fitted: time, size: fault.sizes[fault.sizes.size - 1] }
+    var until = time
+    while fault.is_braced(policy, until + 24h) { until += 24h }  // Records are whole days apart.
+    fault.clamp_entries.push(Entry { time, record: id, event: :clamped(until) })
+  }
+
+  warnings
+}
+
+fn is_about_a_clamp(entry: Entry) -> Bool { entry.event is :clamped(_) | :clamp_failed }
 
 fn expect_same_defects(register: Register, faults: [Fault]) {
   expect register.defects.size == faults.size
   for index, defect in register.defects {
     fault = faults[index]
     expect defect.grade == fault.grade() and fault.deadlines.min() == defect.due
+    expect defect.history.filter(is_about_a_clamp) == fault.clamp_entries
     match defect.status {
       :open => expect fault.repaired is none and fault.cleared is none
       :repaired(time) => expect fault.repaired == time and fault.cleared is none
@@ -260,7 +356,7 @@ fn expect_same_restrictions(register: Register, faults: [Fault], now: Moment) {
     for meter in restriction.stretch.from..=restriction.stretch.to {
       speeds[meter] = restriction.speed
       for index, fault in faults {
-        speed = fault.speed_at(policy, meter)
+        speed = fault.speed_at(policy, meter, now)
         if speed < policy.line_speed { causes.add((index, speed == restriction.speed)) }
       }
     }
@@ -271,7 +367,7 @@ fn expect_same_restrictions(register: Register, faults: [Fault], now: Moment) {
   }
 
   for meter in meters_of(policy.line) {
-    lowest = faults.map(fault => fault.speed_at(policy, meter)).min() else policy.line_speed
+    lowest = faults.map(fault => fault.speed_at(policy, meter, now)).min() else policy.line_speed
     expect (speeds.get(meter) else policy.line_speed) == lowest
   }
 }
@@ -281,18 +377,26 @@ test "defects, grades, deadlines and speeds agree with the model" (seed: u64) {
   policy = history.policy
   var register = Register(policy), faults = List<Fault>()
   for step in history.steps {
+    warned = register.warnings.size
     apply(edit register, step)
     match step {
+      :clamp(clamp) => expect register.warnings[warned..].map(warning => warning.text())
+        == model_clamp(edit faults, policy, clamp).map(warning => "{clamp.id}: {warning}")
       :repair(repair) => model_repair(edit faults, policy, repair)
       :run(run) => {
-        model_findings(edit faults, policy, run, owners_in(register, run))
+        before = copy faults
+        owners = owners_in(register, run)
+        model_findings(edit faults, policy, run, owners)
         model_clearing(edit faults, policy, run)
         model_grading(edit faults, policy, run.time)
+        model_failures(edit faults, before, policy, run, owners)
       }
     }
 
     expect_same_defects(register, faults)
-    expect_same_restrictions(register, faults, day(100))
+    for wait in [0s, 1us, 48h] {
+      expect_same_restrictions(register, faults, step.time() + wait)
+    }
   }
 }
 
@@ -364,7 +468,7 @@ test "doing the work that's listed for a restriction lifts it" (seed: u64, reads
   var before = Register(history.policy)
   for step in history.steps { apply(edit before, step) }
 
-  for restriction in restrictions.current(before, day(100)) {
+  for restriction in restrictions.current(before, history.steps[history.steps.size - 1].time()) {
     var quiet = copy before
     var run = do_repairs(edit quiet, restriction)
     var noisy = copy quiet
@@ -409,6 +513,7 @@ test "the order in which records are filed doesn't matter" (seed: u64) {
   for step in history.steps {
     match step {
       :run(run) => filed.runs.push(run)
+      :clamp(clamp) => filed.clamps.push(clamp)
       :repair(repair) => filed.repairs.push(repair)
     }
   }
@@ -416,6 +521,33 @@ test "the order in which records are filed doesn't matter" (seed: u64) {
   expected = filed.replay(history.policy)
   var rng = random.new(seed)
   rng.shuffle(edit filed.runs)
+  rng.shuffle(edit filed.clamps)
   rng.shuffle(edit filed.repairs)
   expect filed.replay(history.policy) == expected
+}
+
+test "clamps change no match, grade, deadline or clearing, and no stretch's being restricted" (
+  seed: u64,
+) {
+  history = each_history(seed)
+  var clamped = Register(history.policy), plain = Register(history.policy)
+  for step in history.steps {
+    apply(edit clamped, step)
+    if step is not :clamp(_) { apply(edit plain, step) }
+
+    expect clamped.unmatched_repairs == plain.unmatched_repairs
+    expect clamped.defects.size == plain.defects.size
+    for index, defect in clamped.defects {
+      other = plain.defects[index]
+      expect defect.status == other.status and defect.grade == other.grade
+      expect defect.due == other.due and defect.assessment == other.assessment
+      expect defect.history.filter(entry => not is_about_a_clamp(entry)) == other.history
+    }
+
+    expect restricted_meters(clamped, step.time()) == restricted_meters(plain, step.time())
+  }
+}
+
+fn restricted_meters(register: Register, now: Moment) -> List<Int> {
+  restrictions.current(register, now).flat_map(restriction => meters_of(restriction.stretch))
 }
