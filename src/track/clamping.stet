@@ -18,6 +18,13 @@ spec fn has_clamped(defects: [Defect], earlier: [Defect], clamp: Clamp, policy: 
   }
 }
 
+// It picks a defect, and each that it picks can take it.
+spec fn fits_throughout(clamp: Clamp, defects: [Defect], policy: Policy) -> Bool {
+  (any defect in defects { picks(clamp, defect, defects, policy) }) and every defect in defects {
+    if picks(clamp, defect, defects, policy) { defect.can_take(clamp, policy) }
+  }
+}
+
 // A clamp picks its defects as a repair of its one meter would. It's fitted to each that's open,
 // isn't overdue and has a clamp speed for its grade, and the rest are warned of.
 pub fn Register.record_clamp(edit self, clamp: Clamp) {
@@ -32,6 +39,12 @@ pub fn Register.record_clamp(edit self, clamp: Clamp) {
   claim if fails { identical(self, old self) }
   claim if succeeds { has_clamped(@defects, old @defects, clamp, @policy) }
 
+  // It's warned of just when it picks no defect, or one that can't take it.
+  claim (old @warnings).is_prefix_of(@warnings) and @unmatched_repairs == old @unmatched_repairs
+  claim if succeeds {
+    (@warnings.size == (old @warnings).size) == fits_throughout(clamp, old @defects, @policy)
+  }
+
   // It changes no finding, grade, deadline or status.
   claim all_continue(@defects, old @defects) and @defects.size == (old @defects).size
   claim has_same_findings(@defects, old @defects)
@@ -45,6 +58,7 @@ pub fn Register.record_clamp(edit self, clamp: Clamp) {
 
   @admit(clamp.id, clamp.time)
   @warnings.append(clamp_nearest(edit @defects, @by_position, clamp, @policy))
+  proof clamping_keeps_the_rest(@defects, old @defects, clamp, @policy)
   proof same_uncleared_positions(@defects, old @defects)
 }
 
@@ -55,8 +69,10 @@ fn clamp_nearest(
   policy: Policy,
 ) -> List<Warning> {
   proved require is_in_position_order(by_position, defects), policy.kinds.has(clamp.kind)
+  proved require every defect in defects { defect.grade < policy.grades.size }
   claim never panics
   claim has_clamped(defects, old defects, clamp, policy)
+  claim result.is_empty() == fits_throughout(clamp, old defects, policy)
 
   tolerance = policy.kind(clamp.kind).tolerance
   picked = match pick_nearest(defects, by_position, clamp.as_repair(), tolerance) {
@@ -65,7 +81,19 @@ fn clamp_nearest(
   }
 
   var warnings = List<Warning>()
-  for index in picked {
+  for done, index in picked {
+    invariant every each, was in old defects {
+      if picked[..done].has(each) and was.can_take(clamp, policy) {
+        defects[each].is_clamped(was, clamp, policy)
+      } else {
+        defects[each] == was
+      }
+    }
+
+    invariant warnings.is_empty()
+      == every each in picked[..done] { (old defects)[each].can_take(clamp, policy) }
+
+    prove not picked[..done].has(index) and defects[index] == (old defects)[index]
     if defects[index].fit(clamp, policy) is some(obstacle) {
       warnings.push(:unfitted_clamp(clamp, index, defects[index].at, obstacle))
     }

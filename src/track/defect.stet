@@ -52,6 +52,7 @@ pub type Defect {
     has_ends(readings_in(@history), @size, @smallest_size)
   }
   claim @has_returned == shows_return(@history)
+  claim if @is_cleared() { @clamp is none }
   claim if @status is :open {
     shows_repair(@history) == @has_returned
   } else {
@@ -109,6 +110,7 @@ internal fn Defect.new(policy: Policy, run: Run, index: Size) -> Defect {
   proved require policy.kinds.has(run.findings[index].kind), policy.line.has(run.findings[index].at)
   claim never panics
   claim result.has_true_window(policy) and result.is_open_with(run, index)
+  claim result.clamp is none
 
   finding = run.findings[index]
   Defect {
@@ -216,7 +218,7 @@ internal fn Defect.may_be_found(self, policy: Policy, time: Moment) -> Bool {
 internal fn Defect.add_finding(edit self, policy: Policy, run: Run, index: Size) {
   require index < run.findings.size, @could_be(run.findings[index])
   claim @history == old @history + [entry_for(run, index)]
-  claim @is_open_with(run, index)
+  claim @is_open_with(run, index) and @clamp == old @clamp
   claim readings_in(@history) == readings_in(old @history) + [run.findings[index].size]
 
   size = run.findings[index].size
@@ -247,6 +249,30 @@ internal fn Defect.is_in_reach_of(self, repair: Repair, tolerance: Distance) -> 
 pub fn Defect.clamp_at(self, time: Moment) -> Fitting? {
   fitting = try @clamp
   if fitting.holds(time) { fitting } else { none }
+}
+
+// It's grown too much since this clamp was fitted, or been found after the repair that kept it on.
+pub spec fn Defect.has_outgrown(self, fitting: Fitting, policy: Policy) -> Bool {
+  (policy.kinds.get(@kind) is some(kind) and @size - fitting.size >= kind.growth)
+    or (fitting.until is none and @status is :open)
+}
+
+// Any clamp has its grade's clamp speed, isn't outgrown, and if it lapses does so by the deadline.
+pub spec fn Defect.has_sound_clamp(self, policy: Policy) -> Bool {
+  fitting = @clamp else return true
+  policy.clamp_allows(@kind, @grade) == fitting.speed
+    and not @has_outgrown(fitting, policy)
+    and (fitting.until else @due) <= @due
+}
+
+// A run has left it the clamp that it had, unless it's now cleared, raised or outgrown that.
+pub spec fn Defect.has_clamp_left_from(self, was: Defect, policy: Policy) -> Bool {
+  fitting = was.clamp else return @clamp is none
+  if @is_cleared() or @grade > was.grade or @has_outgrown(fitting, policy) {
+    @clamp is none
+  } else {
+    @clamp == fitting and @due == was.due
+  }
 }
 
 // It's open, isn't overdue, and has a clamp speed for its grade.
@@ -292,11 +318,14 @@ internal fn Defect.fit(edit self, clamp: Clamp, policy: Policy) -> Obstacle? {
   none
 }
 
-// It's waiting for a clean measurement after this repair, and is otherwise as it was.
+// It's waiting for a clean measurement after this repair, and a clamp that held no longer lapses.
+// It's otherwise as it was.
 pub spec fn Defect.is_mended(self, was: Defect, repair: Repair) -> Bool {
   opaque
 
   @status == :repaired(repair.time)
+    and @clamp
+      == (was.clamp_at(repair.time).map(held => Fitting { ..held, until: none }) else was.clamp)
     and @is_graded_as(was)
     and @continues(was)
     and every entry: Entry { @times_found(entry) == was.times_found(entry) }
@@ -350,6 +379,7 @@ pub spec fn Defect.is_regraded(self, was: Defect, policy: Policy, time: Moment) 
   @is_assessed(policy)
     and @is_raised_from(was.grade, was.due, policy, time)
     and @is_due_in_time(policy, time)
+    and @has_clamp_left_from(was, policy)
     and @continues(was)
     and @status == was.status
     and readings_in(@history) == readings_in(was.history)
@@ -358,9 +388,9 @@ pub spec fn Defect.is_regraded(self, was: Defect, policy: Policy, time: Moment) 
     and every entry: Entry { @times_found(entry) == was.times_found(entry) }
 }
 
-// Its assessment is true, and its grade is as bad as that earns.
+// Its assessment is true, its grade is as bad as that earns, and it hasn't outgrown its clamp.
 pub spec fn Defect.is_up_to_date(self, policy: Policy) -> Bool {
-  @is_assessed(policy) and @grade >= @assessment.earns(policy)
+  @is_assessed(policy) and @grade >= @assessment.earns(policy) and @has_sound_clamp(policy)
 }
 
 pub proof fn needs_no_regrading(defect: Defect, policy: Policy, time: Moment) {

@@ -175,6 +175,22 @@ pub spec fn Policy.clamp_allows(self, kind: Str, rank: Int) -> Speed? {
   rule.speeds.get((try @grades.get(rank)).name)
 }
 
+// A clamp allows more than its grade does, and never the line speed.
+pub proof fn clamp_is_between(policy: Policy, kind: Str, rank: Int) {
+  claim if policy.clamp_allows(kind, rank) is some(eased) {
+    policy.grades.get(rank)?.speed is some(own) and own < eased < policy.line_speed
+  }
+}
+
+// A clamped defect allows no more than one of a milder grade would, with its clamp if it has one.
+pub proof fn worse_is_clamped_no_faster(policy: Policy, kind: Str, worse: Int, milder: Int) {
+  require 0 <= milder <= worse < policy.grades.size
+  claim if policy.clamp_allows(kind, worse) is some(eased)
+      and policy.grades[milder].speed is some(own) {
+    eased <= (policy.clamp_allows(kind, milder) else own)
+  }
+}
+
 // The grade's repair days after `since`. For a grade that isn't listed, there are none.
 pub spec fn Policy.due_after(self, rank: Int, since: Moment) -> Moment {
   since + 24h * (@grades.get(rank)?.repair_days else 0)

@@ -39,6 +39,8 @@ pub type Register {
   }
   // No defect is graded below a size that's been found since it last cleared.
   claim all_answer_readings(@defects, @policy)
+  // No clamp outlasts its defect's grade, or an open defect's deadline.
+  claim have_sound_clamps(@defects, @policy)
   // No finding is in two histories, or twice in one.
   claim every entry: Entry {
     times_found(@defects, entry) <= if @record_ids.has(entry.record) { 1 } else { 0 }
@@ -110,6 +112,21 @@ spec fn has_earned_grades(
       defect.is_raised_from(was.grade, was.due, policy, time)
     } else {
       defect.grade == earned and defect.due == policy.due_after(earned, time)
+    }
+  }
+}
+
+spec fn have_sound_clamps(defects: [Defect], policy: Policy) -> Bool {
+  every defect in defects { defect.has_sound_clamp(policy) }
+}
+
+// Each defect has the clamp that it had, unless the run has ended that. A new one has none.
+spec fn have_clamps_left(defects: [Defect], earlier: [Defect], policy: Policy) -> Bool {
+  every index, defect in defects {
+    if earlier.get(index) is some(was) {
+      defect.has_clamp_left_from(was, policy)
+    } else {
+      defect.clamp is none
     }
   }
 }
@@ -238,6 +255,9 @@ pub fn Register.record_run(edit self, run: Run) {
   claim if succeeds { has_earned_grades(@defects, old @defects, @policy, run.time) }
   claim keeps_readings(@defects, old @defects)
 
+  // A clamp ends just when its defect clears, is raised, grows enough or is found after its repair.
+  claim if succeeds { have_clamps_left(@defects, old @defects, @policy) }
+
   // Nothing that the run found is left looking repaired or cleared.
   claim if succeeds {
     every index in 0..run.findings.size { is_open_in(@defects, run, index) }
@@ -281,7 +301,9 @@ pub fn Register.record_run(edit self, run: Run) {
   changed = found + cleared
   changes = changed.map(index => @defects[index].at)
   proof the_rest_are_settled(changed, changes, @defects, old @defects, @policy)
+  spec ungraded = @defects
   regrade(edit @defects, @by_position, changes, @policy, run)
+  proof grading_settles_clamps(@defects, ungraded, old @defects, @policy, run.time)
   prove every defect in @defects {
     defect.is_cleared()
       or @policy.due_after(defect.assessment.earns(@policy), run.time)
@@ -363,6 +385,7 @@ pub fn Register.record_repair(edit self, repair: Repair) {
   }
 
   proof same_uncleared_positions(@defects, old @defects)
+  proof mending_keeps_clamps_sound(@defects, old @defects, repair, tolerance, @policy)
 }
 
 fn Register.admit(edit self, record: Name, time: Moment) {
@@ -388,6 +411,7 @@ fn join_findings(
   claim has_one_each(defects, old defects)
   claim keeps_readings(defects, old defects)
   claim has_starting_grades(defects, old defects, policy, run.time)
+  claim keeps_clamps(defects, old defects)
   claim every index in 0..run.findings.size { is_open_in(defects, run, index) }
   claim all_continue(defects, old defects)
   claim every index, was in old defects {
@@ -406,6 +430,7 @@ fn join_findings(
     invariant has_one_each(defects, old defects)
     invariant keeps_readings(defects, old defects)
     invariant has_starting_grades(defects, old defects, policy, run.time)
+    invariant keeps_clamps(defects, old defects)
     invariant every later in index..owners.size {
       if owners[later] is some(known) { defects[known] == (old defects)[known] }
     }

@@ -2,7 +2,7 @@
 part proofs/restrictions
 
 import ./defect { Defect, readings_in }
-import ./policy { Policy, Reading, Speed }
+import ./policy { Policy, Reading, Speed, clamp_is_between, worse_is_clamped_no_faster }
 import ./register { Register }
 import ./speeds { Limit }
 import ./stretch { Meter, Stretch }
@@ -26,6 +26,8 @@ pub type Task = repair(at: Meter, due: Moment) | measure(Stretch)
 
 // Its grade's clamp speed while its clamp holds, and otherwise its grade's own.
 spec fn allows(defect: Defect, policy: Policy, now: Moment) -> Speed? {
+  opaque
+
   if defect.clamp is some(fitting) and fitting.holds(now) {
     policy.clamp_allows(defect.kind, defect.grade)
   } else {
@@ -42,6 +44,12 @@ spec fn imposes(defect: Defect, policy: Policy, now: Moment, meter: Int, speed: 
 }
 
 fn limit_for(defect: Defect, policy: Policy, now: Moment) -> Limit? {
+  proved require defect.has_sound_clamp(policy), defect.has_true_window(policy)
+  proved require defect.grade < policy.grades.size
+  claim never panics
+  claim (result is none) == (defect.is_cleared() or allows(defect, policy, now) is none)
+  claim if result is some(limit) { is_limit_of(limit, defect, policy, now) }
+
   if defect.is_cleared() { return none }
 
   speed = try (defect.clamp_at(now)?.speed else policy.grades[defect.grade].speed)
@@ -76,7 +84,27 @@ pub fn allowed_speeds(register: Register, now: Moment) -> List<Limit> {
 
   policy = register.policy
   limits = register.defects.filter_map(defect => limit_for(defect, policy, now))
-  speeds.profile(policy.line, policy.line_speed, limits)
+  prove every limit in limits {
+    any defect in register.defects { is_limit_of(limit, defect, policy, now) }
+  }
+
+  prove every defect in register.defects {
+    defect.is_cleared()
+      or allows(defect, policy, now) is none
+      or any limit in limits { is_limit_of(limit, defect, policy, now) }
+  }
+
+  sections = speeds.profile(policy.line, policy.line_speed, limits)
+  proof speeds.covers_in_order(sections, policy.line.from, policy.line.to)
+  prove every section in sections {
+    every meter in section.stretch.from..=section.stretch.to {
+      is_lowest_imposed(meter, section.speed, register.defects, policy, now)
+    }
+  } by {
+    lowest_limit_is_imposed(meter, section.speed, limits, register.defects, policy, now)
+  }
+
+  sections
 }
 
 // No train passes a finding faster than its size allows, until its defect has cleared. While a
@@ -104,9 +132,34 @@ pub proof fn speeds_answer_findings(
   }
 
   prove rank <= defect.grade < register.policy.grades.size
+
+  worse_is_clamped_no_faster(register.policy, defect.kind, defect.grade, rank)
   prove if register.policy.grades[rank].speed is not none {
     allows(defect, register.policy, now) is some(speed)
       and imposes(defect, register.policy, now, meter, speed)
+  }
+}
+
+// No train passes a defect faster than its grade allows, unless that defect's own clamp holds. Even
+// then it's below the line speed, and the defect is repaired or isn't yet overdue.
+pub proof fn clamps_ease_safely(register: Register, now: Moment, defect: Defect, meter: Int) {
+  require register.defects.has(defect), not defect.is_cleared()
+  require defect.window.from - register.policy.margin
+    <= meter
+    <= defect.window.to + register.policy.margin
+  claim every section in allowed_speeds(register, now) {
+    if section.stretch.has(meter)
+        and register.policy.grades[defect.grade].speed is some(own)
+        and section.speed > own {
+      defect.clamp_at(now) is not none
+        and section.speed < register.policy.line_speed
+        and (defect.status is :repaired(_) or now <= defect.due)
+    }
+  }
+
+  clamp_is_between(register.policy, defect.kind, defect.grade)
+  prove if allows(defect, register.policy, now) is some(speed) {
+    imposes(defect, register.policy, now, meter, speed)
   }
 }
 

@@ -171,7 +171,7 @@ proof fn the_rest_are_settled(
   require differ_only_at(changed, defects, earlier), defects.size >= earlier.size
   require every index, was in earlier { defects[index].at == was.at }
   require every index in changed { changes.has(defects[index].at) }
-  require all_assessed(earlier, policy)
+  require all_assessed(earlier, policy), have_sound_clamps(earlier, policy)
   require every was in earlier {
     was.is_cleared() or was.grade >= was.assessment.earns(policy)
   }
@@ -239,4 +239,50 @@ proof fn area_shows_cluster(
   clusters.only_neighbors_count(at, whole_line, rule)
   indexes_give_positions(by_position, defects)
   clusters.order_is_ignored(at, whole_line, uncleared_positions(defects), rule)
+}
+
+// Until the run's defects are graded, only those that it cleared have lost their clamps.
+spec fn keeps_clamps(defects: [Defect], earlier: [Defect]) -> Bool {
+  every index, defect in defects {
+    defect.is_cleared() or defect.clamp == earlier.get(index)?.clamp
+  }
+}
+
+proof fn grading_settles_clamps(
+  defects: [Defect],
+  ungraded: [Defect],
+  earlier: [Defect],
+  policy: Policy,
+  time: Moment,
+) {
+  require have_sound_clamps(earlier, policy), all_continue(ungraded, earlier)
+  require keeps_clamps(ungraded, earlier), has_starting_grades(ungraded, earlier, policy, time)
+  require all_regraded(defects, ungraded, policy, time)
+  claim have_clamps_left(defects, earlier, policy) and have_sound_clamps(defects, policy)
+}
+
+proof fn mending_keeps_clamps_sound(
+  defects: [Defect],
+  earlier: [Defect],
+  repair: Repair,
+  tolerance: Distance,
+  policy: Policy,
+) {
+  require has_mended(defects, earlier, repair, tolerance), have_sound_clamps(earlier, policy)
+  claim have_sound_clamps(defects, policy)
+}
+
+proof fn clamping_keeps_the_rest(
+  defects: [Defect],
+  earlier: [Defect],
+  clamp: Clamp,
+  policy: Policy,
+) {
+  require has_clamped(defects, earlier, clamp, policy), have_sound_clamps(earlier, policy)
+  claim has_same_findings(defects, earlier) and all_continue(defects, earlier)
+  claim every index, was in earlier {
+    defects[index].is_graded_as(was) and defects[index].status == was.status
+  }
+
+  claim have_sound_clamps(defects, policy)
 }

@@ -1,5 +1,52 @@
-// What the helpers of `current` claim, and why that adds up to its own claims.
+// What the helpers of `allowed_speeds` and `current` claim, and why that adds up to their own
+// claims.
 part of restrictions
+
+spec fn is_limit_of(limit: Limit, defect: Defect, policy: Policy, now: Moment) -> Bool {
+  not defect.is_cleared()
+    and allows(defect, policy, now) == limit.speed
+    and limit.stretch.from == max(policy.line.from, defect.window.from - policy.margin)
+    and limit.stretch.to == min(policy.line.to, defect.window.to + policy.margin)
+}
+
+spec fn is_lowest_imposed(
+  meter: Int,
+  speed: Int,
+  defects: [Defect],
+  policy: Policy,
+  now: Moment,
+) -> Bool {
+  speed <= policy.line_speed
+    and (every defect in defects {
+      every other: Int {
+        if imposes(defect, policy, now, meter, other) { speed <= other }
+      }
+    })
+    and (speed == policy.line_speed
+      or any defect in defects { imposes(defect, policy, now, meter, speed) })
+}
+
+proof fn lowest_limit_is_imposed(
+  meter: Int,
+  speed: Int,
+  limits: [Limit],
+  defects: [Defect],
+  policy: Policy,
+  now: Moment,
+) {
+  require policy.line.has(meter), speeds.is_lowest_at(meter, speed, policy.line_speed, limits)
+  require every limit in limits {
+    any defect in defects { is_limit_of(limit, defect, policy, now) }
+  }
+
+  require every defect in defects {
+    defect.is_cleared()
+      or allows(defect, policy, now) is none
+      or any limit in limits { is_limit_of(limit, defect, policy, now) }
+  }
+
+  claim is_lowest_imposed(meter, speed, defects, policy, now)
+}
 
 proof fn has_each_slow_section(restrictions: [Restriction], sections: [Limit], line_speed: Int) {
   require are_slow_sections(restrictions, sections, line_speed)
