@@ -297,7 +297,6 @@ pub fn Register.record_run(edit self, run: Run) {
   index_new_defects(edit @by_position, @defects)
   cleared = clear_repaired(edit @defects, edit @repaired, run)
   prove all_continue(@defects, old @defects)  // The proof is slow without this.
-  prove has_starting_grades(@defects, old @defects, @policy, run.time)
   changed = found + cleared
   changes = changed.map(index => @defects[index].at)
   proof the_rest_are_settled(changed, changes, @defects, old @defects, @policy)

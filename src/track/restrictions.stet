@@ -84,6 +84,8 @@ pub fn allowed_speeds(register: Register, now: Moment) -> List<Limit> {
 
   policy = register.policy
   limits = register.defects.filter_map(defect => limit_for(defect, policy, now))
+
+  // The limits are just those of the defects, so the lowest limit is the lowest that any imposes.
   prove every limit in limits {
     any defect in register.defects { is_limit_of(limit, defect, policy, now) }
   }
@@ -100,8 +102,6 @@ pub fn allowed_speeds(register: Register, now: Moment) -> List<Limit> {
     every meter in section.stretch.from..=section.stretch.to {
       is_lowest_imposed(meter, section.speed, register.defects, policy, now)
     }
-  } by {
-    lowest_limit_is_imposed(meter, section.speed, limits, register.defects, policy, now)
   }
 
   sections

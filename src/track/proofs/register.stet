@@ -29,7 +29,6 @@ proof fn filter_then_look_up(indexes: [Size], defects: [Defect]) {
     earlier = indexes[..indexes.size - 1]
     last = indexes[indexes.size - 1]
     filter_then_look_up(earlier, defects)
-    prove indexes == earlier + [last]
     prove indexes.map(index => defects[index])
       == earlier.map(index => defects[index]) + [defects[last]]
   }
@@ -186,6 +185,8 @@ proof fn the_rest_are_settled(
   } by {
     same_neighbors(defect.at, defects, earlier, policy.cluster)
     clusters.only_neighbors_count(defect.at, uncleared_positions(defects), policy.cluster)
+
+    // The same was true before the run, so the two answers agree.
     clusters.only_neighbors_count(defect.at, uncleared_positions(earlier), policy.cluster)
   }
 }

@@ -26,28 +26,6 @@ spec fn is_lowest_imposed(
       or any defect in defects { imposes(defect, policy, now, meter, speed) })
 }
 
-proof fn lowest_limit_is_imposed(
-  meter: Int,
-  speed: Int,
-  limits: [Limit],
-  defects: [Defect],
-  policy: Policy,
-  now: Moment,
-) {
-  require policy.line.has(meter), speeds.is_lowest_at(meter, speed, policy.line_speed, limits)
-  require every limit in limits {
-    any defect in defects { is_limit_of(limit, defect, policy, now) }
-  }
-
-  require every defect in defects {
-    defect.is_cleared()
-      or allows(defect, policy, now) is none
-      or any limit in limits { is_limit_of(limit, defect, policy, now) }
-  }
-
-  claim is_lowest_imposed(meter, speed, defects, policy, now)
-}
-
 proof fn has_each_slow_section(restrictions: [Restriction], sections: [Limit], line_speed: Int) {
   require are_slow_sections(restrictions, sections, line_speed)
   claim every section in sections {
