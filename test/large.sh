@@ -1,5 +1,6 @@
 #!/bin/sh
-# Runs a million findings and 25,000 repairs through each report of the built program, $PROGRAM.
+# Runs a million findings, 25,000 repairs and 100,000 clamps through each report of the built
+# program, $PROGRAM.
 set -eu
 
 cat > policy <<'END'
@@ -30,8 +31,9 @@ awk 'BEGIN {
   print "]}"
 }' > records
 
+inputs='policy records'
 expect_lines() {
-  "$PROGRAM" "$1" policy records > out
+  "$PROGRAM" "$1" $inputs > out 2> warnings || { tail -n 1 warnings; exit 1; }
   count=$(grep -c -- "$2" out)
   [ "$count" = "$3" ] || { echo "$1: expected $3 lines with '$2', but got $count"; exit 1; }
 }
@@ -45,3 +47,25 @@ expect_lines history 'found at' 1025000
 mv out by_distance
 sed 's/"growth": 1/&, "size_per_meter": 0.5/' policy > weighted
 "$PROGRAM" history weighted records | cmp - by_distance
+
+# Every fault is clamped on the 10th and on the 21st, by when half of them have cleared.
+sed -e 's/"growth": 1/&, "clamp": {"days": 2, "speeds": {"slow": 60}}/' \
+  -e 's/"repair_days": 7/"repair_days": 30/' policy > clamping
+awk 'BEGIN {
+  printf "{\"clamps\": ["
+  for (day = 10; day <= 21; day += 11) {
+    for (fault = 0; fault < 50000; fault++) {
+      printf "%s{\"id\": \"C%d-%d\",", (day > 10 || fault ? "," : ""), day, fault
+      printf "\"time\": \"2020-01-%dT00:00:00Z\", \"kind\": \"dip\", \"at\": %d}\n", day, fault * 40
+    }
+  }
+  print "]}"
+}' > clamps
+
+inputs='clamping records clamps --as-of 2020-01-22T00:00:00Z'
+expect_lines speeds ' 60$' 25000
+expect_lines restrictions 'clamped for 60 km/h' 25000
+expect_lines work 'clamped for 60 km/h' 25000
+expect_lines history 'clamped until' 75000
+expect_lines clamps 'until 2020-01-23T00:00:00Z, then 40 km/h' 25000
+[ "$(grep -c 'no dip to clamp' warnings)" = 25000 ] || { echo 'expected 25000 warnings'; exit 1; }
