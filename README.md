@@ -24,7 +24,8 @@ That prints four restrictions, of which this is the first:
 | `speeds` | The speed on every stretch of the line |
 | `restrictions` | Each stretch that's below the line speed, and the work that would restore it |
 | `work` | Every defect that hasn't cleared, in order of deadline |
-| `history` | Every defect's findings, grades, repairs and clean measurements |
+| `history` | Every defect's findings, grades, clamps, repairs and clean measurements |
+| `clamps` | Each open defect whose clamp holds, soonest to lapse first, with its own speed after that |
 
 It takes one policy, and then files of records in any order. It saves nothing. To see the line as it
 was, add `--as-of 2026-11-01T00:00:00Z`. It exits with 1 if it refuses the input, 2 for a wrong
@@ -42,6 +43,7 @@ Its numbers are made up, and aren't from any railway's standard.
 | a kind's `bands` | The smallest size that earns each grade. Sizes have up to three decimals |
 | a kind's `growth` | A defect that's this much above its smallest size is *growing* |
 | a kind's `size_per_meter` | Optional. In a match, a difference of this much in size counts like one meter of distance. It's above 0, with up to three decimals |
+| a kind's `clamp` | Optional. How many `days` a clamp holds, and the `speeds` that it allows. See [Clamps](#clamps) |
 | `cluster` | `count` defects `within` so many meters are *clustered* |
 | `recurrence_days` | A defect that's found after its repair, or up to this long after it cleared, is *recurring* |
 | `margin` | How far a restriction reaches beyond the window, on each side |
@@ -58,11 +60,52 @@ then warns, and still exits with 0. To settle it, correct the repair's stretch.
 
     trackdefects: warning: W2: the crack at 1000 m is as near as the one at 1008 m, so it counts for neither
 
-Records take effect in order of time. At the same time, runs come before repairs, and then go in order
-of id, compared as text, so R10 is before R9. **That order can change a speed.** Say that two runs have
-the same time, and only one finds a repaired defect. If the clean one is first, the defect clears and
-returns, so its grade starts again, and may be lower than if it had never cleared. Give each run its
-true time.
+Records take effect in order of time. At the same time, runs come first, then clamps, then repairs,
+each in order of id, compared as text, so R10 is before R9. **That order can change a speed.** Say that
+two runs have the same time, and only one finds a repaired defect. If the clean one is first, the
+defect clears and returns, so its grade starts again, and may be lower than if it had never cleared.
+Give each run its true time.
+
+### Clamps
+A clamp lets trains pass slowly over a defect until it's repaired. The example's cracks have this:
+
+    "clamp": {"days": 2, "speeds": {"severe": 80, "critical": 30}}
+
+`days` is whole, and at least 1. Each speed is for a grade that has one, and lies strictly between that
+and the line speed. With those in place, a worse grade still can't allow more than a milder one. A file
+of records lists its clamps beside any `runs` and `repairs`:
+
+    {"clamps": [{"id": "C1", "time": "2026-01-01T05:00:00Z", "kind": "crack", "at": 1002}]}
+
+A clamp picks its defects as a repair of that one meter would. It's fitted to each that's open, isn't
+overdue and has a clamp speed for its grade, and replaces any earlier clamp there. While it holds, that
+speed replaces the defect's own. Other defects' limits still apply, and it changes no match, grade,
+deadline or clearing.
+
+- It **lapses** after `days` of 24 hours, or at the defect's deadline if that's sooner. It still holds
+  at that last moment. So clamping again never eases an unrepaired defect past its deadline.
+- It **fails** if a run raises the defect's grade for any reason, or finds it `growth` or more above its
+  size when this clamp was fitted.
+- If the defect is **repaired** while it holds, it no longer lapses. It holds until the defect clears,
+  however long that takes, but also fails if the defect is found again.
+- One that has lapsed or failed never holds again.
+
+Speeds and roles are as of the report's time, so **a report goes out of date when a clamp lapses,** even
+with no new record. `clamps` says when that will be:
+
+    D1 crack at 1000 m: 30 km/h until 2026-01-02T00:00:00Z, then closed
+
+In `restrictions` and `work`, the first line under a defect whose clamp holds is one of these, the
+second if it's repaired. `history` shows each clamp and each failure, but not a lapse.
+
+    clamped for 30 km/h until 2026-01-02T00:00:00Z
+    clamped for 30 km/h until it's measured
+
+A clamp that isn't fitted gets a warning, and the command still exits with 0. There's one if it picks
+nothing, or else one for each defect that's `repaired`, `overdue` or of a grade with no clamp speed.
+
+    trackdefects: warning: C1: there was no crack to clamp at 1000 m
+    trackdefects: warning: C2: the crack at 1000 m is overdue, so the clamp doesn't count
 
 ### Telling close faults apart
 A run matches as many of its findings as tolerance allows, and reopens as few cleared defects as it
@@ -101,19 +144,28 @@ fn main() {
 }
 ```
 
-To add records as they arrive, in order of time, call `register.record_run(run)` and
-`register.record_repair(repair)`, which fail with a `Refusal`. `register.defects` has the histories,
-and `restrictions.allowed_speeds(register, now)` has the speeds. `register.unmatched_repairs` has each
-`repair` that counted for nothing, with its `reason`: `:nothing_in_reach` or `:midway(lower, higher)`.
+To add records as they arrive, in order of time, call `register.record_run(run)`,
+`register.record_clamp(clamp)` and `register.record_repair(repair)`, which fail with a `Refusal`.
+`register.defects` has the histories, and `defect.clamp_at(now)` a defect's clamp if it holds.
+
+`restrictions.current(register, now)` has the restrictions, and
+`restrictions.allowed_speeds(register, now)` the speeds. The time only decides which clamps hold. To see
+the line as it was before the latest record, call `records.drop_after(time)` and replay.
+
+`register.warnings` has the warnings of clamps and repairs in order, each with its `text()`.
+`register.unmatched_repairs` has just each `repair` that counted for nothing, with its `reason`:
+`:nothing_in_reach` or `:midway(lower, higher)`.
 
 ## What's proved
 These hold for every policy and all records, taking Stet's standard library as given.
 
 Speeds and restrictions
 - Every meter of the line gets one speed. It's the lowest of the line speed and the speeds of the
-  uncleared defects that reach it.
+  uncleared defects that reach it. A defect's speed is its grade's, or that grade's clamp speed while
+  its own clamp holds.
 - Until a defect clears, no meter of its window is faster than any of its findings' sizes allows.
-  If it has returned, that counts the findings since then.
+  If it has returned, that counts the findings since then. While its clamp holds, a size allows its
+  grade's clamp speed, if there is one.
 - The restrictions are just the stretches that are below the line speed, in order, with those speeds.
 - A restriction's work has each defect that slows it, with its role, its repair and deadline if it's
   open, and its window to measure. It has the repair of each other open defect that could spoil
@@ -146,8 +198,20 @@ Repairs and clearing
 - A run that skipped any meter of a defect's window doesn't clear it.
 - After a replay, each cleared defect has a repair and a later clean run among the records.
 
+Clamps
+- No train passes an uncleared defect faster than its grade allows, unless that defect's own clamp
+  holds. Even then it's below the line speed, and the defect is repaired or isn't yet overdue.
+- A clamp is fitted to just the defects that a repair of its meter would count for, and that are open,
+  aren't overdue and have a clamp speed. It lapses after its days or at the deadline, whichever is first.
+- Recording a clamp changes no finding, grade, deadline or status. It's warned of just when it picks no
+  defect, or one that can't take it.
+- A run ends a clamp just when it clears the defect, raises its grade, leaves its size `growth` or more
+  above what it was at the fitting, or reopens it after a repair that the clamp held for.
+- A repair stops a clamp from lapsing just when that holds at the time. No run or repair brings back one
+  that has lapsed or failed.
+
 Records
-- A record is accepted exactly when its kinds are known, its findings or its repaired stretch are on
+- A record is accepted exactly when its kinds are known, its findings, clamp or repaired stretch are on
   the line, its id is new, and no later record is in. One that's refused changes nothing.
 - A replay accepts its records exactly when they're valid and their ids differ. It leaves none out,
   and gives the same register in whatever order they were filed.
@@ -163,13 +227,18 @@ Records
 - **That doing a restriction's work lifts it.** What's listed is proved, and so is what each repair
   and run does, but not the whole sequence. It's tested with a check run that finds nothing, and with
   one that finds every other open defect. Such a finding can restrict the stretch anew (see NOTES.md).
+- **That clamps change no match.** Random histories are recorded with their clamps and without, and
+  have to give the same defects. The model also checks each clamp's entries in a history, and the
+  number, order and reasons of its warnings.
 - The order of records that have the same time, the order of a restriction's jobs, the reason that's
   given for a refusal, and a history's entries for grades, repairs and clean measurements.
 - The command: reading the files, `--as-of`, the text of the reports and warnings, and its exit codes.
 - That it finishes, and its time and memory. A million findings take about a second and 220 MB, in
-  20 runs or in 10,000. Thousands of faults within one tolerance of each other take far more.
+  20 runs or in 10,000. With a million clamps too, it's about 2 seconds and 500 MB. Thousands of faults
+  within one tolerance of each other take far more.
 
 ## What's checked at run time
 Whenever a policy is made, it's checked that a worse grade never allows more speed or more days, and
 that its bands name its grades and rise with them. The proofs of speeds and deadlines rely on the
-first.
+first. It's also checked that each clamp speed is between its grade's and the line speed, and that with
+those in place a worse grade allows no more. The proofs about clamps rely on both.
