@@ -1,7 +1,11 @@
 # Notes
 
 ## Open questions
-None.
+- **What should `--shortest` do with a short stretch that's slower than each of its neighbors?** The
+  ticket's step 2 would raise its speed. With the example's policy and `--shortest 200`, the 111 m that
+  a critical crack closes would be signed at 160 km/h. That breaks rule 1, and rule 9 if it's clamped.
+  So such a stretch keeps its speed, and may stay short. It could be lengthened into its neighbors
+  instead, but the ticket doesn't say to slow a long stretch, or on which side.
 
 ## Rules that must always hold
 1. Wherever restrictions overlap, the lowest speed governs.
@@ -17,6 +21,8 @@ None.
 10. However often it's clamped, an unrepaired defect is never eased past its deadline.
 11. Clamps change no match, grade, deadline or clearing, and without them every report is as it was.
 12. A clamp that has lapsed or failed never holds again.
+13. Smoothed or not, every meter of the line has exactly one speed, and neighboring stretches differ.
+14. Smoothing never raises the speed of any meter, and only `speeds --shortest` is smoothed.
 
 ## Other rules
 Matching
@@ -79,6 +85,11 @@ Clamps
 - After `then`, the `clamps` report gives the defect's own speed. A neighbor's may be lower.
 - The time that a caller gives for speeds only decides which clamps hold. It takes back no later
   record, so a clamp that has since failed or been replaced eases nothing at an earlier time.
+
+Smoothing
+- Each step takes the first short stretch that has a slower neighbor. So one that was passed over is
+  taken later, if it's still short when a neighbor becomes slower than it.
+- METERS may be longer than the line. One that doesn't fit a signed 64-bit number is a wrong argument.
 
 Records
 - At the same time, runs come first, then clamps, then repairs, each in order of id. That's for a
