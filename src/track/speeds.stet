@@ -1,6 +1,6 @@
-// Turns speed limits that may overlap into one speed for each meter of the line.
+// Turns speed limits that may overlap into one speed for each meter of the line, and smooths those.
 import ./policy { Speed }
-import ./stretch { Stretch }
+import ./stretch { Length, Stretch }
 
 pub data Limit { stretch: Stretch, speed: Speed }
 
@@ -98,6 +98,49 @@ pub fn profile(line: Stretch, line_speed: Speed, limits: [Limit]) -> List<Limit>
   }
 
   sections
+}
+
+// Gives the first short section that has a slower neighbor the speed of its slowest one, joins
+// them, and repeats. One that has no slower neighbor stays short, since no speed may be raised.
+pub fn smooth(sections: [Limit], shortest: Length) -> List<Limit> {
+  var smoothed = List<Limit>()
+  for section in sections {
+    var next = section
+
+    // Joining one to `next` can give a slower neighbor to the one before, which was passed over.
+    while smoothed.last() is some(last) and last.stretch.length() < shortest {
+      if has_slower_before(smoothed, min(last.speed, next.speed)) {
+        join_last_two(edit smoothed)
+      } else if next.speed < last.speed {
+        next.stretch.from = last.stretch.from
+        _ = smoothed.pop()
+      } else {
+        break
+      }
+    }
+
+    extend(edit smoothed, next)
+  }
+
+  // At the end of the line, there's only the neighbor before.
+  if smoothed.last() is some(last)
+      and last.stretch.length() < shortest
+      and has_slower_before(smoothed, last.speed) {
+    join_last_two(edit smoothed)
+  }
+
+  smoothed
+}
+
+// Whether there's a section before the last one, and it's below this speed.
+fn has_slower_before(sections: [Limit], speed: Speed) -> Bool {
+  sections.get(sections.size - 2) is some(before) and before.speed < speed
+}
+
+// The last section takes the speed of the one before it.
+fn join_last_two(edit sections: List<Limit>) {
+  last = sections.remove(sections.size - 1)
+  sections[sections.size - 1].stretch.to = last.stretch.to
 }
 
 // Adds the next section, or lengthens the last one if its speed is the same.

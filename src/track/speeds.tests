@@ -1,3 +1,4 @@
+import random
 import ./samples { span }
 import ./stretch { Meter }
 
@@ -24,4 +25,87 @@ test "limits of one speed join if they touch, and not across a meter's gap" {
 
 test "a limit never raises the line speed" {
   expect profile(span(0, 99), 60, [limit(10, 20, 120)]) == [limit(0, 99, 60)]
+}
+
+// Lays out sections of these lengths and speeds from 0 m, and joins neighbors of the same speed.
+fn laid_out(parts: [(Int, Int)]) -> List<Limit> {
+  var sections = List<Limit>(), from = 0
+  for (length, speed) in parts {
+    sections.push(limit(from, from + length - 1, speed))
+    from += length
+  }
+
+  joined(sections)
+}
+
+fn joined(sections: [Limit]) -> List<Limit> {
+  sections
+    .chunks_by(section => section.speed)
+    .map(same => limit(same[0].stretch.from, same[same.size - 1].stretch.to, same[0].speed))
+}
+
+test "a section is short if it has fewer meters than the shortest, counting both ends" {
+  sections = [limit(945, 1055, 30), limit(1056, 1059, 160), limit(1060, 1170, 30)]
+  expect smooth(sections, each(1, 4)) == sections
+  expect smooth(sections, each(5, Int.max_value())) == [limit(945, 1170, 30)]
+}
+
+test "a short section takes the speed of its slower neighbor, or of its only one" {
+  expect smooth(laid_out([(9, 0), (1, 160), (9, 80)]), 5) == laid_out([(10, 0), (9, 80)])
+  expect smooth(laid_out([(9, 80), (1, 160), (9, 0)]), 5) == laid_out([(9, 80), (10, 0)])
+  expect smooth(laid_out([(1, 160), (9, 80), (1, 160)]), 5) == laid_out([(11, 80)])
+}
+
+test "short sections are taken in order along the line, with their new lengths" {
+  expect smooth(laid_out([(3, 120), (3, 80), (9, 30)]), 5) == laid_out([(6, 80), (9, 30)])
+  expect smooth(laid_out([(9, 30), (3, 80), (3, 120)]), 5) == laid_out([(15, 30)])
+}
+
+test "a short section with no slower neighbor keeps its speed" {
+  sections = laid_out([(1, 30), (9, 160), (1, 0), (9, 160), (1, 80)])
+  expect smooth(sections, 5) == sections
+}
+
+test "a section that was passed over is taken once it has a slower neighbor" {
+  expect smooth(laid_out([(9, 160), (3, 80), (3, 120), (9, 30)]), 5)
+    == laid_out([(9, 160), (15, 30)])
+}
+
+// The steps as README.md gives them, one at a time. With `may_raise`, no short section is passed
+// over.
+fn smooth_by_steps(original: [Limit], shortest: Int, may_raise: Bool) -> List<Limit> {
+  var sections = copy original, index = 0
+  while index < sections.size {
+    section = sections[index]
+    neighbors = [index - 1, index + 1].filter_map(place => sections.get(place)?.speed)
+    if section.stretch.to - section.stretch.from + 1 < shortest
+        and neighbors.min() is some(slower)
+        and (may_raise or slower < section.speed) {
+      sections[index].speed = slower
+      sections = joined(sections)
+      index = 0
+    } else {
+      index += 1
+    }
+  }
+
+  sections
+}
+
+test "smoothing follows the steps, and passing over only matters where a speed would rise" (
+  seed: u64,
+) {
+  var rng = random.new(seed)
+  sections = laid_out(List.filled_by(rng.below(12), _ => (rng.between(1, 6), 40 * rng.below(5))))
+  for shortest in 1..=30 {
+    smoothed = smooth(sections, shortest)
+    expect smoothed == smooth_by_steps(sections, shortest, may_raise: false)
+
+    unguarded = smooth_by_steps(sections, shortest, may_raise: true)
+    raises_a_speed = unguarded.any(after => {
+      sections.any(before => before.stretch.overlaps(after.stretch) and before.speed < after.speed)
+    })
+
+    expect (smoothed != unguarded) == raises_a_speed
+  }
 }

@@ -7,6 +7,7 @@ internal const max_meters = 1_000_000_000_000_000_000
 // A position may be negative, since some lines begin before their zero post.
 pub type Meter = Int where -max_meters <= it <= max_meters
 pub type Distance = Int where 0 <= it <= max_meters
+pub type Length = Int where it >= 1
 
 // Both ends are included, so a stretch from 7 to 7 is one meter of track.
 pub data Stretch { from: Meter, to: Meter } where from <= to, "ends before it begins"
@@ -22,6 +23,8 @@ pub fn Stretch.has(self, meter: Int) -> Bool {
 
   @from <= meter <= @to
 }
+
+pub fn Stretch.length(self) -> Length { @to - @from + 1 }
 
 pub fn Stretch.overlaps(self, other: Stretch) -> Bool { @from <= other.to and other.from <= @to }
 
