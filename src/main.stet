@@ -1,4 +1,4 @@
-// trackdefects REPORT POLICY RECORDS... [--as-of TIME]
+// trackdefects REPORT POLICY RECORDS... [--as-of TIME] [--shortest METERS]
 //
 // Reads the files, replays them through the library in track/, and prints one report.
 import cli
@@ -9,6 +9,7 @@ import ./reports
 import ./track/policy { Policy }
 import ./track/register { Register }
 import ./track/replay { Records }
+import ./track/stretch { Length }
 
 // Works out a line's defects and speed restrictions from its inspection runs, clamps and repairs.
 data Options {
@@ -16,10 +17,15 @@ data Options {
   policy: cli.File,  // a JSON file of tolerances, severity bands and deadlines
   records: Files,  // JSON files of runs, clamps and repairs, in any order
   as_of: Moment?,  // leave out later records, and judge deadlines and clamps at this time, not now
-}
+  shortest: Length?,  // in speeds, join each stretch that's shorter than this to a slower neighbor
+} where shortest is none or report is :speeds, "--shortest is only for the speeds report"
 
 Options is cli.Cli {
-  report as "REPORT", policy as "POLICY", records as "RECORDS", as_of as "--as-of TIME"
+  report as "REPORT",
+  policy as "POLICY",
+  records as "RECORDS",
+  as_of as "--as-of TIME",
+  shortest as "--shortest METERS"
 }
 
 type Report = speeds | restrictions | work | history | clamps
@@ -55,7 +61,7 @@ fn run(options: Options) {
   for warning in register.warnings { _ = report_problem(0, "warning: {warning}") }
 
   report = match options.report {
-    :speeds => reports.speed_table(register, now)
+    :speeds => reports.speed_table(register, now, options.shortest)
     :restrictions => reports.restriction_list(register, now)
     :work => reports.work_list(register, now)
     :history => reports.histories(register)

@@ -8,10 +8,16 @@ import ./track/grading { Assessment }
 import ./track/policy { Policy, Rank, Speed }
 import ./track/register { Register }
 import ./track/restrictions { Role, Task }
+import ./track/stretch { Length }
 
-pub fn speed_table(register: Register, now: Moment) -> Text {
+pub fn speed_table(register: Register, now: Moment, shortest: Length?) -> Text {
+  sections = match shortest {
+    some(length) => restrictions.smoothed_speeds(register, now, length)
+    none => restrictions.allowed_speeds(register, now)
+  }
+
   var rows: List<List<Text>> = [["from", "to", "km/h"]]
-  for section in restrictions.allowed_speeds(register, now) {
+  for section in sections {
     rows.push(["{section.stretch.from}", "{section.stretch.to}", "{section.speed}"])
   }
 

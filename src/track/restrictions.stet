@@ -5,7 +5,7 @@ import ./defect { Defect, readings_in }
 import ./policy { Policy, Reading, Speed, clamp_is_between, worse_is_clamped_no_faster }
 import ./register { Register }
 import ./speeds { Limit }
-import ./stretch { Meter, Stretch }
+import ./stretch { Length, Meter, Stretch }
 
 // A stretch with one speed, which is below the line speed. Once all of its jobs are done, it's back
 // at the line speed, unless the run that measured it has raised another defect's grade.
@@ -105,6 +105,12 @@ pub fn allowed_speeds(register: Register, now: Moment) -> List<Limit> {
   }
 
   sections
+}
+
+// Returns `allowed_speeds` for putting on signs. A stretch of fewer than `shortest` meters is
+// slowed to join a neighbor, or stays short if it has no slower one.
+pub fn smoothed_speeds(register: Register, now: Moment, shortest: Length) -> List<Limit> {
+  speeds.smooth(allowed_speeds(register, now), shortest)
 }
 
 // No train passes a finding faster than its size allows, until its defect has cleared. While a
