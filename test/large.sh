@@ -48,6 +48,13 @@ mv out by_distance
 sed 's/"growth": 1/&, "size_per_meter": 0.5/' policy > weighted
 "$PROGRAM" history weighted records | cmp - by_distance
 
+# Each restriction is at most 29 m long, and the gaps are about 50 m. So with 30, every restriction is
+# passed over, and with 100, the line becomes one stretch.
+inputs='policy records --shortest 30'
+expect_lines speeds ' 40$' 25000
+inputs='policy records --shortest 100'
+expect_lines speeds '^ *0  *2000000  *40$' 1
+
 # Every fault is clamped on the 10th and on the 21st, by when half of them have cleared.
 sed -e 's/"growth": 1/&, "clamp": {"days": 2, "speeds": {"slow": 60}}/' \
   -e 's/"repair_days": 7/"repair_days": 30/' policy > clamping
