@@ -110,7 +110,29 @@ pub fn allowed_speeds(register: Register, now: Moment) -> List<Limit> {
 // Returns `allowed_speeds` for putting on signs. A stretch of fewer than `shortest` meters is
 // slowed to join a neighbor, or stays short if it has no slower one.
 pub fn smoothed_speeds(register: Register, now: Moment, shortest: Length) -> List<Limit> {
-  speeds.smooth(allowed_speeds(register, now), shortest)
+  claim never panics
+  claim speeds.divides(result, register.policy.line.from, register.policy.line.to)
+  claim speeds.is_smooth(result, shortest)
+  claim every section in result {
+    speeds.is_joined_from(section, allowed_speeds(register, now), shortest)
+  }
+
+  // No sign lets a train over a defect faster than its grade allows, or its clamp while that holds.
+  claim every section in result {
+    every defect in register.defects {
+      every meter: Int, speed: Int {
+        if section.stretch.has(meter) and imposes(defect, register.policy, now, meter, speed) {
+          section.speed <= speed
+        }
+      }
+    }
+  }
+
+  allowed = allowed_speeds(register, now)
+  smoothed = speeds.smooth(allowed, shortest)
+  proof speeds.covers_in_order(allowed, register.policy.line.from, register.policy.line.to)
+  proof speeds.covers_in_order(smoothed, register.policy.line.from, register.policy.line.to)
+  smoothed
 }
 
 // No train passes a finding faster than its size allows, until its defect has cleared. While a

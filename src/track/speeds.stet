@@ -100,15 +100,76 @@ pub fn profile(line: Stretch, line_speed: Speed, limits: [Limit]) -> List<Limit>
   sections
 }
 
+// It's made of whole original sections, has the lowest of their speeds, and only slows short ones.
+pub spec fn is_joined_from(joined: Limit, originals: [Limit], shortest: Int) -> Bool {
+  (every original in originals {
+    if original.stretch.overlaps(joined.stretch) {
+      joined.stretch.from <= original.stretch.from
+        and original.stretch.to <= joined.stretch.to
+        and joined.speed <= original.speed
+        and (joined.speed == original.speed or is_short(original, shortest))
+    }
+  })
+    and any original in originals {
+      original.stretch.overlaps(joined.stretch) and joined.speed == original.speed
+    }
+}
+
+// No short section has a slower neighbor.
+pub spec fn is_smooth(sections: [Limit], shortest: Int) -> Bool {
+  every i in 1..sections.size {
+    faster = if sections[i - 1].speed > sections[i].speed { sections[i - 1] } else { sections[i] }
+    not is_short(faster, shortest)
+  }
+}
+
+// The same, but for the last section, whose next neighbor isn't known yet.
+spec fn is_smooth_but_last(sections: [Limit], shortest: Int) -> Bool {
+  every i in 1..sections.size {
+    if sections[i - 1].speed > sections[i].speed {
+      not is_short(sections[i - 1], shortest)
+    } else {
+      i == sections.size - 1 or not is_short(sections[i], shortest)
+    }
+  }
+}
+
+spec fn is_short(section: Limit, shortest: Int) -> Bool {
+  section.stretch.to - section.stretch.from + 1 < shortest
+}
+
 // Gives the first short section that has a slower neighbor the speed of its slowest one, joins
 // them, and repeats. One that has no slower neighbor stays short, since no speed may be raised.
 pub fn smooth(sections: [Limit], shortest: Length) -> List<Limit> {
+  proved require sections.size > 0
+  spec from = sections[0].stretch.from
+  spec to = sections[sections.size - 1].stretch.to
+  proved require divides(sections, from, to)
+  claim never panics
+  claim divides(result, from, to)
+  claim every joined in result { is_joined_from(joined, sections, shortest) }
+  claim is_smooth(result, shortest)
+
+  proof covers_in_order(sections, from, to)
   var smoothed = List<Limit>()
-  for section in sections {
+  for done, section in sections {
+    invariant divides(
+      smoothed,
+      from,
+      if done == 0 { from - 1 } else { sections[done - 1].stretch.to },
+    )
+    invariant every joined in smoothed { is_joined_from(joined, sections, shortest) }
+    invariant is_smooth_but_last(smoothed, shortest)
+
     var next = section
 
     // Joining one to `next` can give a slower neighbor to the one before, which was passed over.
     while smoothed.last() is some(last) and last.stretch.length() < shortest {
+      invariant divides(smoothed, from, next.stretch.from - 1)
+      invariant every joined in smoothed { is_joined_from(joined, sections, shortest) }
+      invariant is_smooth_but_last(smoothed, shortest)
+      invariant is_joined_from(next, sections, shortest) and next.stretch.to == section.stretch.to
+
       if has_slower_before(smoothed, min(last.speed, next.speed)) {
         join_last_two(edit smoothed)
       } else if next.speed < last.speed {
