@@ -159,6 +159,8 @@ pub fn smooth(sections: [Limit], shortest: Length) -> List<Limit> {
       if done == 0 { from - 1 } else { sections[done - 1].stretch.to },
     )
     invariant every joined in smoothed { is_joined_from(joined, sections, shortest) }
+
+    // Of the sections so far, only the last can be short and have a slower neighbor.
     invariant is_smooth_but_last(smoothed, shortest)
 
     var next = section
