@@ -21,7 +21,7 @@ That prints four restrictions, of which this is the first:
 
 | Report | What it prints |
 |-|-|
-| `speeds` | The speed on every stretch of the line |
+| `speeds` | The speed on every stretch of the line. See also [Speeds for signs](#speeds-for-signs) |
 | `restrictions` | Each stretch that's below the line speed, and the work that would restore it |
 | `work` | Every defect that hasn't cleared, in order of deadline |
 | `history` | Every defect's findings, grades, clamps, repairs and clean measurements |
@@ -30,6 +30,30 @@ That prints four restrictions, of which this is the first:
 It takes one policy, and then files of records in any order. It saves nothing. To see the line as it
 was, add `--as-of 2026-11-01T00:00:00Z`. It exits with 1 if it refuses the input, 2 for a wrong
 argument or a file that can't be read, and 3 if output was lost.
+
+### Speeds for signs
+`speeds` can have stretches that are too short to sign. `--shortest METERS` smooths them, starting from
+the speeds at the report's time, clamps included:
+
+1. A stretch is *short* if it has fewer than METERS meters, counting both ends.
+2. The first short stretch along the line that has a slower neighbor gets the speed of the slower of
+   its two neighbors, or of its only one at an end of the line. Closed counts as 0 km/h.
+3. Neighbors that now have the same speed are joined.
+4. That repeats with the new lengths, until no short stretch has a slower neighbor.
+
+With the example's policy, severe cracks at 1000 m and 1115 m leave 4 m at 160 km/h between two stretches
+at 30 km/h. With `--shortest 100`, the table is:
+
+    from     to  km/h
+       0    944   160
+     945   1170    30
+    1171  20000   160
+
+Smoothing never raises a speed, so **a stretch that's slower than each of its neighbors can stay short.**
+A lone critical crack closes 111 m, and those stay closed with `--shortest 200`.
+
+METERS is a whole number, and at least 1. Any other value is a wrong argument, and so is the option with
+any other report. So `restrictions` still gives the stretches as they are before smoothing.
 
 ## The input
 Positions are whole meters, and a stretch includes both ends. example/ has a sample of each file.
@@ -151,6 +175,7 @@ To add records as they arrive, in order of time, call `register.record_run(run)`
 `restrictions.current(register, now)` has the restrictions, and
 `restrictions.allowed_speeds(register, now)` the speeds. The time only decides which clamps hold. To see
 the line as it was before the latest record, call `records.drop_after(time)` and replay.
+`restrictions.smoothed_speeds(register, now, shortest)` has the speeds that `--shortest` prints.
 
 `register.warnings` has the warnings of clamps and repairs in order, each with its `text()`.
 `register.unmatched_repairs` has just each `repair` that counted for nothing, with its `reason`:
@@ -170,6 +195,12 @@ Speeds and restrictions
 - A restriction's work has each defect that slows it, with its role, its repair and deadline if it's
   open, and its window to measure. It has the repair of each other open defect that could spoil
   one of those measurements, and nothing else.
+
+Smoothed speeds
+- Every meter of the line still gets one speed, and neighboring stretches differ in speed.
+- Each smoothed stretch is made of whole stretches of the unsmoothed speeds, and has the lowest of their
+  speeds. So no meter gets faster, and no train passes a defect faster than that defect allows.
+- A stretch that wasn't short keeps its speed, and one that's still short has no slower neighbor.
 
 Findings
 - Each finding goes into exactly one defect's history, and stays there. That holds for one run, and
@@ -230,9 +261,11 @@ Records
 - **That clamps change no match.** Random histories are recorded with their clamps and without, and
   have to give the same defects. The model also checks each clamp's entries in a history, and the
   number, order and reasons of its warnings.
-- The order of records that have the same time, the order of a restriction's jobs, the reason that's
+- **Which neighbor a short stretch joins, and in what order.** Random lines are also smoothed one step
+  at a time, and have to give the same speeds.
+ the same time, the order of a restriction's jobs, the reason that's
   given for a refusal, and a history's entries for grades, repairs and clean measurements.
-- The command: reading the files, `--as-of`, the text of the reports and warnings, and its exit codes.
+- The command: reading the files, its options, the text of the reports and warnings, and its exit codes.
 - That it finishes, and its time and memory. A million findings take about a second and 220 MB, in
   20 runs or in 10,000. With a million clamps too, it's about 2 seconds and 500 MB. Thousands of faults
   within one tolerance of each other take far more.
