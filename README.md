@@ -182,19 +182,21 @@ the line as it was before the latest record, call `records.drop_after(time)` and
 `:nothing_in_reach` or `:midway(lower, higher)`.
 
 ## What's proved
-These hold for every policy and all records, taking Stet's standard library as given.
+These hold in the library for every policy and all records, taking Stet's standard library as given.
+The rules for grades, repairs and clamps say what recording one run, repair or clamp does. The command,
+and which defect a finding goes to, are [only tested](#whats-only-tested).
 
 Speeds and restrictions
 - Every meter of the line gets one speed. It's the lowest of the line speed and the speeds of the
   uncleared defects that reach it. A defect's speed is its grade's, or that grade's clamp speed while
   its own clamp holds.
-- Until a defect clears, no meter of its window is faster than any of its findings' sizes allows.
-  If it has returned, that counts the findings since then. While its clamp holds, a size allows its
-  grade's clamp speed, if there is one.
+- Until a defect clears, its window is no faster than its largest finding allows. Findings from before
+  it last cleared don't count. While its clamp holds, that size allows its grade's clamp speed, if there
+  is one.
 - The restrictions are just the stretches that are below the line speed, in order, with those speeds.
-- A restriction's work has each defect that slows it, with its role, its repair and deadline if it's
-  open, and its window to measure. It has the repair of each other open defect that could spoil
-  one of those measurements, and nothing else.
+- A restriction lists each defect that slows it, with whether it sets the speed, its window to measure,
+  and its repair and deadline if it's open. It also lists the repair of each other open defect that
+  could spoil one of those measurements, and nothing else.
 
 Smoothed speeds
 - Every meter of the line still gets one speed, and neighboring stretches differ in speed.
@@ -207,13 +209,13 @@ Findings
   for all the records of a replay. The histories have no other findings.
 - That defect is of its kind and within tolerance. After the run it's open, with that size.
 - Two findings of one run are never the same defect.
-- Given two matches' totals of distance and size, their misfits are compared with no rounding or
-  overflow. Adding up those totals, and finding the best match, are only tested.
+- Two matches' misfits are compared with no rounding or overflow. Adding up their distances and sizes
+  is only tested.
 
 Grades and deadlines
 - After a run, an uncleared defect has earned the band of its latest size, and one more grade each
-  for growing, clustered and recurring, as far as the worst. Those three are true of its history and
-  of where the uncleared defects are.
+  for growing, clustered and recurring, as far as the worst. It's marked as growing or recurring just
+  when its history shows that, and as clustered just when enough uncleared defects are close together.
 - One that's new or has returned after clearing gets just that grade, and that grade's days from the
   run. Any other keeps its old grade or deadline where that's stricter.
 - Until a defect clears, its grade never falls and its deadline never moves later.
@@ -222,8 +224,8 @@ Repairs and clearing
 - A repair counts for every uncleared defect of its kind in its stretch, or else for the nearest
   within tolerance, if those are all on one meter. It changes no other. So it never signs off two
   places, unless both are in its stretch.
-- A repair is added to the end of the unmatched ones just when it counts for no defect. Its reason is
-  true: nothing was in reach, or the nearest were on the two meters that it names, one on each side.
+- Recording a repair adds a warning just when it counts for no defect. The reason is true: nothing was
+  in reach, or the nearest were on the two meters that it names, one on each side.
 - An accepted run clears a defect exactly when that was repaired earlier, and the run measured its
   kind over its whole window and found none. A repair alone clears nothing.
 - A run that skipped any meter of a defect's window doesn't clear it.
@@ -236,16 +238,17 @@ Clamps
   aren't overdue and have a clamp speed. It lapses after its days or at the deadline, whichever is first.
 - Recording a clamp changes no finding, grade, deadline or status. It's warned of just when it picks no
   defect, or one that can't take it.
-- A run ends a clamp just when it clears the defect, raises its grade, leaves its size `growth` or more
-  above what it was at the fitting, or reopens it after a repair that the clamp held for.
-- A repair stops a clamp from lapsing just when that holds at the time. No run or repair brings back one
-  that has lapsed or failed.
+- A run ends a clamp just when it clears the defect, raises its grade, finds that it has gained `growth`
+  or more since the clamp was fitted, or finds it again after a repair that the clamp held for.
+- A repair stops a clamp from lapsing just when the clamp still holds at the repair's time. No run or
+  repair brings back one that has lapsed or failed.
 
 Records
 - A record is accepted exactly when its kinds are known, its findings, clamp or repaired stretch are on
   the line, its id is new, and no later record is in. One that's refused changes nothing.
 - A replay accepts its records exactly when they're valid and their ids differ. It leaves none out,
-  and gives the same register in whatever order they were filed.
+  and gives the same register in whatever order they were filed. That doesn't cover the order of the
+  findings inside a run, which numbers the defects, and can settle a tied match and so change a speed.
 - Recording, replaying, and working out the speeds and restrictions never panic.
 
 ## What's only tested
@@ -261,14 +264,17 @@ Records
 - **That clamps change no match.** Random histories are recorded with their clamps and without, and
   have to give the same defects. The model also checks each clamp's entries in a history, and the
   number, order and reasons of its warnings.
-- **Which neighbor a short stretch joins, and in what order.** Random lines are also smoothed one step
-  at a time, and have to give the same speeds.
- the same time, the order of a restriction's jobs, the reason that's
+- **Which neighbor a short stretch joins, and in what order,** and so how far a low speed spreads.
+  Random lines are also smoothed one step at a time, and have to give the same speeds.
+- **That a replay records each clamp and repair just as it was filed,** and that a warning is still
+  there after later runs.
+- The order of records that have the same time, the order of a restriction's jobs, the reason that's
   given for a refusal, and a history's entries for grades, repairs and clean measurements.
 - The command: reading the files, its options, the text of the reports and warnings, and its exit codes.
-- That it finishes, and its time and memory. A million findings take about a second and 220 MB, in
-  20 runs or in 10,000. With a million clamps too, it's about 2 seconds and 500 MB. Thousands of faults
-  within one tolerance of each other take far more.
+- That it finishes, and its time and memory. A million findings of 50,000 defects take about a second
+  and 220 MB in 20 runs, and a few seconds if scattered over 10,000. A million clamps add about a
+  second and 280 MB. A million different defects, or 10,000 faults within one tolerance of each other,
+  can take 20 seconds.
 
 ## What's checked at run time
 Whenever a policy is made, it's checked that a worse grade never allows more speed or more days, and
