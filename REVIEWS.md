@@ -53,3 +53,55 @@ are cracks. Those that can let a train run too fast come first.
 Each of README.md's proved rules has claims that bear it out. Two slips, planted in a scratch copy, show
 where they stop. In one, a replay moved each clamp by a meter. In the other, each run erased the earlier
 warnings. The changed functions' claims were still proved, so README.md now names both gaps.
+
+## 2027-01-09, a second review of the same code
+**No bug found.** This one looked where the first didn't, and has nine more cases for the owner.
+
+### What was tried
+- 5,000 lines with known faults, and runs that misplace or miss them. Once a run had seen every fault,
+  none was passed faster than its size allows. Doing just the work that a restriction printed, with a
+  clean check run, always lifted it. Moving the line, mixing time zones and giving coverage a meter at a
+  time changed no speed, and `--as-of` was the same as leaving out the later records.
+- 40,000 small crowds whose last run was repeated under a new id. Five changed a speed (case 17).
+- Time zones, a leap second, fractions of a second, very long deadlines, sizes with exponents, a
+  byte-order mark and 20,000 files. Each was refused or read rightly.
+- A full or closed output, and pipes that stalled for 75 s. None of 50,000 warnings was lost to a stall.
+- Times as one setting grew: `within` and `margin` up to the whole line, and `tolerance` up to 5 km.
+  With 50,000 faults, none took over 10 s. Of about 15,000 long rows of close faults, only those that
+  repeat a pattern were slow (case 19).
+
+### For the owner to decide
+The numbers go on from the first review's. Each was seen with the example's policy and cracks, and
+neither README.md nor NOTES.md rules it out. Those that can let a train run too fast come first.
+
+11. **A repair that ends during a run can hide its own failure.** A crack of 42 at 1000 m is clamped at
+    02:00. A run begins at 20:00, the repair ends at 20:30, and the train then gets there and finds 44.
+    The finding counts as before the repair. A month later the speed is still 30 km/h, with no repair
+    listed and no warning. If the repair ends at 19:30, the line is closed. Should a run have an end time?
+12. **A failed repair can be "measured clean" a meter from its last reading.** A crack of 25 is found at
+    1000 m, and then at 1005 m, where it's repaired. The check run finds 9 at 1006 m. The crack clears,
+    and the 9 is a new defect that isn't recurring, for 120 km/h. At 1005 m it would give 30.
+13. **A cluster doesn't fail a critical crack's clamp.** A crack at 1000 m is clamped, and a run then finds
+    it unchanged, with cracks of 6 at 1020 and 1040 m. If its size is 25, its grade rises, the clamp fails
+    and the line is closed. If it's 42, there's no grade to rise to, so the worse crack keeps 30 km/h.
+14. **The library takes a record from the future, which only the command refuses.** A crack of 42 is found
+    and repaired in January 2027, and a clean run is dated 2072. Called as in README.md's sample, the
+    library gives no restriction and no warning. It then refuses today's run as out of order.
+15. **A mistyped year can hide a closure from the command too.** A crack of 6 at 1000 m is found in March
+    2026, repaired in April and measured clean in May. A run on 5 January 2027 finds 42 there, but is
+    dated 2026. The speed is 160 km/h, with no warning. One that's dated 2072 is refused, but a job that
+    always passes today's time as `--as-of` drops it without a word.
+16. **One stray meter stops every report.** A crack at 2 m is next reported at -1 m, which is within
+    tolerance but off the line. The command exits with 1, so a closure at 9000 m isn't printed either.
+17. **A run that finds just what the last one did can close the line.** The first finds 12 at 1003 m and 4
+    at 1011. The second finds 1 at 1004, 7 at 1005, 7 at 1006 and 11 at 1007, for 30 km/h. The third
+    finds the same four, but is matched differently, with a misfit of 15 where the second's match would
+    have 9. A 7 seems to have grown to 11, and 956 to 1066 m is closed. This is case 4's gap again.
+18. **One low reading can close the line.** A crack reads 25, 22 and 25 in three runs. It counts as
+    growing, though it's never been above its first size, so 30 km/h becomes closed until it's mended or
+    clamped.
+19. **A long row of faults that repeats a pattern is slow.** A run finds a crack on each of 39,999 meters
+    in a row, with sizes 8, 5, 8, 5 and so on. The next finds them all 2 m earlier, and one more at the far
+    end. With the line lengthened to fit, that took 116 s, against 31 s for 20 km and 7.5 s for 10 km.
+    The 20 km take under 0.1 s without the extra crack, or without `size_per_meter`. It isn't counted as a
+    bug, since no real run is that regular: with one finding in 1,000 missed, the 20 km took 1 s.
