@@ -1,6 +1,7 @@
 // These tests run the real main on a simulated machine.
 import json
 import server/scenarios { CommandResult, run_command, start_command, write_file }
+import ./track/policy { Reading }
 import ./track/records { Clamp, Finding, Repair, Run }
 import ./track/replay { Records }
 import ./track/samples { clamp_on, crack, day, policy_with, repair_on, run_on, span }
@@ -438,6 +439,73 @@ test "a cluster makes a clamp fail, and a minor crack takes none" with scenarios
   with_tool(() => {
     expect report_at("history", records, hour(48))
       == CommandResult { stdout: "{history}\n", stderr: "trackdefects: warning: {warning}\n" }
+  })
+}
+
+test "a new cluster fails the clamp of a critical crack, as it does a severe one's" with scenarios {
+  size: Reading = each(25, 42)
+  records = Records {
+    runs: [
+      run_at("R1", hour(0), [crack(1000, size)]),
+      run_at("R2", hour(10), [crack(1000, size), crack(1020, 6), crack(1040, 6)]),
+    ],
+    clamps: [clamp_at("C1", hour(2), 1000)],
+  }
+
+  speeds = """
+    from     to  km/h
+       0    944   160
+     945   1055     0
+    1056   1095    80
+    1096  20000   160
+    """
+  with_tool(() => {
+    expect report_at("speeds", records, hour(12)) == CommandResult { stdout: "{speeds}\n" }
+  })
+}
+
+test "a critical crack that begins to count as growing loses its clamp" with scenarios {
+  records = Records {
+    runs: [
+      run_at("R1", hour(0), [crack(1000, 40)]),
+      run_at("R2", hour(1), [crack(1000, 42)]),
+      run_at("R3", hour(10), [crack(1000, 43)]),
+    ],
+    clamps: [clamp_at("C1", hour(2), 1000)],
+  }
+
+  history = """
+    D1 crack at 1000 m is open
+      2026-01-01T00:00:00Z R1: found at 1000 m, size 40
+      2026-01-01T00:00:00Z R1: graded critical
+      2026-01-01T01:00:00Z R2: found at 1000 m, size 42
+      2026-01-01T02:00:00Z C1: clamped until 2026-01-02T00:00:00Z
+      2026-01-01T10:00:00Z R3: found at 1000 m, size 43
+      2026-01-01T10:00:00Z R3: clamp failed
+    """
+  with_tool(() => {
+    expect report_at("history", records, hour(12)) == CommandResult { stdout: "{history}\n" }
+  })
+}
+
+test "a critical crack keeps its clamp while it's no worse than it has been" with scenarios {
+  cluster = [crack(1000, 42), crack(1020, 6), crack(1040, 6)]
+  more = [crack(1060, 6), crack(5000, 38), crack(5020, 6), crack(5040, 6)]
+  records = Records {
+    runs: [
+      run_at("R1", hour(0), cluster[..] + [crack(5000, 42)]),
+      run_at("R2", hour(1), [crack(5000, 38)]),
+      run_at("R3", hour(10), cluster[..] + more),
+    ],
+    clamps: [clamp_at("C1", hour(2), 1000), clamp_at("C2", hour(2), 5000)],
+  }
+
+  clamps = """
+    D1 crack at 1000 m: 30 km/h until 2026-01-02T00:00:00Z, then closed
+    D4 crack at 5000 m: 30 km/h until 2026-01-02T00:00:00Z, then closed
+    """
+  with_tool(() => {
+    expect report_at("clamps", records, hour(12)) == CommandResult { stdout: "{clamps}\n" }
   })
 }
 
