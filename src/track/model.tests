@@ -3,7 +3,7 @@
 import random
 import ./defect { Defect, Entry }
 import ./histories { apply, each_history }
-import ./policy { Kind, Policy, Reading, Speed }
+import ./policy { Grade, Kind, Policy, Reading, Speed }
 import ./records { Clamp, Finding, Repair, Run }
 import ./register { Register }
 import ./replay { Records }
@@ -27,7 +27,7 @@ data Fault {
   repaired: Moment? = none,
   cleared: Moment? = none,
   has_returned: Bool = false,
-  grades: List<Int> = [],  // Every grade that it's earned since it last cleared.
+  scores: List<Int> = [],  // Its band plus its escalations, after each run since it last cleared.
   deadlines: List<Moment> = [],
   brace: Brace? = none,
   clamp_entries: List<Entry> = [],
@@ -42,7 +42,7 @@ fn Fault.deadline(self) -> Moment {
 
 fn Fault.clamp_speed(self, policy: Policy) -> Speed? {
   rule = try rules_of(policy, @kind).clamp
-  rule.speeds.get(policy.grades[@grade()].name)
+  rule.speeds.get(policy.grades[@grade(policy)].name)
 }
 
 fn Fault.is_braced(self, policy: Policy, time: Moment) -> Bool {
@@ -63,7 +63,9 @@ fn Fault.fits(self, policy: Policy, finding: Finding, time: Moment) -> Bool {
 
 fn Fault.may_need(self, repair: Repair) -> Bool { @kind == repair.kind and @cleared is none }
 
-fn Fault.grade(self) -> Int { @grades.max() else panic("the run that found it graded it") }
+fn Fault.top_score(self) -> Int { @scores.max() else panic("the run that found it graded it") }
+
+fn Fault.grade(self, policy: Policy) -> Int { min(@top_score(), policy.grades.size - 1) }
 
 fn Fault.speed_at(self, policy: Policy, meter: Int, now: Moment) -> Int {
   if @cleared is not none or not @is_near(meter, policy.margin) { return policy.line_speed }
@@ -71,7 +73,7 @@ fn Fault.speed_at(self, policy: Policy, meter: Int, now: Moment) -> Int {
     return @clamp_speed(policy) else panic("its grade hasn't risen")
   }
 
-  min(policy.grades[@grade()].speed else policy.line_speed, policy.line_speed)
+  min(policy.grades[@grade(policy)].speed else policy.line_speed, policy.line_speed)
 }
 
 // Pairings can tie, so the model takes the register's and checks that no other is better.
@@ -198,7 +200,7 @@ fn model_findings(edit faults: List<Fault>, policy: Policy, run: Run, owners: [I
     expect fault.fits(policy, finding, run.time)
     has_returned = fault.has_returned or fault.repaired is not none
     if fault.cleared is not none {
-      fault = Fault { ..fault, sizes: [], cleared: none, grades: [], deadlines: [], brace: none }
+      fault = Fault { ..fault, sizes: [], cleared: none, scores: [], deadlines: [], brace: none }
     }
 
     fault.has_returned = has_returned
@@ -241,8 +243,8 @@ fn model_grading(edit faults: List<Fault>, policy: Policy, time: Moment) {
     if fault.sizes.any(size => size + rules.growth <= latest) { grade += 1 }
     if fault.has_returned { grade += 1 }
 
+    fault.scores.push(grade)
     grade = min(grade, policy.grades.size - 1)
-    fault.grades.push(grade)
     fault.deadlines.push(time + 24h * policy.grades[grade].repair_days)
   }
 }
@@ -259,7 +261,7 @@ fn model_failures(
     if not was.is_braced(policy, run.time) { continue }
 
     edit fault = faults[index]
-    is_raised = fault.grade() > was.grade()
+    is_raised = fault.top_score() > was.top_score()
     edit brace = fault.brace else panic("it was braced")
     is_worse = owners.find(index) is some(found)
       and (was.repaired is not none
@@ -317,7 +319,7 @@ fn model_clamp(edit faults: List<Fault>, policy: Policy, clamp: Clamp) -> List<T
     var reasons = List<Text>()
     if fault.repaired is not none { reasons.push("repaired") }
     if fault.deadline() < time { reasons.push("overdue") }
-    if fault.clamp_speed(policy) is none { reasons.push(policy.grades[fault.grade()].name) }
+    if fault.clamp_speed(policy) is none { reasons.push(policy.grades[fault.grade(policy)].name) }
     if reasons.first() is some(reason) {
       warnings.push("the {kind} at {fault.at} m is {reason}, so the clamp doesn't count")
       continue
@@ -338,7 +340,7 @@ fn expect_same_defects(register: Register, faults: [Fault]) {
   expect register.defects.size == faults.size
   for index, defect in register.defects {
     fault = faults[index]
-    expect defect.grade == fault.grade() and fault.deadlines.min() == defect.due
+    expect defect.grade == fault.grade(register.policy) and fault.deadlines.min() == defect.due
     expect defect.history.filter(is_about_a_clamp) == fault.clamp_entries
     match defect.status {
       :open => expect fault.repaired is none and fault.cleared is none
@@ -550,4 +552,48 @@ test "clamps change no match, grade, deadline or clearing, and no stretch's bein
 
 fn restricted_meters(register: Register, now: Moment) -> List<Int> {
   restrictions.current(register, now).flat_map(restriction => meters_of(restriction.stretch))
+}
+
+// Drops the worse grades. Few defects of a history reach its own worst while they're clamped.
+fn with_worst_grade(policy: Policy, rank: Size) -> Policy {
+  grades = copy policy.grades[..rank + 1]
+  var kinds = copy policy.kinds
+  for _, edit kind in kinds {
+    kind.bands.retain((name, _) => grades.any(grade => grade.name == name))
+    edit rule = kind.clamp else continue
+    rule.speeds.retain((name, _) => grades.any(grade => grade.name == name))
+  }
+
+  Policy { ..policy, grades, kinds }
+}
+
+// Adds a grade beyond the worst for each escalation, with the worst's speeds and days.
+fn with_room_to_rise(policy: Policy) -> Policy {
+  worst = policy.grades[policy.grades.size - 1]
+  beyond = List.filled_by(3, step => Grade { ..worst, name: "{worst.name} + {step + 1}" })
+  var kinds = copy policy.kinds
+  for _, edit kind in kinds {
+    edit rule = kind.clamp else continue
+    speed = rule.speeds.get(worst.name) else continue
+    for grade in beyond { rule.speeds[grade.name] = speed }
+  }
+
+  Policy { ..policy, grades: policy.grades + beyond, kinds }
+}
+
+test "a clamp fails for the same causes at the worst grade as at any other" (seed: u64) {
+  history = each_history(seed)
+  for rank in 0..history.policy.grades.size {
+    policy = with_worst_grade(history.policy, rank)
+    var capped = Register(policy), roomy = Register(with_room_to_rise(policy))
+    for step in history.steps {
+      apply(edit capped, step)
+      apply(edit roomy, step)
+
+      expect capped.defects.map(defect => defect.history.filter(is_about_a_clamp))
+        == roomy.defects.map(defect => defect.history.filter(is_about_a_clamp))
+      expect restrictions.allowed_speeds(capped, step.time())
+        == restrictions.allowed_speeds(roomy, step.time())
+    }
+  }
 }
