@@ -23,6 +23,7 @@
 12. A clamp that has lapsed or failed never holds again.
 13. Smoothed or not, every meter of the line has exactly one speed, and neighboring stretches differ.
 14. Smoothing never raises the speed of any meter, and only `speeds --shortest` is smoothed.
+15. A clamp fails for the same causes at the worst grade as at any other.
 
 ## Other rules
 Matching
@@ -80,7 +81,8 @@ Clamps
 - A clamp of a kind that has no `clamp` is accepted, and warned of like any other that isn't fitted.
 - A warning that names a defect gives where that was first reported, and not where the clamp was.
 - A clamp's growth is counted from the defect's latest size when it was fitted, so a new clamp starts
-  that count again. The defect's own growth doesn't start again.
+  that count again. The defect's own growth doesn't start again, and nor does the highest that its band
+  and escalations have reached.
 - Only a clamp that holds can fail. One that has lapsed, or whose defect clears, ends with no entry.
 - After `then`, the `clamps` report gives the defect's own speed. A neighbor's may be lower.
 - The time that a caller gives for speeds only decides which clamps hold. It takes back no later

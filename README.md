@@ -108,8 +108,10 @@ deadline or clearing.
 
 - It **lapses** after `days` of 24 hours, or at the defect's deadline if that's sooner. It still holds
   at that last moment. So clamping again never eases an unrepaired defect past its deadline.
-- It **fails** if a run raises the defect's grade for any reason, or finds it `growth` or more above its
-  size when this clamp was fitted.
+- It **fails** if a run raises the defect's grade for any reason, or would if the grades went on past the
+  worst. That's when its band, plus one each for clustered, growing and recurring, is higher than after
+  every earlier run since it was found, or last returned after clearing.
+- It also **fails** if a run finds the defect `growth` or more above its size when this clamp was fitted.
 - If the defect is **repaired** while it holds, it no longer lapses. It holds until the defect clears,
   however long that takes, but also fails if the defect is found again.
 - One that has lapsed or failed never holds again.
@@ -238,8 +240,9 @@ Clamps
   aren't overdue and have a clamp speed. It lapses after its days or at the deadline, whichever is first.
 - Recording a clamp changes no finding, grade, deadline or status. It's warned of just when it picks no
   defect, or one that can't take it.
-- A run ends a clamp just when it clears the defect, raises its grade, finds that it has gained `growth`
-  or more since the clamp was fitted, or finds it again after a repair that the clamp held for.
+- A run ends a clamp just when it clears the defect, raises its grade or would if the grades went on past
+  the worst, finds that it has gained `growth` or more since the clamp was fitted, or finds it again after
+  a repair that the clamp held for.
 - A repair stops a clamp from lapsing just when the clamp still holds at the repair's time. No run or
   repair brings back one that has lapsed or failed.
 

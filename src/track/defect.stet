@@ -30,6 +30,8 @@ pub type Defect {
   pub readonly window: Stretch,
   pub readonly status: Status = :open,
   pub readonly grade: Rank = 0,
+  // What its grade would be if the grades went on past the worst. A rise in this fails a clamp.
+  pub readonly uncapped_grade: Int = 0,
   pub readonly due: Moment,
   pub readonly size: Reading,  // The latest reading.
   smallest_size: Reading,      // Since it last cleared.
@@ -166,6 +168,7 @@ pub spec fn Defect.is_assessed(self, policy: Policy) -> Bool {
 // It has the same grade and deadline as `earlier`, and for the same reasons.
 pub spec fn Defect.is_graded_as(self, earlier: Defect) -> Bool {
   @grade == earlier.grade
+    and @uncapped_grade == earlier.uncapped_grade
     and @due == earlier.due
     and @assessment == earlier.assessment
     and readings_in(@history) == readings_in(earlier.history)
@@ -178,6 +181,11 @@ pub spec fn Defect.answers(self, size: Reading, policy: Policy) -> Bool {
   every rank in @grade + 1..policy.grades.size { not policy.calls_for(rank, @kind, size) }
 }
 
+// Its grade is its uncapped one, as far as the worst.
+pub spec fn Defect.is_capped(self, policy: Policy) -> Bool {
+  @grade == min(@uncapped_grade, policy.grades.size - 1)
+}
+
 // It's due no later than its grade's repair days after this time.
 pub spec fn Defect.is_due_in_time(self, policy: Policy, since: Moment) -> Bool {
   @grade < policy.grades.size and @due <= policy.due_after(@grade, since)
@@ -185,15 +193,11 @@ pub spec fn Defect.is_due_in_time(self, policy: Policy, since: Moment) -> Bool {
 
 // A run at this time has left it with the worse of its old grade and the one that it now earns, and
 // the earlier of their deadlines.
-pub spec fn Defect.is_raised_from(
-  self,
-  grade: Int,
-  due: Moment,
-  policy: Policy,
-  time: Moment,
-) -> Bool {
+pub spec fn Defect.is_raised_from(self, was: Defect, policy: Policy, time: Moment) -> Bool {
   earned = @assessment.earns(policy)
-  @grade == max(grade, earned) and @due == min(due, policy.due_after(earned, time))
+  @grade == max(was.grade, earned)
+    and @uncapped_grade == max(was.uncapped_grade, @assessment.earns_uncapped())
+    and @due == min(was.due, policy.due_after(earned, time))
 }
 
 pub fn Defect.could_be(self, finding: Finding) -> Bool {
@@ -225,6 +229,7 @@ internal fn Defect.add_finding(edit self, policy: Policy, run: Run, index: Size)
   if @is_cleared() {
     // Its grade, its deadline and its growth start again.
     @grade = 0
+    @uncapped_grade = 0
     @due = policy.deadline(0, run.time)
     @smallest_size = size
   }
@@ -265,10 +270,11 @@ pub spec fn Defect.has_sound_clamp(self, policy: Policy) -> Bool {
     and (fitting.until else @due) <= @due
 }
 
-// A run has left it the clamp that it had, unless it's now cleared, raised or outgrown that.
+// A run has left it the clamp that it had, unless it's now cleared or outgrown that, or would have
+// been raised if the grades went on past the worst.
 pub spec fn Defect.has_clamp_left_from(self, was: Defect, policy: Policy) -> Bool {
   fitting = was.clamp else return @clamp is none
-  if @is_cleared() or @grade > was.grade or @has_outgrown(fitting, policy) {
+  if @is_cleared() or @uncapped_grade > was.uncapped_grade or @has_outgrown(fitting, policy) {
     @clamp is none
   } else {
     @clamp == fitting and @due == was.due
@@ -357,6 +363,7 @@ pub spec fn Defect.is_closed(self, was: Defect, run: Run) -> Bool {
 
   @status == :cleared(run.time)
     and @grade == was.grade
+    and @uncapped_grade == was.uncapped_grade
     and @due == was.due
     and @continues(was)
     and @finding_count() == was.finding_count()
@@ -377,7 +384,7 @@ pub spec fn Defect.is_regraded(self, was: Defect, policy: Policy, time: Moment) 
   opaque
 
   @is_assessed(policy)
-    and @is_raised_from(was.grade, was.due, policy, time)
+    and @is_raised_from(was, policy, time)
     and @is_due_in_time(policy, time)
     and @has_clamp_left_from(was, policy)
     and @continues(was)
@@ -390,18 +397,22 @@ pub spec fn Defect.is_regraded(self, was: Defect, policy: Policy, time: Moment) 
 
 // Its assessment is true, its grade is as bad as that earns, and it hasn't outgrown its clamp.
 pub spec fn Defect.is_up_to_date(self, policy: Policy) -> Bool {
-  @is_assessed(policy) and @grade >= @assessment.earns(policy) and @has_sound_clamp(policy)
+  @is_assessed(policy)
+    and @uncapped_grade >= @assessment.earns_uncapped()
+    and @has_sound_clamp(policy)
 }
 
 pub proof fn needs_no_regrading(defect: Defect, policy: Policy, time: Moment) {
-  require defect.is_up_to_date(policy), defect.is_due_in_time(policy, time)
+  require defect.is_up_to_date(policy),
+    defect.is_capped(policy),
+    defect.is_due_in_time(policy, time)
   claim defect.is_regraded(defect, policy, time)
 }
 
 // Raises the grade if it's now earned a higher one, and ends a clamp that it has outgrown.
 internal fn Defect.regrade(edit self, policy: Policy, run: Run, is_clustered: Bool) {
   require not @is_cleared()
-  proved require @has_true_window(policy), @is_due_in_time(policy, run.time)
+  proved require @has_true_window(policy), @is_capped(policy), @is_due_in_time(policy, run.time)
   claim never panics
   claim @is_regraded(old self, policy, run.time) and @assessment.is_clustered == is_clustered
 
@@ -414,16 +425,18 @@ internal fn Defect.regrade(edit self, policy: Policy, run: Run, is_clustered: Bo
   }
 
   earned = @assessment.grade(policy)
-  is_raised = earned > @grade
-  if is_raised {
+  if earned > @grade {
     @grade = earned
     @due = min(@due, policy.deadline(earned, run.time))
     @history.push(Entry { time: run.time, record: run.id, event: :graded(earned, @assessment) })
   }
 
+  is_worse = @assessment.uncapped_grade() > @uncapped_grade
+  if is_worse { @uncapped_grade = @assessment.uncapped_grade() }
+
   fitting = @clamp else return
   is_found_again = fitting.until is none and @status is :open
-  if is_raised or is_found_again or grading.is_growing(kind, fitting.size, @size) {
+  if is_worse or is_found_again or grading.is_growing(kind, fitting.size, @size) {
     @clamp = none
 
     // One that had already lapsed doesn't fail.

@@ -118,8 +118,16 @@ test "a clamp holds from when it's fitted to its last moment" {
   expect not holds(register, each(day(0) - 1us, day(2) + 1us))
 }
 
+// It already counted as growing when it was clamped at 42, so more growth adds no grade.
+fn with_clamped_growing_crack() -> Register {
+  var register = after_run([crack(1000, 39)])
+  register.record_run(Run { ..run_on(0, [crack(1000, 42)]), id: "grown" })
+  register.record_clamp(clamp_on(0, 1000))
+  register
+}
+
 test "a clamp fails at the kind's growth above the size when it was fitted" {
-  var register = with_clamped_crack(42)
+  var register = with_clamped_growing_crack()
   register.record_run(Run { ..run_on(0, [crack(1000, 40)]), id: "smaller" })
   register.record_run(run_on(1, [crack(1000, 44.999)]))
   expect holds(register, day(1))
@@ -132,7 +140,7 @@ test "a clamp fails at the kind's growth above the size when it was fitted" {
 }
 
 test "a new clamp counts growth from the latest size" {
-  var register = with_clamped_crack(42)
+  var register = with_clamped_growing_crack()
   register.record_run(run_on(1, [crack(1000, 44)]))
   register.record_clamp(clamp_on(1, 1000))
   register.record_run(Run { ..run_on(1, [crack(1000, 46.999)]), id: "larger" })
@@ -144,6 +152,17 @@ test "a clamp fails when a cluster raises its defect's grade, even if that's rep
   if each(true, false) { register.record_repair(repair_on(1, 1000, 1000)) }
   register.record_run(Run { ..run_on(2, [twist(1040, 1), twist(1080, 1)]), measures: ["twist"] })
   expect not holds(register, day(2)) and events_of(register, "R2") == ["graded", "clamp_failed"]
+}
+
+test "a defect that returns after clearing can lose a clamp while it's milder than it once was" {
+  var register = after_run([crack(1000, 42), crack(1020, 1), crack(1040, 1)])
+  register.record_run(run_on(1, [crack(1000, 45)]))
+  register.record_repair(repair_on(1, 1000, 1040))
+  register.record_run(run_on(2, []))
+  register.record_run(run_on(3, [crack(1000, 25)]))
+  register.record_clamp(clamp_on(3, 1000))
+  register.record_run(run_on(4, [twist(1040, 1), twist(1080, 1)]))
+  expect events_of(register, "R4") == ["clamp_failed"]
 }
 
 test "a clamp fails once, after the run's other entries" {

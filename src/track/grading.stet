@@ -12,13 +12,23 @@ pub fn Assessment.escalations(self) -> Int {
   [@is_clustered, @is_growing, @is_recurring].count(applies => applies)
 }
 
-// Each escalation adds one grade to the band, as far as the worst grade.
-pub spec fn Assessment.earns(self, policy: Policy) -> Int {
-  raised = @band
+// Each escalation adds one grade to the band.
+pub spec fn Assessment.earns_uncapped(self) -> Int {
+  @band
     + (if @is_clustered { 1 } else { 0 })
     + (if @is_growing { 1 } else { 0 })
     + (if @is_recurring { 1 } else { 0 })
-  min(raised, policy.grades.size - 1)
+}
+
+// Escalation stops at the worst grade.
+pub spec fn Assessment.earns(self, policy: Policy) -> Int {
+  min(@earns_uncapped(), policy.grades.size - 1)
+}
+
+pub fn Assessment.uncapped_grade(self) -> Int {
+  claim result == @earns_uncapped()
+
+  @band + @escalations()
 }
 
 pub fn Assessment.grade(self, policy: Policy) -> Rank {
@@ -28,7 +38,7 @@ pub fn Assessment.grade(self, policy: Policy) -> Rank {
   claim (result > @band)
     == ((@is_clustered or @is_growing or @is_recurring) and @band < policy.grades.size - 1)
 
-  min(@band + @escalations(), policy.grades.size - 1)
+  min(@uncapped_grade(), policy.grades.size - 1)
 }
 
 // Comparing with the smallest reading, and not the last one, catches a fault that grows slowly.

@@ -31,9 +31,10 @@ pub type Register {
   claim has_every_repaired(@repaired, @defects)
   // Each uncleared defect's band and escalations are the true ones.
   claim all_assessed(@defects, @policy)
+  claim all_capped(@defects, @policy)
   // None is graded below what those earn, or has longer than its grade allows from the last record.
   claim every defect in @defects {
-    (defect.is_cleared() or defect.grade >= defect.assessment.earns(@policy))
+    (defect.is_cleared() or defect.uncapped_grade >= defect.assessment.earns_uncapped())
       and @latest is some(time)
       and defect.is_due_in_time(@policy, time)
   }
@@ -90,6 +91,10 @@ spec fn all_assessed(defects: [Defect], policy: Policy) -> Bool {
   }
 }
 
+spec fn all_capped(defects: [Defect], policy: Policy) -> Bool {
+  every defect in defects { defect.is_capped(policy) }
+}
+
 spec fn all_answer_readings(defects: [Defect], policy: Policy) -> Bool {
   every defect in defects {
     every size in readings_in(defect.history) { defect.answers(size, policy) }
@@ -109,9 +114,11 @@ spec fn has_earned_grades(
     if defect.is_cleared() {
       true
     } else if earlier.get(index) is some(was) and not was.is_cleared() {
-      defect.is_raised_from(was.grade, was.due, policy, time)
+      defect.is_raised_from(was, policy, time)
     } else {
-      defect.grade == earned and defect.due == policy.due_after(earned, time)
+      defect.grade == earned
+        and defect.uncapped_grade == defect.assessment.earns_uncapped()
+        and defect.due == policy.due_after(earned, time)
     }
   }
 }
@@ -255,7 +262,8 @@ pub fn Register.record_run(edit self, run: Run) {
   claim if succeeds { has_earned_grades(@defects, old @defects, @policy, run.time) }
   claim keeps_readings(@defects, old @defects)
 
-  // A clamp ends just when its defect clears, is raised, grows enough or is found after its repair.
+  // A clamp ends just when its defect clears, grows enough or is found after its repair, or would
+  // be raised if the grades went on past the worst.
   claim if succeeds { have_clamps_left(@defects, old @defects, @policy) }
 
   // Nothing that the run found is left looking repaired or cleared.
@@ -534,7 +542,9 @@ fn clear_repaired(edit defects: [Defect], edit repaired: Set<Size>, run: Run) ->
   claim all_continue(defects, old defects)
   claim every index, was in old defects { defects[index].finding_count() == was.finding_count() }
   claim every index, was in old defects {
-    defects[index].grade == was.grade and defects[index].due == was.due
+    defects[index].grade == was.grade
+      and defects[index].uncapped_grade == was.uncapped_grade
+      and defects[index].due == was.due
   }
 
   claim every index, was in old defects { defects[index].is_cleared() or defects[index] == was }
@@ -572,7 +582,7 @@ fn regrade(
   run: Run,
 ) {
   proved require is_in_position_order(by_position, defects)
-  proved require have_true_windows(defects, policy)
+  proved require have_true_windows(defects, policy), all_capped(defects, policy)
   proved require every defect in defects { defect.is_due_in_time(policy, run.time) }
   proved require is_settled_beyond(changes, defects, policy)
   claim never panics

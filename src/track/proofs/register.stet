@@ -98,9 +98,11 @@ spec fn has_starting_grades(
 ) -> Bool {
   every index, defect in defects {
     if earlier.get(index) is some(was) and (defect.is_cleared() or not was.is_cleared()) {
-      defect.grade == was.grade and defect.due == was.due
+      defect.grade == was.grade
+        and defect.uncapped_grade == was.uncapped_grade
+        and defect.due == was.due
     } else {
-      defect.grade == 0 and defect.due == policy.due_after(0, time)
+      defect.grade == 0 and defect.uncapped_grade == 0 and defect.due == policy.due_after(0, time)
     }
   }
 }
@@ -172,7 +174,7 @@ proof fn the_rest_are_settled(
   require every index in changed { changes.has(defects[index].at) }
   require all_assessed(earlier, policy), have_sound_clamps(earlier, policy)
   require every was in earlier {
-    was.is_cleared() or was.grade >= was.assessment.earns(policy)
+    was.is_cleared() or was.uncapped_grade >= was.assessment.earns_uncapped()
   }
 
   claim is_settled_beyond(changes, defects, policy)
@@ -256,7 +258,8 @@ proof fn grading_settles_clamps(
   policy: Policy,
   time: Moment,
 ) {
-  require have_sound_clamps(earlier, policy), all_continue(ungraded, earlier)
+  require have_sound_clamps(earlier, policy), all_capped(earlier, policy)
+  require all_continue(ungraded, earlier)
   require keeps_clamps(ungraded, earlier), has_starting_grades(ungraded, earlier, policy, time)
   require all_regraded(defects, ungraded, policy, time)
   claim have_clamps_left(defects, earlier, policy) and have_sound_clamps(defects, policy)
