@@ -72,3 +72,22 @@ test "a later clamp is found and dropped like any other record" {
   records.drop_after(day(4))
   expect records.clamps == [clamp_on(4, 1000)]
 }
+
+test "a clean run that's dated 2072 by mistake is refused, in a replay or by itself" {
+  var records = Records {
+    runs: [run_on(1, [crack(1000, 42)])],
+    repairs: [repair_on(2, 1000, 1000)],
+  }
+
+  var register = records.replay(sample_policy())
+  misdated = Run { ..run_on(3, []), time: day(37_257) }
+  records.runs.push(misdated)
+
+  expect records.replay(sample_policy()) fails Refusal { record: "R3", .. }
+  expect register.record_run(misdated) fails Refusal { record: "R3", .. }
+
+  // The line is still closed, and the run can be filed with its true date.
+  expect register.defects[0].status == :repaired(day(2))
+  register.record_run(run_on(3, []))
+  expect register.defects[0].status == :cleared(day(3))
+}
