@@ -52,7 +52,7 @@ fn load_register(options: Options, now: Moment) -> Register {
   // weren't.
   if records.find_after(now) is some(id) { fail Failure.refused("{id}: its time is in the future") }
 
-  records.replay(policy) catch e { fail Failure.refused(e.text()) }
+  records.replay(policy, now) catch e { fail Failure.refused(e.text()) }
 }
 
 fn run(options: Options) {

@@ -27,12 +27,14 @@ spec fn fits_throughout(clamp: Clamp, defects: [Defect], policy: Policy) -> Bool
 
 // A clamp picks its defects as a repair of its one meter would. It's fitted to each that's open,
 // isn't overdue and has a clamp speed for its grade, and the rest are warned of.
-pub fn Register.record_clamp(edit self, clamp: Clamp) {
+pub fn Register.record_clamp(edit self, clamp: Clamp, now: Moment) {
   claim never panics
 
-  // A valid clamp is accepted, unless its id is taken or a later record is already in.
+  // A valid clamp is accepted, unless it's in the future, its id is taken or a later record is
+  // already in.
   claim succeeds
     == (is_valid_clamp(@policy, clamp)
+      and clamp.time <= now
       and not (old self).has_record(clamp.id)
       and not (old self).has_record_after(clamp.time))
   claim if succeeds { @has_added(old self, clamp.id, clamp.time) }

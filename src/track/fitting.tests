@@ -2,12 +2,12 @@
 import ./records { Clamp, Finding, Repair, Run }
 import ./refusal { Refusal }
 import ./register { Register }
-import ./samples { clamp_on, crack, day, repair_on, run_on, sample_policy, twist }
+import ./samples { clamp_on, crack, day, repair_on, run_on, sample_policy, today, twist }
 
 // A crack of 25 is severe and due on day 3, and one of 42 is critical and due on day 1.
 fn after_run(findings: [Finding]) -> Register {
   var register = Register(sample_policy())
-  register.record_run(run_on(0, findings))
+  register.record_run(run_on(0, findings), today)
   register
 }
 
@@ -19,7 +19,7 @@ fn warnings(register: Register) -> List<Text> { register.warnings.map(warning =>
 
 test "a clamp has its grade's speed, and holds for its days or until the deadline" {
   var register = after_run([crack(1000, 25), crack(1000, 42)])
-  register.record_clamp(clamp_on(0, 1005))
+  register.record_clamp(clamp_on(0, 1005), today)
   expect register.defects[0].clamp == Fitting { since: day(0), until: day(2), speed: 80, size: 25 }
   expect register.defects[1].clamp == Fitting { since: day(0), until: day(1), speed: 30, size: 42 }
   expect warnings(register).is_empty()
@@ -28,7 +28,7 @@ test "a clamp has its grade's speed, and holds for its days or until the deadlin
 test "a new clamp replaces the old one, and never reaches past the deadline" {
   var register = after_run([crack(1000, 25)])
   for number in 0..=4 {
-    register.record_clamp(clamp_on(number, 1000))
+    register.record_clamp(clamp_on(number, 1000), today)
     expect clamped_until(register) == [day(min(number + 2, 3))]
   }
 
@@ -37,9 +37,9 @@ test "a new clamp replaces the old one, and never reaches past the deadline" {
 
 test "a clamp picks the nearest defect of its kind, even if it can't be fitted there" {
   var register = after_run([crack(1000, 25), crack(1007, 1), twist(2000, 7)])
-  register.record_clamp(clamp_on(1, 1004))
-  register.record_clamp(clamp_on(2, 2000))
-  register.record_clamp(Clamp { ..clamp_on(3, 2001), kind: "twist" })
+  register.record_clamp(clamp_on(1, 1004), today)
+  register.record_clamp(clamp_on(2, 2000), today)
+  register.record_clamp(Clamp { ..clamp_on(3, 2001), kind: "twist" }, today)
   expect clamped_until(register) == [none, none, none]
   expect warnings(register) == [
     "C1: the crack at 1007 m is watch, so the clamp doesn't count",
@@ -50,8 +50,8 @@ test "a clamp picks the nearest defect of its kind, even if it can't be fitted t
 
 test "a clamp midway between two defects is fitted to neither, even if one is repaired" {
   var register = after_run([crack(1000, 25), crack(1008, 25)])
-  if each(true, false) { register.record_repair(repair_on(1, 1000, 1000)) }
-  register.record_clamp(clamp_on(1, 1004))
+  if each(true, false) { register.record_repair(repair_on(1, 1000, 1000), today) }
+  register.record_clamp(clamp_on(1, 1004), today)
   expect clamped_until(register) == [none, none]
   expect warnings(register)
     == ["C1: the crack at 1000 m is as near as the one at 1008 m, so it counts for neither"]
@@ -59,11 +59,11 @@ test "a clamp midway between two defects is fitted to neither, even if one is re
 
 test "each defect that a clamp isn't fitted to is warned of, by number, for the first reason" {
   var register = after_run([crack(1000, 12), crack(1000, 1), crack(1000, 42)])
-  register.record_repair(repair_on(1, 1000, 1000))
-  register.record_run(run_on(2, [crack(1000, 12), crack(1000, 1)]))
-  register.record_clamp(clamp_on(4, 1000))
-  register.record_repair(repair_on(17, 0, 0))
-  register.record_clamp(clamp_on(17, 1000))
+  register.record_repair(repair_on(1, 1000, 1000), today)
+  register.record_run(run_on(2, [crack(1000, 12), crack(1000, 1)]), today)
+  register.record_clamp(clamp_on(4, 1000), today)
+  register.record_repair(repair_on(17, 0, 0), today)
+  register.record_clamp(clamp_on(17, 1000), today)
   expect warnings(register) == [
     "C4: the crack at 1000 m is overdue, so the clamp doesn't count",
     "C4: the crack at 1000 m is major, so the clamp doesn't count",
@@ -80,14 +80,22 @@ test "a bad clamp is refused" {
   var register = after_run([crack(1000, 25)])
   before = copy register
   good = clamp_on(0, 1000)
-  expect register.record_clamp(Clamp { ..good, id: "R0" }) fails Refusal {
+  expect register.record_clamp(Clamp { ..good, id: "R0" }, today) fails Refusal {
     reason: :repeated_id,
     ..,
   }
 
-  expect register.record_clamp(clamp_on(-1, 1000)) fails Refusal { reason: :out_of_order, .. }
-  expect register.record_clamp(clamp_on(0, -1)) fails Refusal { reason: :off_the_line(-1), .. }
-  expect register.record_clamp(Clamp { ..good, kind: "dip" }) fails Refusal {
+  expect register.record_clamp(clamp_on(-1, 1000), today) fails Refusal {
+    reason: :out_of_order,
+    ..,
+  }
+
+  expect register.record_clamp(clamp_on(0, -1), today) fails Refusal {
+    reason: :off_the_line(-1),
+    ..,
+  }
+
+  expect register.record_clamp(Clamp { ..good, kind: "dip" }, today) fails Refusal {
     record: "C0",
     reason: :unknown_kind("dip"),
   }
@@ -98,7 +106,7 @@ test "a bad clamp is refused" {
 // The crack at 1000 m has this size, and was clamped on day 0.
 fn with_clamped_crack(size: policy.Reading) -> Register {
   var register = after_run([crack(1000, size)])
-  register.record_clamp(clamp_on(0, 1000))
+  register.record_clamp(clamp_on(0, 1000), today)
   register
 }
 
@@ -121,88 +129,91 @@ test "a clamp holds from when it's fitted to its last moment" {
 // It already counted as growing when it was clamped at 42, so more growth adds no grade.
 fn with_clamped_growing_crack() -> Register {
   var register = after_run([crack(1000, 39)])
-  register.record_run(Run { ..run_on(0, [crack(1000, 42)]), id: "grown" })
-  register.record_clamp(clamp_on(0, 1000))
+  register.record_run(Run { ..run_on(0, [crack(1000, 42)]), id: "grown" }, today)
+  register.record_clamp(clamp_on(0, 1000), today)
   register
 }
 
 test "a clamp fails at the kind's growth above the size when it was fitted" {
   var register = with_clamped_growing_crack()
-  register.record_run(Run { ..run_on(0, [crack(1000, 40)]), id: "smaller" })
-  register.record_run(run_on(1, [crack(1000, 44.999)]))
+  register.record_run(Run { ..run_on(0, [crack(1000, 40)]), id: "smaller" }, today)
+  register.record_run(run_on(1, [crack(1000, 44.999)]), today)
   expect holds(register, day(1))
 
-  register.record_run(Run { ..run_on(1, [crack(1000, 45)]), id: "larger" })
+  register.record_run(Run { ..run_on(1, [crack(1000, 45)]), id: "larger" }, today)
   expect not holds(register, day(1)) and events_of(register, "larger") == ["found", "clamp_failed"]
 
-  register.record_run(Run { ..run_on(1, [crack(1000, 42)]), id: "smaller again" })
+  register.record_run(Run { ..run_on(1, [crack(1000, 42)]), id: "smaller again" }, today)
   expect not holds(register, day(1)) and events_of(register, "smaller again") == ["found"]
 }
 
 test "a new clamp counts growth from the latest size" {
   var register = with_clamped_growing_crack()
-  register.record_run(run_on(1, [crack(1000, 44)]))
-  register.record_clamp(clamp_on(1, 1000))
-  register.record_run(Run { ..run_on(1, [crack(1000, 46.999)]), id: "larger" })
+  register.record_run(run_on(1, [crack(1000, 44)]), today)
+  register.record_clamp(clamp_on(1, 1000), today)
+  register.record_run(Run { ..run_on(1, [crack(1000, 46.999)]), id: "larger" }, today)
   expect holds(register, day(1))
 }
 
 test "a clamp fails when a cluster raises its defect's grade, even if that's repaired" {
   var register = with_clamped_crack(25)
-  if each(true, false) { register.record_repair(repair_on(1, 1000, 1000)) }
-  register.record_run(Run { ..run_on(2, [twist(1040, 1), twist(1080, 1)]), measures: ["twist"] })
+  if each(true, false) { register.record_repair(repair_on(1, 1000, 1000), today) }
+  register.record_run(
+    Run { ..run_on(2, [twist(1040, 1), twist(1080, 1)]), measures: ["twist"] },
+    today,
+  )
   expect not holds(register, day(2)) and events_of(register, "R2") == ["graded", "clamp_failed"]
 }
 
 test "a defect that returns after clearing can lose a clamp while it's milder than it once was" {
   var register = after_run([crack(1000, 42), crack(1020, 1), crack(1040, 1)])
-  register.record_run(run_on(1, [crack(1000, 45)]))
-  register.record_repair(repair_on(1, 1000, 1040))
-  register.record_run(run_on(2, []))
-  register.record_run(run_on(3, [crack(1000, 25)]))
-  register.record_clamp(clamp_on(3, 1000))
-  register.record_run(run_on(4, [twist(1040, 1), twist(1080, 1)]))
+  register.record_run(run_on(1, [crack(1000, 45)]), today)
+  register.record_repair(repair_on(1, 1000, 1040), today)
+  register.record_run(run_on(2, []), today)
+  register.record_run(run_on(3, [crack(1000, 25)]), today)
+  register.record_clamp(clamp_on(3, 1000), today)
+  register.record_run(run_on(4, [twist(1040, 1), twist(1080, 1)]), today)
   expect events_of(register, "R4") == ["clamp_failed"]
 }
 
 test "a clamp fails once, after the run's other entries" {
   var register = with_clamped_crack(25)
-  register.record_repair(repair_on(1, 1000, 1000))
-  register.record_run(run_on(9, [crack(1000, 40)]))
+  register.record_repair(repair_on(1, 1000, 1000), today)
+  register.record_run(run_on(9, [crack(1000, 40)]), today)
   expect events_of(register, "R9") == ["found", "graded", "clamp_failed"]
 }
 
 test "a clamp that has lapsed doesn't fail" {
   var register = with_clamped_crack(25)
-  register.record_run(Run { ..run_on(2, [crack(1000, 40)]), time: day(2) + 1us })
+  register.record_run(Run { ..run_on(2, [crack(1000, 40)]), time: day(2) + 1us }, today)
   expect events_of(register, "R2") == ["found", "graded"]
 }
 
 test "after a repair a clamp holds until the defect clears, and not when it returns" {
   var register = with_clamped_crack(42)
-  register.record_repair(repair_on(1, 1000, 1000))
-  register.record_clamp(clamp_on(2, 1000))
-  register.record_repair(repair_on(5, 1000, 1000))
-  register.record_run(Run { ..run_on(6, []), covered: [] })
+  register.record_repair(repair_on(1, 1000, 1000), today)
+  register.record_clamp(clamp_on(2, 1000), today)
+  register.record_repair(repair_on(5, 1000, 1000), today)
+  register.record_run(Run { ..run_on(6, []), covered: [] }, today)
   expect holds(register, day(1_000_000))
 
-  register.record_run(run_on(7, []))
+  register.record_run(run_on(7, []), today)
   expect not holds(register, day(7)) and events_of(register, "R7") == ["cleared"]
 
-  register.record_run(run_on(8, [crack(1000, 42)]))
+  register.record_run(run_on(8, [crack(1000, 42)]), today)
   expect not holds(register, day(8)) and events_of(register, "R8") == ["found", "graded"]
 }
 
 test "a repair doesn't bring back a clamp that has lapsed" {
   var register = with_clamped_crack(25)
-  register.record_repair(Repair { ..repair_on(2, 1000, 1000), time: day(2) + 1us })
+  register.record_repair(Repair { ..repair_on(2, 1000, 1000), time: day(2) + 1us }, today)
   expect not holds(register, day(2) + 1us)
 }
 
 test "a clamp fails if its defect is found after the repair, however small" {
   var register = with_clamped_crack(42)
-  register.record_repair(repair_on(0, 1000, 1000))
-  register.record_run(run_on(1, [crack(1000, 1)]))
-  register.record_repair(repair_on(1, 1000, 1000))
+  register.record_repair(repair_on(0, 1000, 1000), today)
+  register.record_run(run_on(1, [crack(1000, 1)]), today)
+  register.record_repair(repair_on(1, 1000, 1000), today)
   expect not holds(register, day(1)) and events_of(register, "R1") == ["found", "clamp_failed"]
 }

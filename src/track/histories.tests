@@ -20,9 +20,9 @@ pub data History { policy: Policy, steps: List<Step> }
 
 pub fn apply(edit register: Register, step: Step) {
   match step {
-    :run(run) => register.record_run(run)
-    :clamp(clamp) => register.record_clamp(clamp)
-    :repair(repair) => register.record_repair(repair)
+    :run(run) => register.record_run(run, step.time())
+    :clamp(clamp) => register.record_clamp(clamp, step.time())
+    :repair(repair) => register.record_repair(repair, step.time())
   }
 }
 

@@ -8,7 +8,7 @@ import ./records { Clamp, Finding, Repair, Run }
 import ./register { Register }
 import ./replay { Records }
 import ./restrictions
-import ./samples { crack, day, policy_with, run_on, span }
+import ./samples { crack, day, policy_with, run_on, span, today }
 import ./stretch { Stretch }
 
 fn rules_of(policy: Policy, kind: Str) -> Kind {
@@ -408,8 +408,8 @@ type Spot = List<Crack> where it.size <= 8
 
 fn expect_no_change(policy: Policy, first: [Finding], second: [Finding]) {
   var register = Register(policy)
-  register.record_run(run_on(1, first))
-  register.record_run(run_on(2, second))
+  register.record_run(run_on(1, first), today)
+  register.record_run(run_on(2, second), today)
   expect register.defects.map(defect => defect.size) == first.map(finding => finding.size)
 }
 
@@ -443,12 +443,10 @@ fn do_repairs(edit register: Register, restriction: restrictions.Restriction) ->
     kind = register.defects[job.defect].kind
     for task in job.tasks {
       match task {
-        :repair(at, _) => register.record_repair(Repair {
-          id: "fix {job.defect}",
-          time: day(100),
-          kind,
-          stretch: span(at, at),
-        })
+        :repair(at, _) => register.record_repair(
+          Repair { id: "fix {job.defect}", time: day(100), kind, stretch: span(at, at) },
+          today,
+        )
         :measure(stretch) => {
           run.measures.push(kind)
           run.covered.push(stretch)
@@ -475,7 +473,7 @@ test "doing the work that's listed for a restriction lifts it" (seed: u64, reads
     var run = do_repairs(edit quiet, restriction)
     var noisy = copy quiet
 
-    quiet.record_run(run)
+    quiet.record_run(run, today)
     expect not restrictions.current(quiet, run.time)
       .any(left => left.stretch.overlaps(restriction.stretch))
 
@@ -489,7 +487,7 @@ test "doing the work that's listed for a restriction lifts it" (seed: u64, reads
       run.findings.push(Finding { kind: defect.kind, at, size: defect.size })
     }
 
-    noisy.record_run(run)
+    noisy.record_run(run, today)
     expect restriction.jobs.all(job => job.role == :masks or noisy.defects[job.defect].is_cleared())
 
     // And it's lifted, unless a finding fits a neighbor better, and raises that one's grade. The
@@ -520,12 +518,12 @@ test "the order in which records are filed doesn't matter" (seed: u64) {
     }
   }
 
-  expected = filed.replay(history.policy)
+  expected = filed.replay(history.policy, today)
   var rng = random.new(seed)
   rng.shuffle(edit filed.runs)
   rng.shuffle(edit filed.clamps)
   rng.shuffle(edit filed.repairs)
-  expect filed.replay(history.policy) == expected
+  expect filed.replay(history.policy, today) == expected
 }
 
 test "clamps change no match, grade, deadline or clearing, and no stretch's being restricted" (

@@ -1,4 +1,5 @@
-// Keeps every defect of a line, and updates them as records arrive in order of time.
+// Keeps every defect of a line, and updates them as records arrive in order of time. It reads no
+// clock, so each record comes with the caller's `now`.
 part clamping, positions, proofs/register
 
 import ./area { Area }
@@ -236,12 +237,14 @@ spec fn has_mended(
   }
 }
 
-pub fn Register.record_run(edit self, run: Run) {
+pub fn Register.record_run(edit self, run: Run, now: Moment) {
   claim never panics
 
-  // A valid run is accepted, unless its id is taken or a later record is already in.
+  // A valid run is accepted, unless it's in the future, its id is taken or a later record is
+  // already in.
   claim succeeds
     == (is_valid_run(@policy, run)
+      and run.time <= now
       and not (old self).has_record(run.id)
       and not (old self).has_record_after(run.time))
   claim if succeeds { @has_added(old self, run.id, run.time) }
@@ -323,12 +326,14 @@ pub fn Register.record_run(edit self, run: Run) {
 // A repair counts for each defect of its kind in its stretch. If there's none, it counts for the
 // nearest within tolerance, since a crew's position differs from a train's. If those are on both of
 // its sides it counts for neither, since the crew may have mended just one.
-pub fn Register.record_repair(edit self, repair: Repair) {
+pub fn Register.record_repair(edit self, repair: Repair, now: Moment) {
   claim never panics
 
-  // A valid repair is accepted, unless its id is taken or a later record is already in.
+  // A valid repair is accepted, unless it's in the future, its id is taken or a later record is
+  // already in.
   claim succeeds
     == (is_valid_repair(@policy, repair)
+      and repair.time <= now
       and not (old self).has_record(repair.id)
       and not (old self).has_record_after(repair.time))
   claim if succeeds { @has_added(old self, repair.id, repair.time) }

@@ -22,12 +22,15 @@ pub fn Records.append(edit self, take other: Records) {
   @clamps.append(take other.clamps)
 }
 
+pub spec fn Records.have_happened_by(self, time: Moment) -> Bool {
+  @runs.all(run => run.time <= time)
+    and @repairs.all(repair => repair.time <= time)
+    and @clamps.all(clamp => clamp.time <= time)
+}
+
 // Returns the id of a record that's later than `time`, if there is one.
 pub fn Records.find_after(self, time: Moment) -> Name? {
-  claim (result is none)
-    == (@runs.all(run => run.time <= time)
-      and @repairs.all(repair => repair.time <= time)
-      and @clamps.all(clamp => clamp.time <= time))
+  claim (result is none) == @have_happened_by(time)
 
   if @runs.first_where(run => run.time > time) is some(run) { return run.id }
   if @repairs.first_where(repair => repair.time > time) is some(repair) { return repair.id }
@@ -127,11 +130,12 @@ spec fn bear_out(records: [Record], defect: Defect, policy: Policy) -> Bool {
   }
 }
 
-pub fn Records.replay(self, take policy: Policy) -> Register {
+pub fn Records.replay(self, take policy: Policy, now: Moment) -> Register {
   claim never panics
 
-  // Valid records are accepted in whatever order they were filed, and none is left out.
-  claim succeeds == @are_valid(old policy)
+  // Valid records are accepted in whatever order they were filed, unless one is in the future, and
+  // none is left out.
+  claim succeeds == (@are_valid(old policy) and @have_happened_by(now))
   claim if succeeds { identical(result.policy, old policy) }
   claim if succeeds {
     every id: Text {
@@ -169,10 +173,10 @@ pub fn Records.replay(self, take policy: Policy) -> Register {
     == (records.all(record => record.is_valid(policy))
       and records.all_distinct(record => record.id()))
 
-  register_of(records, policy)
+  register_of(records, policy, now)
 }
 
-fn register_of(records: [Record], take policy: Policy) -> Register {
+fn register_of(records: [Record], take policy: Policy, now: Moment) -> Register {
   proved require is_in_order(records)
   claim succeeds
     == (records.all(record => record.is_valid(old policy))
@@ -221,9 +225,9 @@ fn register_of(records: [Record], take policy: Policy) -> Register {
     invariant every later in records[done..] { not register.has_record_after(later.time()) }
 
     match record {
-      :run(run) => register.record_run(run)
-      :clamp(clamp) => register.record_clamp(clamp)
-      :repair(repair) => register.record_repair(repair)
+      :run(run) => register.record_run(run, now)
+      :clamp(clamp) => register.record_clamp(clamp, now)
+      :repair(repair) => register.record_repair(repair, now)
     }
   }
 
@@ -231,12 +235,17 @@ fn register_of(records: [Record], take policy: Policy) -> Register {
 }
 
 // The order in which records are filed doesn't matter.
-pub proof fn filing_order_is_ignored(filed: Records, shuffled: Records, policy: Policy) {
+pub proof fn filing_order_is_ignored(
+  filed: Records,
+  shuffled: Records,
+  policy: Policy,
+  now: Moment,
+) {
   require is_permutation(filed.runs, shuffled.runs), is_permutation(filed.repairs, shuffled.repairs)
   require is_permutation(filed.clamps, shuffled.clamps)
   claim filed.are_valid(policy) == shuffled.are_valid(policy)
-  claim if filed.replay(policy) returns register {
-    if shuffled.replay(policy) returns other { identical(register, other) }
+  claim if filed.replay(policy, now) returns register {
+    if shuffled.replay(policy, now) returns other { identical(register, other) }
   }
 
   prove is_permutation(filed.all_records(), shuffled.all_records())

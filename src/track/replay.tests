@@ -1,6 +1,6 @@
 import ./records { Clamp, Run }
 import ./refusal { Refusal }
-import ./samples { clamp_on, crack, day, repair_on, run_on, sample_policy }
+import ./samples { clamp_on, crack, day, repair_on, run_on, sample_policy, today }
 
 fn filed_late() -> Records {
   Records {
@@ -10,19 +10,19 @@ fn filed_late() -> Records {
 }
 
 test "records take effect in order of time" {
-  expect filed_late().replay(sample_policy()).defects[0].status == :cleared(day(3))
+  expect filed_late().replay(sample_policy(), today).defects[0].status == :cleared(day(3))
 }
 
 test "a repair can be of what a run found at the same time" {
   records = Records { runs: [run_on(1, [crack(1000, 12)])], repairs: [repair_on(1, 990, 1010)] }
-  expect records.replay(sample_policy()).defects[0].status == :repaired(day(1))
+  expect records.replay(sample_policy(), today).defects[0].status == :repaired(day(1))
 }
 
 test "runs of the same time go in order of id" {
   first = Run { ..run_on(1, [crack(1000, 1)]), id: "A" }
   second = Run { ..run_on(1, [crack(1004, 1)]), id: "B" }
   records = Records { runs: if each(true, false) { [first, second] } else { [second, first] } }
-  expect records.replay(sample_policy()).defects.map(each => Int(each.at)) == [1000]
+  expect records.replay(sample_policy(), today).defects.map(each => Int(each.at)) == [1000]
 }
 
 test "of two runs of the same time, the ids decide whether a repaired defect's grade starts again" {
@@ -33,7 +33,7 @@ test "of two runs of the same time, the ids decide whether a repaired defect's g
     repairs: [repair_on(2, 1000, 1000)],
   }
 
-  register = records.replay(sample_policy())
+  register = records.replay(sample_policy(), today)
   expect register.policy.grades[register.defects[0].grade].name == grade
 }
 
@@ -43,13 +43,13 @@ test "dropping later records shows the line as it was" {
 
   records.drop_after(day(2))
   expect records.find_after(day(1)) == "W2"
-  expect records.replay(sample_policy()).defects[0].status == :repaired(day(2))
+  expect records.replay(sample_policy(), today).defects[0].status == :repaired(day(2))
 }
 
 test "a record that's filed twice is refused" {
   var records = filed_late()
   records.append(filed_late())
-  expect records.replay(sample_policy()) fails Refusal { record: "R1", reason: :repeated_id }
+  expect records.replay(sample_policy(), today) fails Refusal { record: "R1", reason: :repeated_id }
 }
 
 test "at the same time, clamps come after runs and before repairs, in order of id" {
@@ -60,7 +60,7 @@ test "at the same time, clamps come after runs and before repairs, in order of i
     clamps: [Clamp { ..clamp, id: "Z" }, Clamp { ..clamp, id: "A" }],
   }
 
-  expect records.replay(sample_policy()).defects[0].history.map(entry => "{entry.record}")
+  expect records.replay(sample_policy(), today).defects[0].history.map(entry => "{entry.record}")
     == ["R1", "R1", "A", "Z", "W1"]
 }
 
@@ -79,15 +79,15 @@ test "a clean run that's dated 2072 by mistake is refused, in a replay or by its
     repairs: [repair_on(2, 1000, 1000)],
   }
 
-  var register = records.replay(sample_policy())
+  var register = records.replay(sample_policy(), today)
   misdated = Run { ..run_on(3, []), time: day(37_257) }
   records.runs.push(misdated)
 
-  expect records.replay(sample_policy()) fails Refusal { record: "R3", .. }
-  expect register.record_run(misdated) fails Refusal { record: "R3", .. }
+  expect records.replay(sample_policy(), today) fails Refusal { record: "R3", .. }
+  expect register.record_run(misdated, today) fails Refusal { record: "R3", .. }
 
   // The line is still closed, and the run can be filed with its true date.
   expect register.defects[0].status == :repaired(day(2))
-  register.record_run(run_on(3, []))
+  register.record_run(run_on(3, []), today)
   expect register.defects[0].status == :cleared(day(3))
 }

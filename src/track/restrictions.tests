@@ -1,12 +1,12 @@
 import ./policy { ClusterRule }
 import ./records { Finding }
 import ./samples {
-  clamp_on, crack, day, repair_on, run_on, sample_policy, span, twist, without_clamps,
+  clamp_on, crack, day, repair_on, run_on, sample_policy, span, today, twist, without_clamps,
 }
 
 fn after_run(findings: [Finding]) -> Register {
   var register = Register(sample_policy())
-  register.record_run(run_on(0, findings))
+  register.record_run(run_on(0, findings), today)
   register
 }
 
@@ -23,11 +23,11 @@ test "a restriction reaches the tolerance and the margin, and stays until the cl
   expect summary(register) == ["945 to 1055 m at 80: 0 governs"]
   expect current(register, day(2))[0].jobs[0].tasks == [:repair(1000, day(14)), measure]
 
-  register.record_repair(repair_on(1, 1000, 1000))
+  register.record_repair(repair_on(1, 1000, 1000), today)
   expect summary(register) == ["945 to 1055 m at 80: 0 governs"]
   expect current(register, day(2))[0].jobs[0].tasks == [measure]
 
-  register.record_run(run_on(2, []))
+  register.record_run(run_on(2, []), today)
   expect allowed_speeds(register, day(2)) == [Limit { stretch: span(0, 20_000), speed: 160 }]
 }
 
@@ -48,21 +48,21 @@ test "a neighbor that could spoil the measurement is part of the work" {
 test "a finding that may be a failed repair restricts the line, though the listed work was done" {
   var register =
     Register(Policy { ..sample_policy(), cluster: ClusterRule { count: 9, within: 0 } })
-  register.record_run(run_on(0, [crack(1000, 12), crack(1008, 1), crack(1014, 1)]))
+  register.record_run(run_on(0, [crack(1000, 12), crack(1008, 1), crack(1014, 1)]), today)
   expect summary(register) == ["945 to 1055 m at 80: 0 governs, 1 masks"]
 
-  register.record_repair(repair_on(1, 1000, 1008))
+  register.record_repair(repair_on(1, 1000, 1008), today)
   var reads_short = copy register
-  register.record_run(run_on(2, [crack(1012, 1)]))
+  register.record_run(run_on(2, [crack(1012, 1)]), today)
   expect summary(register).is_empty()
 
-  reads_short.record_run(run_on(2, [crack(1010, 1)]))
+  reads_short.record_run(run_on(2, [crack(1010, 1)]), today)
   expect summary(reads_short) == ["953 to 1063 m at 120: 1 governs, 2 masks"]
 }
 
 test "on a slow line, a grade that allows the line speed restricts nothing" {
   var register = Register(Policy { ..without_clamps(), line_speed: 80 })
-  register.record_run(run_on(0, [crack(1000, 12), crack(1050, 20)]))
+  register.record_run(run_on(0, [crack(1000, 12), crack(1050, 20)]), today)
   expect summary(register) == ["995 to 1105 m at 30: 1 governs"]
 }
 
@@ -72,14 +72,14 @@ test "a clamp eases its own defect while it holds, and its neighbor's limit stil
   expect unclamped
     == ["945 to 1055 m at 0: 0 governs, 1 underlies", "1056 to 1135 m at 30: 1 governs"]
 
-  register.record_clamp(clamp_on(0, 1000))
+  register.record_clamp(clamp_on(0, 1000), today)
   expect summary(register, day(1)) == ["945 to 1135 m at 30: 0 governs, 1 governs"]
   expect summary(register, each(day(0) - 1us, day(1) + 1us)) == unclamped
 }
 
 test "a clamp can leave a milder defect to set the speed" {
   var register = after_run([crack(1000, 25), twist(1000, 7)])
-  register.record_clamp(clamp_on(0, 1000))
+  register.record_clamp(clamp_on(0, 1000), today)
   expect summary(register, day(2)) == ["940 to 1060 m at 30: 1 governs, 0 underlies"]
   expect summary(register, day(3)) == ["940 to 1060 m at 30: 0 governs, 1 governs"]
 }

@@ -27,6 +27,9 @@ pub fn span(from: Meter, to: Meter) -> Stretch { Stretch { from, to } }
 
 pub fn day(number: Int) -> Moment { Moment.epoch() + 24h * number }
 
+// A day in January 2027.
+pub const today: Moment = day(20_827)
+
 pub fn crack(at: Meter, size: Reading) -> Finding { Finding { kind: "crack", at, size } }
 pub fn twist(at: Meter, size: Reading) -> Finding { Finding { kind: "twist", at, size } }
 
