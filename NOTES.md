@@ -24,6 +24,7 @@
 13. Smoothed or not, every meter of the line has exactly one speed, and neighboring stretches differ.
 14. Smoothing never raises the speed of any meter, and only `speeds --shortest` is smoothed.
 15. A clamp fails for the same causes at the worst grade as at any other.
+16. The library accepts no record that's later than the time that its caller gives, and reads no clock.
 
 ## Other rules
 Matching
@@ -104,4 +105,4 @@ Records
 - A `clamp` needs both `days` and `speeds`. Its `speeds` may be empty, and then it fits no defect.
 - A repeated id, an unknown kind or field, or a finding, clamp or repair that's off the line is
   refused, and the command then prints no report. A run may cover track beyond the line's ends.
-- The command refuses a record from the future, unless `--as-of` is given.
+- The command refuses a record from the future, unless `--as-of` is given, which leaves it out.

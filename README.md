@@ -162,21 +162,25 @@ import ./track/restrictions
 fn main() {
   policy = json.decode_strict<Policy>(io.read("example/policy.json"))
   records = json.decode_strict<Records>(io.read("example/autumn.json"))
-  register = records.replay(policy)
+  now = Clock.now()
+  register = records.replay(policy, now)
 
-  for restriction in restrictions.current(register, Clock.now()) {
+  for restriction in restrictions.current(register, now) {
     Console.print("{restriction.stretch}: {restriction.speed} km/h")
   }
 }
 ```
 
-To add records as they arrive, in order of time, call `register.record_run(run)`,
-`register.record_clamp(clamp)` and `register.record_repair(repair)`, which fail with a `Refusal`.
+To add records as they arrive, in order of time, call `register.record_run(run, now)`,
+`register.record_clamp(clamp, now)` and `register.record_repair(repair, now)`. Those and `replay` fail
+with a `Refusal` for a bad record, such as one that's later than `now`. So take `now` from your clock,
+and never from the record.
+
 `register.defects` has the histories, and `defect.clamp_at(now)` a defect's clamp if it holds.
 
 `restrictions.current(register, now)` has the restrictions, and
-`restrictions.allowed_speeds(register, now)` the speeds. The time only decides which clamps hold. To see
-the line as it was before the latest record, call `records.drop_after(time)` and replay.
+`restrictions.allowed_speeds(register, now)` the speeds. There the time only decides which clamps hold.
+To see the line as it was before the latest record, call `records.drop_after(time)` and replay.
 `restrictions.smoothed_speeds(register, now, shortest)` has the speeds that `--shortest` prints.
 
 `register.warnings` has the warnings of clamps and repairs in order, each with its `text()`.
@@ -248,9 +252,10 @@ Clamps
 
 Records
 - A record is accepted exactly when its kinds are known, its findings, clamp or repaired stretch are on
-  the line, its id is new, and no later record is in. One that's refused changes nothing.
-- A replay accepts its records exactly when they're valid and their ids differ. It leaves none out,
-  and gives the same register in whatever order they were filed. That doesn't cover the order of the
+  the line, its id is new, it isn't later than the caller's `now`, and no later record is in. One that's
+  refused changes nothing.
+- A replay accepts its records exactly when they're valid, none is later than `now` and their ids differ.
+  It leaves none out, and gives the same register in whatever order they were filed. That doesn't cover the order of the
   findings inside a run, which numbers the defects, and can settle a tied match and so change a speed.
 - Recording, replaying, and working out the speeds and restrictions never panic.
 

@@ -48,10 +48,6 @@ fn load_register(options: Options, now: Moment) -> Register {
 
   if options.as_of is not none { records.drop_after(now) }
 
-  // A mistyped year would hide findings if its record were skipped, or clear a defect if it
-  // weren't.
-  if records.find_after(now) is some(id) { fail Failure.refused("{id}: its time is in the future") }
-
   records.replay(policy, now) catch e { fail Failure.refused(e.text()) }
 }
 

@@ -58,7 +58,7 @@ pub fn Register.record_clamp(edit self, clamp: Clamp, now: Moment) {
     fail Refusal { record: clamp.id, reason }
   }
 
-  @admit(clamp.id, clamp.time)
+  @admit(clamp.id, clamp.time, now)
   @warnings.append(clamp_nearest(edit @defects, @by_position, clamp, @policy))
   proof clamping_keeps_the_rest(@defects, old @defects, clamp, @policy)
   proof same_uncleared_positions(@defects, old @defects)

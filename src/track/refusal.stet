@@ -5,13 +5,19 @@ import ./stretch { Meter }
 
 pub data Refusal { record: Name, reason: Reason }
 
-pub type Reason = repeated_id | out_of_order | unknown_kind(Name) | off_the_line(Meter)
+pub type Reason =
+  | repeated_id
+  | out_of_order
+  | in_the_future
+  | unknown_kind(Name)
+  | off_the_line(Meter)
 
 pub Refusal is Shown {
   fn text(self) -> Text {
     match @reason {
       :repeated_id => "{@record}: another record has the same id"
       :out_of_order => "{@record}: a later record is already in the register"
+      :in_the_future => "{@record}: its time is in the future"
       :unknown_kind(kind) => "{@record}: the policy has no kind called {kind}"
       :off_the_line(at) => "{@record}: {at} m isn't on the line"
     }

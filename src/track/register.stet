@@ -303,7 +303,7 @@ pub fn Register.record_run(edit self, run: Run, now: Moment) {
     fail Refusal { record: run.id, reason }
   }
 
-  @admit(run.id, run.time)
+  @admit(run.id, run.time, now)
   found = join_findings(edit @defects, @by_position, @policy, run)
   index_new_defects(edit @by_position, @defects)
   cleared = clear_repaired(edit @defects, edit @repaired, run)
@@ -388,7 +388,7 @@ pub fn Register.record_repair(edit self, repair: Repair, now: Moment) {
     fail Refusal { record: repair.id, reason }
   }
 
-  @admit(repair.id, repair.time)
+  @admit(repair.id, repair.time, now)
   tolerance = @policy.kind(repair.kind).tolerance
   if mend_nearest(edit @defects, edit @repaired, @by_position, repair, tolerance) is some(reason) {
     listed = UnmatchedRepair { repair, reason }
@@ -400,7 +400,10 @@ pub fn Register.record_repair(edit self, repair: Repair, now: Moment) {
   proof mending_keeps_clamps_sound(@defects, old @defects, repair, tolerance, @policy)
 }
 
-fn Register.admit(edit self, record: Name, time: Moment) {
+fn Register.admit(edit self, record: Name, time: Moment, now: Moment) {
+  // A mistyped year would hide findings if its record were skipped, or clear a defect if it
+  // weren't.
+  if time > now { fail Refusal { record, reason: :in_the_future } }
   if @record_ids.has(record) { fail Refusal { record, reason: :repeated_id } }
   if @latest is some(latest) and time < latest { fail Refusal { record, reason: :out_of_order } }
 

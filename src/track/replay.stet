@@ -5,7 +5,7 @@ import json { Json }
 import ./defect { Defect, Entry, entry_for }
 import ./policy { Name, Policy }
 import ./records { Clamp, Repair, Run }
-import ./refusal { is_valid_clamp, is_valid_repair, is_valid_run }
+import ./refusal { Refusal, is_valid_clamp, is_valid_repair, is_valid_run }
 import ./register { Register, times_found }
 import ./survey { measured_clean }
 
@@ -163,6 +163,9 @@ pub fn Records.replay(self, take policy: Policy, now: Moment) -> Register {
     every defect in result.defects { bear_out(@all_records(), defect, result.policy) }
   }
 
+  // A wrong date puts its record out of place, so it's reported before any other fault.
+  if @find_after(now) is some(record) { fail Refusal { record, reason: :in_the_future } }
+
   records = @in_order()
   prove every run in @runs { records.has(:run(run)) }
   prove every record in records {
@@ -177,7 +180,7 @@ pub fn Records.replay(self, take policy: Policy, now: Moment) -> Register {
 }
 
 fn register_of(records: [Record], take policy: Policy, now: Moment) -> Register {
-  proved require is_in_order(records)
+  proved require is_in_order(records), every record in records { record.time() <= now }
   claim succeeds
     == (records.all(record => record.is_valid(old policy))
       and records.all_distinct(record => record.id()))
@@ -244,6 +247,7 @@ pub proof fn filing_order_is_ignored(
   require is_permutation(filed.runs, shuffled.runs), is_permutation(filed.repairs, shuffled.repairs)
   require is_permutation(filed.clamps, shuffled.clamps)
   claim filed.are_valid(policy) == shuffled.are_valid(policy)
+  claim filed.have_happened_by(now) == shuffled.have_happened_by(now)
   claim if filed.replay(policy, now) returns register {
     if shuffled.replay(policy, now) returns other { identical(register, other) }
   }

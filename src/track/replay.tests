@@ -83,11 +83,30 @@ test "a clean run that's dated 2072 by mistake is refused, in a replay or by its
   misdated = Run { ..run_on(3, []), time: day(37_257) }
   records.runs.push(misdated)
 
-  expect records.replay(sample_policy(), today) fails Refusal { record: "R3", .. }
-  expect register.record_run(misdated, today) fails Refusal { record: "R3", .. }
+  expect records.replay(sample_policy(), today) fails Refusal {
+    record: "R3",
+    reason: :in_the_future,
+  }
+
+  expect register.record_run(misdated, today) fails Refusal { record: "R3", reason: :in_the_future }
 
   // The line is still closed, and the run can be filed with its true date.
   expect register.defects[0].status == :repaired(day(2))
   register.record_run(run_on(3, []), today)
   expect register.defects[0].status == :cleared(day(3))
+}
+
+test "each sort of record is accepted at its own time, and not a moment before" {
+  var register = Register(sample_policy())
+  (run, clamp, repair) = (run_on(1, [crack(1000, 42)]), clamp_on(1, 1000), repair_on(1, 1000, 1000))
+  early = day(1) - 1us
+  expect register.record_run(run, early) fails Refusal { reason: :in_the_future, .. }
+  expect register.record_clamp(clamp, early) fails Refusal { reason: :in_the_future, .. }
+  expect register.record_repair(repair, early) fails Refusal { reason: :in_the_future, .. }
+
+  register.record_run(run, day(1))
+  register.record_clamp(clamp, day(1))
+  register.record_repair(repair, day(1))
+  records = Records { runs: [run], clamps: [clamp], repairs: [repair] }
+  expect records.replay(sample_policy(), day(1)) == register
 }
