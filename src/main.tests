@@ -295,6 +295,28 @@ test "the example's cracks are told apart by size, unless the policy leaves that
   })
 }
 
+test "two cracks on one meter get the same speed, whichever a run lists first" with scenarios {
+  records = Records {
+    runs: [
+      run_on(1, [crack(1000, 6), crack(1000, 8), crack(5000, 8), crack(5000, 6)]),
+      run_on(2, [crack(1000, 8), crack(1000, 8), crack(5000, 8), crack(5000, 8)]),
+      run_on(3, [crack(1000, 8), crack(1000, 10), crack(5000, 10), crack(5000, 8)]),
+    ],
+  }
+
+  speeds = """
+    from     to  km/h
+       0    944   160
+     945   1055    30
+    1056   4944   160
+    4945   5055    30
+    5056  20000   160
+    """
+  with_tool(() => {
+    expect report_on("speeds", records) == CommandResult { stdout: "{speeds}\n" }
+  })
+}
+
 fn failure(exit_code: u8, message: Str) -> CommandResult {
   CommandResult { exit_code, stderr: "trackdefects: {message}\n" }
 }
