@@ -39,6 +39,14 @@ pub fn each_history(seed: u64) -> History {
   History { policy, steps }
 }
 
+// All of its records are on one or two meters, so that defects often tie in position and size.
+pub fn each_tied_history(seed: u64) -> History {
+  var rng = random.new(seed)
+  policy = each_history(seed).policy
+  line = span(policy.line.from, min(policy.line.from + rng.below(2), policy.line.to))
+  History { policy, steps: random_steps(edit rng, Policy { ..policy, line }) }
+}
+
 const fixed_policy = `
   {
     "line": {"from": 0, "to": 59}, "line_speed": 100, "margin": 2, "recurrence_days": 4,

@@ -2,7 +2,7 @@
 // The model reads a policy's numbers, and calls none of the library's helpers.
 import random
 import ./defect { Defect, Entry }
-import ./histories { apply, each_history }
+import ./histories { apply, each_history, each_tied_history }
 import ./policy { Grade, Kind, Policy, Reading, Speed }
 import ./records { Clamp, Finding, Repair, Run }
 import ./register { Register }
@@ -524,6 +524,40 @@ test "the order in which records are filed doesn't matter" (seed: u64) {
   rng.shuffle(edit filed.clamps)
   rng.shuffle(edit filed.repairs)
   expect filed.replay(history.policy, today) == expected
+}
+
+// Returns all that's known of each defect, apart from its number and its findings' places in their
+// runs.
+fn unnumbered(register: Register) -> List<Text> {
+  described = register.defects.map(defect => {
+    history = defect.history.map(entry => {
+      :found(_, at, size) = entry.event else return entry
+      Entry { ..entry, event: :found(0, at, size) }
+    })
+
+    "{(defect.kind, defect.status, defect.grade, defect.due, defect.assessment, history)}"
+  })
+
+  described.sorted()
+}
+
+test "the order of a run's findings only numbers the defects" (seed: u64) {
+  history = if each(true, false) { each_tied_history(seed) } else { each_history(seed) }
+  var rng = random.new(seed)
+  var listed = Register(history.policy), shuffled = Register(history.policy)
+  for step in history.steps {
+    var other = copy step
+    if edit other is :run(run) { rng.shuffle(edit run.findings) }
+    apply(edit listed, step)
+    apply(edit shuffled, other)
+
+    expect restrictions.allowed_speeds(listed, step.time())
+      == restrictions.allowed_speeds(shuffled, step.time())
+  }
+
+  expect unnumbered(listed) == unnumbered(shuffled)
+  expect listed.warnings.map(warning => warning.text()).sorted()
+    == shuffled.warnings.map(warning => warning.text()).sorted()
 }
 
 test "clamps change no match, grade, deadline or clearing, and no stretch's being restricted" (
