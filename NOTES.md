@@ -25,6 +25,7 @@
 14. Smoothing never raises the speed of any meter, and only `speeds --shortest` is smoothed.
 15. A clamp fails for the same causes at the worst grade as at any other.
 16. The library accepts no record that's later than the time that its caller gives, and reads no clock.
+17. The order in which a run lists its findings changes no speed, grade or deadline.
 
 ## Other rules
 Matching

@@ -146,6 +146,12 @@ taken for a larger neighbor. A larger one trusts position more, so a run that's 
 two faults. The command replays every record, so a new number can change past matches and today's
 speeds. Compare `history` before and after.
 
+The order in which a run lists its findings numbers the defects, and so orders the reports, but changes
+nothing else. Defects on one meter with the same latest size are a tie that the readings can't settle. So
+they're lined up **oldest first, and those that one run found by their first size, largest first.** The
+findings are lined up against them by position, and then smallest first. If two cracks on one meter read
+6 and 8, then 8 and 8, then 8 and 10, it's the 6 that has grown to 10.
+
 **A match is still a judgment, and close faults can still be confused.** That can hide growth, or
 invent it. Where defects of one kind have overlapping windows, check them on site.
 
@@ -255,8 +261,8 @@ Records
   the line, its id is new, it isn't later than the caller's `now`, and no later record is in. One that's
   refused changes nothing.
 - A replay accepts its records exactly when they're valid, none is later than `now` and their ids differ.
-  It leaves none out, and gives the same register in whatever order they were filed. That doesn't cover the order of the
-  findings inside a run, which numbers the defects, and can settle a tied match and so change a speed.
+  It leaves none out, and gives the same register in whatever order they were filed. The order of
+  the findings inside a run is only tested.
 - Recording, replaying, and working out the speeds and restrictions never panic.
 
 ## What's only tested
@@ -266,6 +272,9 @@ Records
   distance is least for a kind without `size_per_meter`, and that a cleared defect is forgotten after
   `recurrence_days`. It also tests that the match is the very best for up to two findings and two
   defects. In a larger crowd no single trade fits better, by misfit or by size, but a chain of them may.
+- **That the order of a run's findings only numbers the defects.** Random histories, some crowded onto
+  one meter, are recorded again with their findings shuffled. They have to give the same speeds, grades,
+  deadlines, histories and warnings.
 - **That doing a restriction's work lifts it.** What's listed is proved, and so is what each repair
   and run does, but not the whole sequence. It's tested with a check run that finds nothing, and with
   one that finds every other open defect. Such a finding can restrict the stretch anew (see NOTES.md).

@@ -82,7 +82,11 @@ fn index_new_defects(edit by_position: List<Size>, defects: [Defect]) {
   }
 
   spec all = by_position + new
-  new.sort_by(index => defects[index].at)
+
+  // This order settles tied matches later on, so it can't depend on how the run listed its
+  // findings. The smallest is last, where it gets the largest finding of a tie, and so shows the
+  // most growth.
+  new.sort_by(index => (defects[index].at, -defects[index].size.units))
   by_position = merge(by_position, new, defects)
   prove is_permutation(by_position, all)
   proof permutation_map(by_position, all, each => Int(each))

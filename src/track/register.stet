@@ -506,6 +506,7 @@ fn match_findings(defects: [Defect], by_position: [Size], policy: Policy, run: R
     })
 
     // Ordering each meter by size makes the match the same however a run lists its findings.
+    // Defects that still tie keep their order from `by_position`.
     found.sort_by(index => (run.findings[index].at, run.findings[index].size))
     known.sort_by(index => (defects[index].at, defects[index].size))
 

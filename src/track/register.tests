@@ -259,6 +259,16 @@ test "two faults on one meter don't seem to grow when a run lists them the other
   expect register.grades() == ["minor", "watch"]
 }
 
+test "of two tied defects, the newer gets the larger finding, or else the one that began smaller" {
+  var register = Register(policy_with(each(none, 1)))
+  register.record_run(run_on(1, [crack(1000, 6), crack(2000, 6), crack(2000, 7)]), today)
+  alike = [crack(1000, 8), crack(1000, 8), crack(2000, 8), crack(2000, 8)]
+  register.record_run(run_on(2, alike), today)
+  grown = [crack(1000, 10), crack(1000, 8), crack(2000, 8), crack(2000, 10)]
+  register.record_run(run_on(3, grown), today)
+  expect register.defects.map(defect => defect.size) == [8, 10, 8, 10]
+}
+
 test "a crack's growth isn't hidden by a small new one on the same meter" {
   var register = Register(policy_with(each(none, 1)))
   register.record_run(run_on(1, [crack(1000, 9)]), today)
