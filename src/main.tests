@@ -775,6 +775,27 @@ test "--shortest works along the line, with the new lengths" with scenarios {
   expect_smoothed(findings, 100, speeds)
 }
 
+test "--shortest doesn't spread a closure along a row of minor cracks" with scenarios {
+  findings = List.filled_by(69, index => crack(1250 + 250 * index, 6)) + [crack(1000, 42)]
+  speeds = """
+     from     to  km/h
+        0    944   160
+      945   1194     0
+     1195  18305   120
+    18306  20000   160
+    """
+  expect_smoothed(findings, 200, speeds)
+
+  mirrored = """
+     from     to  km/h
+        0   1694   160
+     1695  18805   120
+    18806  19055     0
+    19056  20000   160
+    """
+  expect_smoothed(findings.map(found => crack(20_000 - found.at, found.size)), 200, mirrored)
+}
+
 test "--shortest starts from the clamped speeds, and counts closed as 0" with scenarios {
   findings = [crack(1000, 42), crack(1150, 42), crack(3000, 42), crack(3150, 12)]
   clamps = [clamp_at("C1", hour(0), 1000), clamp_at("C2", hour(0), 3000)]
