@@ -109,3 +109,38 @@ test "smoothing follows the steps, and passing over only matters where a speed w
     expect (smoothed != unguarded) == raises_a_speed
   }
 }
+
+fn mirrored(sections: [Limit]) -> List<Limit> {
+  sections.reversed()
+    .map(section => limit(-section.stretch.to, -section.stretch.from, section.speed))
+}
+
+// Few speeds and short sections make for long rows that could all be joined.
+fn crowded_line(seed: u64) -> List<Limit> {
+  var rng = random.new(seed)
+  speeds = rng.between(2, 6)
+  laid_out(List.filled_by(rng.between(1, 40), _ => (rng.between(1, 6), 40 * rng.below(speeds))))
+}
+
+test "smoothing gives the same speeds from either end of the line" (seed: u64) {
+  sections = crowded_line(seed)
+  for shortest in 1..=30 {
+    expect smooth(mirrored(sections), shortest) == mirrored(smooth(sections, shortest))
+  }
+}
+
+test "a speed spreads by less than the shortest length for each faster speed on the line" (
+  seed: u64,
+) {
+  sections = crowded_line(seed)
+  speeds = Set.of(sections.map(section => section.speed))
+  for shortest in 1..=30 {
+    for section in smooth(sections, shortest) {
+      reach = (shortest - 1) * speeds.count(speed => speed > section.speed)
+      sources = sections.filter(source => source.speed == section.speed)
+      for meter in section.stretch.from..=section.stretch.to {
+        expect sources.any(source => source.stretch.distance_to(meter) <= reach)
+      }
+    }
+  }
+}
