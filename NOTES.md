@@ -1,11 +1,7 @@
 # Notes
 
 ## Open questions
-- **What should `--shortest` do with a short stretch that's slower than each of its neighbors?** The
-  ticket's step 2 would raise its speed. With the example's policy and `--shortest 200`, the 111 m that
-  a critical crack closes would be signed at 160 km/h. That breaks rule 1, and rule 9 if it's clamped.
-  So such a stretch keeps its speed, and may stay short. It could be lengthened into its neighbors
-  instead, but the ticket doesn't say to slow a long stretch, or on which side.
+None.
 
 ## Rules that must always hold
 1. Wherever restrictions overlap, the lowest speed governs.
@@ -26,6 +22,9 @@
 15. A clamp fails for the same causes at the worst grade as at any other.
 16. The library accepts no record that's later than the time that its caller gives, and reads no clock.
 17. The order in which a run lists its findings changes no speed, grade or deadline.
+18. Smoothing gives the same speeds from either end of the line.
+19. A short stretch that's slower than each of its neighbors keeps its speed and length. It only
+    changes if a neighbor is short too, and is slowed.
 
 ## Other rules
 Matching
@@ -91,8 +90,8 @@ Clamps
   record, so a clamp that has since failed or been replaced eases nothing at an earlier time.
 
 Smoothing
-- Each step takes the first short stretch that has a slower neighbor. So one that was passed over is
-  taken later, if it's still short when a neighbor becomes slower than it.
+- A short stretch that had no slower neighbor is taken later, if it's still short when a neighbor
+  becomes slower than it.
 - METERS may be longer than the line. One that doesn't fit a signed 64-bit number is a wrong argument.
 
 Records

@@ -36,8 +36,9 @@ argument or a file that can't be read, and 3 if output was lost.
 the speeds at the report's time, clamps included:
 
 1. A stretch is *short* if it has fewer than METERS meters, counting both ends.
-2. The first short stretch along the line that has a slower neighbor gets the speed of the slower of
-   its two neighbors, or of its only one at an end of the line. Closed counts as 0 km/h.
+2. Of the short stretches that have a slower neighbor, take the fastest, and the first along the line
+   among equals. It gets the speed of the slower of its two neighbors, or of its only one at an end of
+   the line. Closed counts as 0 km/h.
 3. Neighbors that now have the same speed are joined.
 4. That repeats with the new lengths, until no short stretch has a slower neighbor.
 
@@ -49,8 +50,9 @@ at 30 km/h. With `--shortest 100`, the table is:
      945   1170    30
     1171  20000   160
 
-Smoothing never raises a speed, so **a stretch that's slower than each of its neighbors can stay short.**
-A lone critical crack closes 111 m, and those stay closed with `--shortest 200`.
+Smoothing gives the same speeds from either end of the line, and raises none. So **a short stretch that's
+slower than each of its neighbors keeps its speed and length,** unless a neighbor is short too, and is
+slowed. A lone critical crack closes 111 m, and just those stay closed with `--shortest 200`.
 
 METERS is a whole number, and at least 1. Any other value is a wrong argument, and so is the option with
 any other report. So `restrictions` still gives the stretches as they are before smoothing.
@@ -215,6 +217,7 @@ Smoothed speeds
 - Each smoothed stretch is made of whole stretches of the unsmoothed speeds, and has the lowest of their
   speeds. So no meter gets faster, and no train passes a defect faster than that defect allows.
 - A stretch that wasn't short keeps its speed, and one that's still short has no slower neighbor.
+- A stretch that's slower than each of its neighbors keeps its speed and length, if those aren't short.
 
 Findings
 - Each finding goes into exactly one defect's history, and stays there. That holds for one run, and
@@ -282,7 +285,8 @@ Records
   have to give the same defects. The model also checks each clamp's entries in a history, and the
   number, order and reasons of its warnings.
 - **Which neighbor a short stretch joins, and in what order,** and so how far a low speed spreads.
-  Random lines are also smoothed one step at a time, and have to give the same speeds.
+  Random lines are also smoothed one step at a time, and from their other end, and have to give the same
+  speeds. A speed has to spread by less than METERS for each faster speed on the line.
 - **That a replay records each clamp and repair just as it was filed,** and that a warning is still
   there after later runs.
 - The order of records that have the same time, the order of a restriction's jobs, the reason that's

@@ -754,7 +754,7 @@ test "--shortest smooths both ends of the line" with scenarios {
   expect_smoothed(findings, 100, speeds)
 }
 
-test "--shortest works along the line, with the new lengths" with scenarios {
+test "--shortest takes the fastest first, with the new lengths" with scenarios {
   findings = [
     crack(1000, 6),
     crack(1060, 12),
@@ -769,7 +769,8 @@ test "--shortest works along the line, with the new lengths" with scenarios {
      945   1064    80
     1065   1175    30
     1176   4944   160
-    4945   5175    30
+    4945   5055    30
+    5056   5175    80
     5176  20000   160
     """
   expect_smoothed(findings, 100, speeds)

@@ -1,4 +1,6 @@
 // Turns speed limits that may overlap into one speed for each meter of the line, and smooths those.
+part proofs/speeds
+
 import ./policy { Speed }
 import ./stretch { Length, Stretch }
 
@@ -102,17 +104,24 @@ pub fn profile(line: Stretch, line_speed: Speed, limits: [Limit]) -> List<Limit>
 
 // It's made of whole original sections, has the lowest of their speeds, and only slows short ones.
 pub spec fn is_joined_from(joined: Limit, originals: [Limit], shortest: Int) -> Bool {
-  (every original in originals {
+  is_made_of(joined, originals, shortest) and has_speed_of_one(joined, originals)
+}
+
+spec fn is_made_of(joined: Limit, originals: [Limit], shortest: Int) -> Bool {
+  every original in originals {
     if original.stretch.overlaps(joined.stretch) {
       joined.stretch.from <= original.stretch.from
         and original.stretch.to <= joined.stretch.to
         and joined.speed <= original.speed
         and (joined.speed == original.speed or is_short(original, shortest))
     }
-  })
-    and any original in originals {
-      original.stretch.overlaps(joined.stretch) and joined.speed == original.speed
-    }
+  }
+}
+
+spec fn has_speed_of_one(joined: Limit, originals: [Limit]) -> Bool {
+  any original in originals {
+    original.stretch.overlaps(joined.stretch) and joined.speed == original.speed
+  }
 }
 
 // No short section has a slower neighbor.
@@ -123,23 +132,13 @@ pub spec fn is_smooth(sections: [Limit], shortest: Int) -> Bool {
   }
 }
 
-// The same, but for the last section, whose next neighbor isn't known yet.
-spec fn is_smooth_but_last(sections: [Limit], shortest: Int) -> Bool {
-  every i in 1..sections.size {
-    if sections[i - 1].speed > sections[i].speed {
-      not is_short(sections[i - 1], shortest)
-    } else {
-      i == sections.size - 1 or not is_short(sections[i], shortest)
-    }
-  }
-}
-
 spec fn is_short(section: Limit, shortest: Int) -> Bool {
   section.stretch.to - section.stretch.from + 1 < shortest
 }
 
-// Gives the first short section that has a slower neighbor the speed of its slowest one, joins
+// Gives the fastest short section that has a slower neighbor the speed of its slowest one, joins
 // them, and repeats. One that has no slower neighbor stays short, since no speed may be raised.
+// Going along the line instead would let a low speed take in one short section after another.
 pub fn smooth(sections: [Limit], shortest: Length) -> List<Limit> {
   proved require sections.size > 0
   spec from = sections[0].stretch.from
@@ -151,59 +150,109 @@ pub fn smooth(sections: [Limit], shortest: Length) -> List<Limit> {
   claim is_smooth(result, shortest)
 
   proof covers_in_order(sections, from, to)
-  var smoothed = List<Limit>()
-  for done, section in sections {
-    invariant divides(
-      smoothed,
-      from,
-      if done == 0 { from - 1 } else { sections[done - 1].stretch.to },
-    )
+  var smoothed = copy sections
+  while fastest_to_slow(smoothed, shortest) is some(speed) {
+    invariant divides(smoothed, from, to)
     invariant every joined in smoothed { is_joined_from(joined, sections, shortest) }
 
-    // Of the sections so far, only the last can be short and have a slower neighbor.
-    invariant is_smooth_but_last(smoothed, shortest)
-
-    var next = section
-
-    // Joining one to `next` can give a slower neighbor to the one before, which was passed over.
-    while smoothed.last() is some(last) and last.stretch.length() < shortest {
-      invariant divides(smoothed, from, next.stretch.from - 1)
-      invariant every joined in smoothed { is_joined_from(joined, sections, shortest) }
-      invariant is_smooth_but_last(smoothed, shortest)
-      invariant is_joined_from(next, sections, shortest) and next.stretch.to == section.stretch.to
-
-      if has_slower_before(smoothed, min(last.speed, next.speed)) {
-        join_last_two(edit smoothed)
-      } else if next.speed < last.speed {
-        next.stretch.from = last.stretch.from
-        _ = smoothed.pop()
-      } else {
-        break
-      }
-    }
-
-    extend(edit smoothed, next)
-  }
-
-  // At the end of the line, there's only the neighbor before.
-  if smoothed.last() is some(last)
-      and last.stretch.length() < shortest
-      and has_slower_before(smoothed, last.speed) {
-    join_last_two(edit smoothed)
+    slowed = slow_all_at(speed, smoothed, shortest)
+    proof joining_twice(slowed, smoothed, sections, from, to, shortest)
+    smoothed = slowed
   }
 
   smoothed
 }
 
-// Whether there's a section before the last one, and it's below this speed.
-fn has_slower_before(sections: [Limit], speed: Speed) -> Bool {
-  sections.get(sections.size - 2) is some(before) and before.speed < speed
+// A section that's slower than each of its neighbors keeps its speed and length, if they're long.
+pub proof fn slowest_is_kept(sections: [Limit], index: Size, shortest: Length) {
+  require index < sections.size
+
+  spec from = sections[0].stretch.from
+  spec to = sections[sections.size - 1].stretch.to
+
+  require divides(sections, from, to)
+  require every place, neighbor in sections {
+    if place == index - 1 or place == index + 1 {
+      neighbor.speed > sections[index].speed and not is_short(neighbor, shortest)
+    }
+  }
+
+  claim smooth(sections, shortest).has(sections[index])
+
+  smoothed = smooth(sections, shortest)
+  covers_in_order(sections, from, to)
+  covers_in_order(smoothed, from, to)
+  prove any joined in smoothed { joined.stretch.has(sections[index].stretch.from) }
 }
 
-// The last section takes the speed of the one before it.
-fn join_last_two(edit sections: List<Limit>) {
-  last = sections.remove(sections.size - 1)
-  sections[sections.size - 1].stretch.to = last.stretch.to
+// If the section is short and has a slower neighbor, this returns the speed of its slowest one.
+fn slowed_speed(sections: [Limit], index: Size, shortest: Length) -> Speed? {
+  section = sections[index]
+  if section.stretch.length() >= shortest { return none }
+
+  var slowest = section.speed
+  if sections.get(index - 1) is some(before) { slowest = min(slowest, before.speed) }
+  if sections.get(index + 1) is some(after) { slowest = min(slowest, after.speed) }
+  if slowest < section.speed { slowest } else { none }
+}
+
+// Returns the highest speed of any short section that has a slower neighbor.
+fn fastest_to_slow(sections: [Limit], shortest: Length) -> Speed? {
+  proved require every i in 1..sections.size { sections[i].speed != sections[i - 1].speed }
+  claim never panics
+  claim if result is none { is_smooth(sections, shortest) }
+
+  var fastest: Speed? = none
+  for index, section in sections {
+    if slowed_speed(sections, index, shortest) is not none {
+      fastest = max(section.speed, fastest else section.speed)
+    }
+  }
+
+  fastest
+}
+
+// Sections of one speed are never neighbors, so slowing one doesn't change what another becomes,
+// and one pass can take them all.
+fn slow_all_at(speed: Speed, sections: [Limit], shortest: Length) -> List<Limit> {
+  proved require sections.size > 0
+  spec from = sections[0].stretch.from
+  spec to = sections[sections.size - 1].stretch.to
+  proved require divides(sections, from, to)
+  claim never panics
+  claim divides(result, from, to)
+  claim every joined in result { is_joined_from(joined, sections, shortest) }
+
+  proof covers_in_order(sections, from, to)
+  var slowed = List<Limit>()
+  for index, section in sections {
+    invariant divides(
+      slowed,
+      from,
+      if index == 0 { from - 1 } else { sections[index - 1].stretch.to },
+    )
+    invariant every joined in slowed { is_made_of(joined, sections, shortest) }
+    invariant if slowed.last() is some(last) and index > 0 and sections[index - 1].speed != speed {
+      last.speed == sections[index - 1].speed
+    }
+
+    // The last one may have taken its speed from the section that's about to join it.
+    invariant every place, joined in slowed {
+      has_speed_of_one(joined, sections)
+        or (place == slowed.size - 1
+          and index < sections.size
+          and joined.speed == sections[index].speed < speed)
+    }
+
+    var next = section
+    if section.speed == speed and slowed_speed(sections, index, shortest) is some(slower) {
+      next.speed = slower
+    }
+
+    extend(edit slowed, next)
+  }
+
+  slowed
 }
 
 // Adds the next section, or lengthens the last one if its speed is the same.

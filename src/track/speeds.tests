@@ -56,9 +56,9 @@ test "a short section takes the speed of its slower neighbor, or of its only one
   expect smooth(laid_out([(1, 160), (9, 80), (1, 160)]), 5) == laid_out([(11, 80)])
 }
 
-test "short sections are taken in order along the line, with their new lengths" {
+test "short sections are taken fastest first, with their new lengths" {
   expect smooth(laid_out([(3, 120), (3, 80), (9, 30)]), 5) == laid_out([(6, 80), (9, 30)])
-  expect smooth(laid_out([(9, 30), (3, 80), (3, 120)]), 5) == laid_out([(15, 30)])
+  expect smooth(laid_out([(9, 30), (3, 80), (3, 120)]), 5) == laid_out([(9, 30), (6, 80)])
 }
 
 test "a short section with no slower neighbor keeps its speed" {
@@ -71,42 +71,33 @@ test "a section that was passed over is taken once it has a slower neighbor" {
     == laid_out([(9, 160), (15, 30)])
 }
 
-// The steps as README.md gives them, one at a time. With `may_raise`, no short section is passed
-// over.
-fn smooth_by_steps(original: [Limit], shortest: Int, may_raise: Bool) -> List<Limit> {
-  var sections = copy original, index = 0
-  while index < sections.size {
-    section = sections[index]
-    neighbors = [index - 1, index + 1].filter_map(place => sections.get(place)?.speed)
-    if section.stretch.to - section.stretch.from + 1 < shortest
-        and neighbors.min() is some(slower)
-        and (may_raise or slower < section.speed) {
-      sections[index].speed = slower
-      sections = joined(sections)
-      index = 0
-    } else {
-      index += 1
+// The steps as README.md gives them, one at a time.
+fn smooth_by_steps(original: [Limit], shortest: Int) -> List<Limit> {
+  var sections = copy original
+  loop {
+    var choices = List<(Int, Int, Speed)>()
+    for index, section in sections {
+      neighbors = [index - 1, index + 1].filter_map(place => sections.get(place)?.speed)
+      if section.stretch.to - section.stretch.from + 1 < shortest
+          and neighbors.min() is some(slower)
+          and slower < section.speed {
+        choices.push((-section.speed, index, slower))
+      }
     }
-  }
 
-  sections
+    (_, chosen, speed) = choices.min() else return sections
+    sections[chosen].speed = speed
+    sections = joined(sections)
+  }
 }
 
-test "smoothing follows the steps, and passing over only matters where a speed would rise" (
-  seed: u64,
-) {
+test "smoothing follows the steps" (seed: u64) {
   var rng = random.new(seed)
-  sections = laid_out(List.filled_by(rng.below(12), _ => (rng.between(1, 6), 40 * rng.below(5))))
-  for shortest in 1..=30 {
-    smoothed = smooth(sections, shortest)
-    expect smoothed == smooth_by_steps(sections, shortest, may_raise: false)
-
-    unguarded = smooth_by_steps(sections, shortest, may_raise: true)
-    raises_a_speed = unguarded.any(after => {
-      sections.any(before => before.stretch.overlaps(after.stretch) and before.speed < after.speed)
-    })
-
-    expect (smoothed != unguarded) == raises_a_speed
+  sparse = laid_out(List.filled_by(rng.below(12), _ => (rng.between(1, 6), 40 * rng.below(5))))
+  for sections in [sparse, crowded_line(seed)] {
+    for shortest in 1..=30 {
+      expect smooth(sections, shortest) == smooth_by_steps(sections, shortest)
+    }
   }
 }
 
