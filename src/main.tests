@@ -646,7 +646,7 @@ test "the work shows a repaired defect's clamp, unless it has lapsed or failed" 
   })
 }
 
-test "the clamps of open defects are listed, soonest to lapse first" with scenarios {
+test "clamps are listed soonest to lapse first, and a repaired defect's last" with scenarios {
   findings = [crack(1000, 25), crack(2000, 25), crack(3000, 42), crack(4000, 42), crack(5000, 25)]
   records = Records {
     runs: [run_at("R1", hour(0), findings)],
@@ -664,9 +664,34 @@ test "the clamps of open defects are listed, soonest to lapse first" with scenar
     D3 crack at 3000 m: 30 km/h until 2026-01-02T00:00:00Z, then closed
     D2 crack at 2000 m: 80 km/h until 2026-01-03T05:00:00Z, then 30 km/h
     D1 crack at 1000 m: 80 km/h until 2026-01-04T00:00:00Z, then 30 km/h
+    D4 crack at 4000 m: 30 km/h until it's measured
     """
   with_tool(() => {
     expect report_at("clamps", records, hour(24)) == CommandResult { stdout: "{clamps}\n" }
+  })
+}
+
+test "the clamps of repaired defects are listed by number, unless they had lapsed" with scenarios {
+  records = Records {
+    runs: [run_at("R1", hour(0), [crack(1000, 42), crack(3000, 25), crack(5000, 25)])],
+    clamps: [
+      clamp_at("C1", hour(2), 3000),
+      clamp_at("C2", hour(3), 1000),
+      clamp_at("C3", hour(3), 5000),
+    ],
+    repairs: [
+      repair_at("W1", hour(8), 3000, 3000),
+      repair_at("W2", hour(9), 1000, 1000),
+      repair_at("W9", hour(192), 5000, 5000),
+    ],
+  }
+
+  clamps = """
+    D1 crack at 1000 m: 30 km/h until it's measured
+    D2 crack at 3000 m: 80 km/h until it's measured
+    """
+  with_tool(() => {
+    expect report_at("clamps", records, hour(24 * 365)) == CommandResult { stdout: "{clamps}\n" }
   })
 }
 
