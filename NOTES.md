@@ -25,6 +25,7 @@ None.
 18. Smoothing gives the same speeds from either end of the line.
 19. A short stretch that's slower than each of its neighbors keeps its speed and length. It only
     changes if a neighbor is short too, and is slowed.
+20. `clamps` lists every clamp that holds.
 
 ## Other rules
 Matching

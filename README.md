@@ -25,7 +25,7 @@ That prints four restrictions, of which this is the first:
 | `restrictions` | Each stretch that's below the line speed, and the work that would restore it |
 | `work` | Every defect that hasn't cleared, in order of deadline |
 | `history` | Every defect's findings, grades, clamps, repairs and clean measurements |
-| `clamps` | Each open defect whose clamp holds, soonest to lapse first, with its own speed after that |
+| `clamps` | Each defect whose clamp holds. Open ones are soonest to lapse first, with their own speed after that |
 
 It takes one policy, and then files of records in any order. It saves nothing. To see the line as it
 was, add `--as-of 2026-11-01T00:00:00Z`. It exits with 1 if it refuses the input, 2 for a wrong
@@ -119,9 +119,11 @@ deadline or clearing.
 - One that has lapsed or failed never holds again.
 
 Speeds and roles are as of the report's time, so **a report goes out of date when a clamp lapses,** even
-with no new record. `clamps` says when that will be:
+with no new record. `clamps` says when that will be. After the open defects, it lists each repaired
+one whose clamp holds, in order of number:
 
-    D1 crack at 1000 m: 30 km/h until 2026-01-02T00:00:00Z, then closed
+    D2 crack at 3000 m: 30 km/h until 2026-01-02T00:00:00Z, then closed
+    D1 crack at 1000 m: 30 km/h until it's measured
 
 In `restrictions` and `work`, the first line under a defect whose clamp holds is one of these, the
 second if it's repaired. `history` shows each clamp and each failure, but not a lapse.

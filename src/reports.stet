@@ -69,21 +69,26 @@ pub fn histories(register: Register) -> Text {
   if report.is_empty() { "No defects.\n" } else { report }
 }
 
-// Lists the open defects whose clamps hold, soonest to lapse first. A repaired one's doesn't lapse.
+// Lists the defects whose clamps hold, soonest to lapse first. A repaired one's doesn't lapse, so
+// those come last.
 pub fn clamp_list(register: Register, now: Moment) -> Text {
-  var lines = List<(Moment, Text)>()
+  var lapsing = List<(Moment, Text)>(), lasting = List<Text>()
   for index, defect in register.defects {
     clamp = defect.clamp_at(now) else continue
-    until = clamp.until else continue
-    own = register.policy.grades[defect.grade].speed
-      else panic("only a grade with a speed is eased")
-    eased = "{speed_text(clamp.speed)} until {time_text(until)}"
-    lines.push((until, "{title(index, defect)}: {eased}, then {speed_text(own)}"))
+    line = "{title(index, defect)}: {easing_text(clamp)}"
+    if clamp.until is some(until) {
+      own = register.policy.grades[defect.grade].speed
+        else panic("only a grade with a speed is eased")
+      lapsing.push((until, "{line}, then {speed_text(own)}"))
+    } else {
+      lasting.push(line)
+    }
   }
 
-  lines.sort_by(((until, _)) => until)
+  lapsing.sort_by(((until, _)) => until)
   var report = ""
-  for (_, line) in lines { add_line(edit report, line) }
+  for (_, line) in lapsing { add_line(edit report, line) }
+  for line in lasting { add_line(edit report, line) }
 
   if report.is_empty() { "No clamps.\n" } else { report }
 }
@@ -135,9 +140,11 @@ fn event_text(policy: Policy, event: Event) -> Text {
   }
 }
 
-fn clamp_text(clamp: Fitting) -> Text {
+fn clamp_text(clamp: Fitting) -> Text { "clamped for {easing_text(clamp)}" }
+
+fn easing_text(clamp: Fitting) -> Text {
   end = clamp.until.map(until => time_text(until)) else "it's measured"
-  "clamped for {speed_text(clamp.speed)} until {end}"
+  "{speed_text(clamp.speed)} until {end}"
 }
 
 fn task_text(task: Task, now: Moment) -> Text {

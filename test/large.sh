@@ -76,3 +76,8 @@ expect_lines work 'clamped for 60 km/h' 25000
 expect_lines history 'clamped until' 75000
 expect_lines clamps 'until 2020-01-23T00:00:00Z, then 40 km/h' 25000
 [ "$(grep -c 'no dip to clamp' warnings)" = 25000 ] || { echo 'expected 25000 warnings'; exit 1; }
+
+# With more days, the first clamps still hold when half of the faults are repaired.
+sed 's/"days": 2,/"days": 20,/' clamping > lasting
+inputs='lasting records clamps --as-of 2020-01-20T18:00:00Z'
+expect_lines clamps "60 km/h until it's measured" 25000
