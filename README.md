@@ -92,6 +92,13 @@ two runs have the same time, and only one finds a repaired defect. If the clean 
 defect clears and returns, so its grade starts again, and may be lower than if it had never cleared.
 Give each run its true time.
 
+### Two limits
+- **A repair goes by where defects were first reported,** and not by their later findings. So record it at
+  the position that `work` prints, or it may count for a neighbor, with no warning.
+- **All of a run's findings count from when it began.** So file a run as two if a repair ended while it
+  was under way, the second beginning after that repair. Otherwise a finding that shows that the repair
+  failed counts as before it.
+
 ### Clamps
 A clamp lets trains pass slowly over a defect until it's repaired. The example's cracks have this:
 
