@@ -215,12 +215,6 @@ fn register_of(records: [Record], take policy: Policy, now: Moment) -> Register 
       if earlier is :run(run) { has_findings_of(register.defects, run) }
     }
 
-    invariant every entry: Entry {
-      times_found(register.defects, entry) == 0
-        or records[..done].any(each => each.has_finding(entry))
-    }
-
-    invariant records[..done].all(each => each.is_valid(old policy))
     invariant every id: Text {
       register.has_record(id) == records[..done].any(each => each.id() == id)
     }

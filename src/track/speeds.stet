@@ -152,6 +152,7 @@ pub fn smooth(sections: [Limit], shortest: Length) -> List<Limit> {
   proof covers_in_order(sections, from, to)
   var smoothed = copy sections
   while fastest_to_slow(smoothed, shortest) is some(speed) {
+    // However many passes there have been, the sections are still joined from the original ones.
     invariant divides(smoothed, from, to)
     invariant every joined in smoothed { is_joined_from(joined, sections, shortest) }
 

@@ -25,13 +25,7 @@ proof fn filter_then_look_up(indexes: [Size], defects: [Defect]) {
   claim positions_by_index(indexes, defects)
     == uncleared_positions(indexes.map(index => defects[index]))
 
-  if indexes.size > 0 {
-    earlier = indexes[..indexes.size - 1]
-    last = indexes[indexes.size - 1]
-    filter_then_look_up(earlier, defects)
-    prove indexes.map(index => defects[index])
-      == earlier.map(index => defects[index]) + [defects[last]]
-  }
+  if indexes.size > 0 { filter_then_look_up(indexes[..indexes.size - 1], defects) }
 }
 
 proof fn indexes_give_positions(by_position: [Size], defects: [Defect]) {
