@@ -106,4 +106,5 @@ Records
 - A `clamp` needs both `days` and `speeds`. Its `speeds` may be empty, and then it fits no defect.
 - A repeated id, an unknown kind or field, or a finding, clamp or repair that's off the line is
   refused, and the command then prints no report. A run may cover track beyond the line's ends.
+- The refusal of a run with several bad findings names the first that it lists.
 - The command refuses a record from the future, unless `--as-of` is given, which leaves it out.
