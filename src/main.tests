@@ -4,8 +4,7 @@ import server/scenarios { CommandResult, run_command, start_command, write_file 
 import ./track/policy { Reading }
 import ./track/records { Clamp, Finding, Repair, Run }
 import ./track/replay { Records }
-import ./track/samples { clamp_on, crack, day, policy_with, repair_on, run_on, span }
-import ./track/stretch { Meter }
+import ./track/samples { clamp_on, crack, day, hour, policy_with, repair_on, run_on, span }
 
 const policy_json: Str = embed "../example/policy.json"
 const autumn_json: Str = embed "../example/autumn.json"
@@ -182,13 +181,10 @@ test "a repair of nothing gets a warning" with scenarios {
   })
 }
 
-fn report_at(report: Str, records: Records, now: Moment) -> CommandResult {
+fn report_on(report: Str, records: Records, now: Moment = day(9)) -> CommandResult {
   write_file("records", json.encode(records))
   run_command("{report} policy records --as-of {now}")
 }
-
-// Returns a report on these records as of day 9, which is in January 1970.
-fn report_on(report: Str, records: Records) -> CommandResult { report_at(report, records, day(9)) }
 
 test "a repair midway between two defects gets a warning, and both stay listed" with scenarios {
   with_tool(() => {
@@ -199,10 +195,10 @@ test "a repair midway between two defects gets a warning, and both stay listed" 
 
     work = """
       D2 crack at 1008 m is severe
-        repair by 1970-01-11T00:00:00Z
+        repair by 2026-01-11T00:00:00Z
         measure 1003 to 1013 m clean
       D1 crack at 1000 m is minor
-        repair by 1970-03-09T00:00:00Z
+        repair by 2026-03-09T00:00:00Z
         measure 995 to 1005 m clean
       """
     warning = "W8: the crack at 1000 m is as near as the one at 1008 m, so it counts for neither"
@@ -264,10 +260,10 @@ test "the example's cracks are told apart by size, unless the policy leaves that
     restrictions = """
       945 to 1055 m: 30 km/h
         D1 crack at 1000 m is severe (major by size, growing), and sets this speed
-          repair by 1970-01-12T00:00:00Z
+          repair by 2026-01-12T00:00:00Z
           measure 995 to 1005 m clean
         D2 crack at 1000 m is watch, and could spoil the measurement
-          repair by 1970-07-08T00:00:00Z
+          repair by 2026-07-08T00:00:00Z
       """
     expect report_on("restrictions", Records { runs: grown }).stdout == "{restrictions}\n"
 
@@ -365,28 +361,15 @@ test "a reader that goes away ends the tool with 141" with scenarios {
   })
 }
 
-// Returns the time this many hours into 2026.
-fn hour(number: Int) -> Moment { day(20_454) + 1h * number }
-
-fn run_at(id: Str, time: Moment, findings: [Finding]) -> Run {
-  Run { ..run_on(0, findings), id, time }
-}
-
-fn clamp_at(id: Str, time: Moment, at: Meter) -> Clamp { Clamp { ..clamp_on(0, at), id, time } }
-
-fn repair_at(id: Str, time: Moment, from: Meter, to: Meter) -> Repair {
-  Repair { ..repair_on(0, from, to), id, time }
-}
-
 test "a clamp lapses after its days or at the deadline, and a later one is left out"
     with scenarios {
   records = Records {
-    runs: [run_at("R1", hour(0), [crack(1000, 25), crack(2000, 25), crack(3000, 42)])],
+    runs: [run_on(1, [crack(1000, 25), crack(2000, 25), crack(3000, 42)], time: hour(0))],
     clamps: [
-      clamp_at("C1", hour(5), 1000),
-      clamp_at("C2", hour(5) + 1s, 2000),
-      clamp_at("C3", hour(5), 3000),
-      clamp_at("C4", hour(54), 1000),
+      clamp_on(1, 1000, time: hour(5)),
+      clamp_on(2, 2000, time: hour(5) + 1s),
+      clamp_on(3, 3000, time: hour(5)),
+      clamp_on(4, 1000, time: hour(54)),
     ],
   }
 
@@ -401,20 +384,20 @@ test "a clamp lapses after its days or at the deadline, and a later one is left 
     3056  20000   160
     """
   with_tool(() => {
-    expect report_at("speeds", records, hour(53) + 1s) == CommandResult { stdout: "{speeds}\n" }
+    expect report_on("speeds", records, hour(53) + 1s) == CommandResult { stdout: "{speeds}\n" }
   })
 }
 
 test "a history has each clamp, and its failure" with scenarios {
   records = Records {
     runs: [
-      run_at("R1", hour(0), [crack(1000, 41)]),
-      run_at("R2", hour(8), [crack(1000, 43.999)]),
-      run_at("R3", hour(12), [crack(1001, 44)]),
-      run_at("R5", hour(96), []),
+      run_on(1, [crack(1000, 41)], time: hour(0)),
+      run_on(2, [crack(1000, 43.999)], time: hour(8)),
+      run_on(3, [crack(1001, 44)], time: hour(12)),
+      run_on(5, [], time: hour(96)),
     ],
-    clamps: [clamp_at("C1", hour(5), 1000), clamp_at("C2", hour(12), 1000)],
-    repairs: [repair_at("W2", hour(24), 1000, 1000)],
+    clamps: [clamp_on(1, 1000, time: hour(5)), clamp_on(2, 1000, time: hour(12))],
+    repairs: [repair_on(2, 1000, 1000, time: hour(24))],
   }
 
   history = """
@@ -430,17 +413,17 @@ test "a history has each clamp, and its failure" with scenarios {
       2026-01-05T00:00:00Z R5: measured clean
     """
   with_tool(() => {
-    expect report_at("history", records, hour(120)) == CommandResult { stdout: "{history}\n" }
+    expect report_on("history", records, hour(120)) == CommandResult { stdout: "{history}\n" }
   })
 }
 
 test "a cluster makes a clamp fail, and a minor crack takes none" with scenarios {
   records = Records {
     runs: [
-      run_at("R1", hour(0), [crack(1000, 25)]),
-      run_at("R2", hour(24), [crack(1040, 1), crack(1080, 1)]),
+      run_on(1, [crack(1000, 25)], time: hour(0)),
+      run_on(2, [crack(1040, 1), crack(1080, 1)], time: hour(24)),
     ],
-    clamps: [clamp_at("C1", hour(5), 1000), clamp_at("C2", hour(24), 1040)],
+    clamps: [clamp_on(1, 1000, time: hour(5)), clamp_on(2, 1040, time: hour(24))],
   }
 
   history = """
@@ -459,7 +442,7 @@ test "a cluster makes a clamp fail, and a minor crack takes none" with scenarios
     """
   warning = "C2: the crack at 1040 m is minor, so the clamp doesn't count"
   with_tool(() => {
-    expect report_at("history", records, hour(48))
+    expect report_on("history", records, hour(48))
       == CommandResult { stdout: "{history}\n", stderr: "trackdefects: warning: {warning}\n" }
   })
 }
@@ -468,10 +451,10 @@ test "a new cluster fails the clamp of a critical crack, as it does a severe one
   size: Reading = each(25, 42)
   records = Records {
     runs: [
-      run_at("R1", hour(0), [crack(1000, size)]),
-      run_at("R2", hour(10), [crack(1000, size), crack(1020, 6), crack(1040, 6)]),
+      run_on(1, [crack(1000, size)], time: hour(0)),
+      run_on(2, [crack(1000, size), crack(1020, 6), crack(1040, 6)], time: hour(10)),
     ],
-    clamps: [clamp_at("C1", hour(2), 1000)],
+    clamps: [clamp_on(1, 1000, time: hour(2))],
   }
 
   speeds = """
@@ -482,18 +465,18 @@ test "a new cluster fails the clamp of a critical crack, as it does a severe one
     1096  20000   160
     """
   with_tool(() => {
-    expect report_at("speeds", records, hour(12)) == CommandResult { stdout: "{speeds}\n" }
+    expect report_on("speeds", records, hour(12)) == CommandResult { stdout: "{speeds}\n" }
   })
 }
 
 test "a critical crack that begins to count as growing loses its clamp" with scenarios {
   records = Records {
     runs: [
-      run_at("R1", hour(0), [crack(1000, 40)]),
-      run_at("R2", hour(1), [crack(1000, 42)]),
-      run_at("R3", hour(10), [crack(1000, 43)]),
+      run_on(1, [crack(1000, 40)], time: hour(0)),
+      run_on(2, [crack(1000, 42)], time: hour(1)),
+      run_on(3, [crack(1000, 43)], time: hour(10)),
     ],
-    clamps: [clamp_at("C1", hour(2), 1000)],
+    clamps: [clamp_on(1, 1000, time: hour(2))],
   }
 
   history = """
@@ -506,7 +489,7 @@ test "a critical crack that begins to count as growing loses its clamp" with sce
       2026-01-01T10:00:00Z R3: clamp failed
     """
   with_tool(() => {
-    expect report_at("history", records, hour(12)) == CommandResult { stdout: "{history}\n" }
+    expect report_on("history", records, hour(12)) == CommandResult { stdout: "{history}\n" }
   })
 }
 
@@ -515,11 +498,11 @@ test "a critical crack keeps its clamp while it's no worse than it has been" wit
   more = [crack(1060, 6), crack(5000, 38), crack(5020, 6), crack(5040, 6)]
   records = Records {
     runs: [
-      run_at("R1", hour(0), cluster[..] + [crack(5000, 42)]),
-      run_at("R2", hour(1), [crack(5000, 38)]),
-      run_at("R3", hour(10), cluster[..] + more),
+      run_on(1, cluster[..] + [crack(5000, 42)], time: hour(0)),
+      run_on(2, [crack(5000, 38)], time: hour(1)),
+      run_on(3, cluster[..] + more, time: hour(10)),
     ],
-    clamps: [clamp_at("C1", hour(2), 1000), clamp_at("C2", hour(2), 5000)],
+    clamps: [clamp_on(1, 1000, time: hour(2)), clamp_on(2, 5000, time: hour(2))],
   }
 
   clamps = """
@@ -527,7 +510,7 @@ test "a critical crack keeps its clamp while it's no worse than it has been" wit
     D4 crack at 5000 m: 30 km/h until 2026-01-02T00:00:00Z, then closed
     """
   with_tool(() => {
-    expect report_at("clamps", records, hour(12)) == CommandResult { stdout: "{clamps}\n" }
+    expect report_on("clamps", records, hour(12)) == CommandResult { stdout: "{clamps}\n" }
   })
 }
 
@@ -565,8 +548,8 @@ test "a bad clamp gives a message and no report" with scenarios {
 
 test "a restriction shows the clamp of each defect that has one" with scenarios {
   records = Records {
-    runs: [run_at("R1", hour(0), [crack(1000, 42), crack(1080, 25), crack(1160, 25)])],
-    clamps: [clamp_at("C1", hour(5), 1002), clamp_at("C2", hour(5), 1080)],
+    runs: [run_on(1, [crack(1000, 42), crack(1080, 25), crack(1160, 25)], time: hour(0))],
+    clamps: [clamp_on(1, 1002, time: hour(5)), clamp_on(2, 1080, time: hour(5))],
   }
 
   restrictions = """
@@ -594,15 +577,15 @@ test "a restriction shows the clamp of each defect that has one" with scenarios 
         measure 1075 to 1085 m clean
     """
   with_tool(() => {
-    expect report_at("restrictions", records, hour(6))
+    expect report_on("restrictions", records, hour(6))
       == CommandResult { stdout: "{restrictions}\n" }
   })
 }
 
 test "a neighbor that could spoil the measurement shows its clamp too" with scenarios {
   records = Records {
-    runs: [run_at("R1", hour(0), [crack(1000, 6), crack(1008, 25)])],
-    clamps: [clamp_at("C1", hour(5), 1008)],
+    runs: [run_on(1, [crack(1000, 6), crack(1008, 25)], time: hour(0))],
+    clamps: [clamp_on(1, 1008, time: hour(5))],
   }
 
   neighbor = """
@@ -615,20 +598,20 @@ test "a neighbor that could spoil the measurement shows its clamp too" with scen
         repair by 2026-01-04T00:00:00Z
     """
   with_tool(() => {
-    expect report_at("restrictions", records, hour(6)).stdout.starts_with(neighbor)
+    expect report_on("restrictions", records, hour(6)).stdout.starts_with(neighbor)
   })
 }
 
 test "the work shows a repaired defect's clamp, unless it has lapsed or failed" with scenarios {
-  check = Run { ..run_at("R6", hour(120), [crack(3000, 1)]), covered: [span(2500, 3500)] }
+  check = Run { ..run_on(6, [crack(3000, 1)], time: hour(120)), covered: [span(2500, 3500)] }
   records = Records {
-    runs: [run_at("R1", hour(0), [crack(1000, 25), crack(2000, 25), crack(3000, 25)]), check],
+    runs: [run_on(1, [crack(1000, 25), crack(2000, 25), crack(3000, 25)], time: hour(0)), check],
     clamps: [
-      clamp_at("C1", hour(24), 1000),
-      clamp_at("C2", hour(0), 2000),
-      clamp_at("C3", hour(24), 3000),
+      clamp_on(1, 1000, time: hour(24)),
+      clamp_on(2, 2000, time: hour(0)),
+      clamp_on(3, 3000, time: hour(24)),
     ],
-    repairs: [repair_at("W4", hour(72), 1000, 3000)],
+    repairs: [repair_on(4, 1000, 3000, time: hour(72))],
   }
 
   work = """
@@ -642,22 +625,22 @@ test "the work shows a repaired defect's clamp, unless it has lapsed or failed" 
       measure 2995 to 3005 m clean
     """
   with_tool(() => {
-    expect report_at("work", records, hour(216)) == CommandResult { stdout: "{work}\n" }
+    expect report_on("work", records, hour(216)) == CommandResult { stdout: "{work}\n" }
   })
 }
 
 test "clamps are listed soonest to lapse first, and a repaired defect's last" with scenarios {
   findings = [crack(1000, 25), crack(2000, 25), crack(3000, 42), crack(4000, 42), crack(5000, 25)]
   records = Records {
-    runs: [run_at("R1", hour(0), findings)],
+    runs: [run_on(1, findings, time: hour(0))],
     clamps: [
-      clamp_at("C1", hour(5), 1000),
-      clamp_at("C2", hour(5), 2000),
-      clamp_at("C3", hour(5), 3000),
-      clamp_at("C4", hour(5), 4000),
-      clamp_at("C5", hour(24), 1000),
+      clamp_on(1, 1000, time: hour(5)),
+      clamp_on(2, 2000, time: hour(5)),
+      clamp_on(3, 3000, time: hour(5)),
+      clamp_on(4, 4000, time: hour(5)),
+      clamp_on(5, 1000, time: hour(24)),
     ],
-    repairs: [repair_at("W2", hour(24), 4000, 4000)],
+    repairs: [repair_on(2, 4000, 4000, time: hour(24))],
   }
 
   clamps = """
@@ -667,22 +650,22 @@ test "clamps are listed soonest to lapse first, and a repaired defect's last" wi
     D4 crack at 4000 m: 30 km/h until it's measured
     """
   with_tool(() => {
-    expect report_at("clamps", records, hour(24)) == CommandResult { stdout: "{clamps}\n" }
+    expect report_on("clamps", records, hour(24)) == CommandResult { stdout: "{clamps}\n" }
   })
 }
 
 test "the clamps of repaired defects are listed by number, unless they had lapsed" with scenarios {
   records = Records {
-    runs: [run_at("R1", hour(0), [crack(1000, 42), crack(3000, 25), crack(5000, 25)])],
+    runs: [run_on(1, [crack(1000, 42), crack(3000, 25), crack(5000, 25)], time: hour(0))],
     clamps: [
-      clamp_at("C1", hour(2), 3000),
-      clamp_at("C2", hour(3), 1000),
-      clamp_at("C3", hour(3), 5000),
+      clamp_on(1, 3000, time: hour(2)),
+      clamp_on(2, 1000, time: hour(3)),
+      clamp_on(3, 5000, time: hour(3)),
     ],
     repairs: [
-      repair_at("W1", hour(8), 3000, 3000),
-      repair_at("W2", hour(9), 1000, 1000),
-      repair_at("W9", hour(192), 5000, 5000),
+      repair_on(1, 3000, 3000, time: hour(8)),
+      repair_on(2, 1000, 1000, time: hour(9)),
+      repair_on(9, 5000, 5000, time: hour(192)),
     ],
   }
 
@@ -691,18 +674,18 @@ test "the clamps of repaired defects are listed by number, unless they had lapse
     D2 crack at 3000 m: 80 km/h until it's measured
     """
   with_tool(() => {
-    expect report_at("clamps", records, hour(24 * 365)) == CommandResult { stdout: "{clamps}\n" }
+    expect report_on("clamps", records, hour(24 * 365)) == CommandResult { stdout: "{clamps}\n" }
   })
 }
 
 test "clamps that lapse together are listed by number" with scenarios {
   records = Records {
-    runs: [run_at("R1", hour(0), List.filled_by(11, index => crack(11_000 - 1000 * index, 42)))],
-    clamps: List.filled_by(11, index => clamp_at("C{index}", hour(index), 1000 + 1000 * index)),
+    runs: [run_on(1, List.filled_by(11, index => crack(11_000 - 1000 * index, 42)), time: hour(0))],
+    clamps: List.filled_by(11, index => clamp_on(index, 1000 + 1000 * index, time: hour(index))),
   }
 
   with_tool(() => {
-    report = report_at("clamps", records, hour(24)).stdout
+    report = report_on("clamps", records, hour(24)).stdout
     expect report.lines().map(line => "{line.cut(' ').0}")
       == List.filled_by(11, index => "D{index + 1}")
   })
@@ -710,21 +693,21 @@ test "clamps that lapse together are listed by number" with scenarios {
 
 test "an overdue defect's clamp has lapsed, and it takes no other" with scenarios {
   records = Records {
-    runs: [run_at("R1", hour(0), [crack(1000, 42)])],
-    clamps: [clamp_at("C1", hour(5), 1000), clamp_at("C2", hour(24) + 1s, 1000)],
+    runs: [run_on(1, [crack(1000, 42)], time: hour(0))],
+    clamps: [clamp_on(1, 1000, time: hour(5)), clamp_on(2, 1000, time: hour(24) + 1s)],
   }
 
   warning = "C2: the crack at 1000 m is overdue, so the clamp doesn't count"
   with_tool(() => {
-    expect report_at("clamps", records, hour(25))
+    expect report_on("clamps", records, hour(25))
       == CommandResult { stdout: "No clamps.\n", stderr: "trackdefects: warning: {warning}\n" }
   })
 }
 
 fn expect_smoothed(findings: [Finding], shortest: Int, lines: Str, clamps: [Clamp] = []) {
-  records = Records { runs: [run_at("R1", hour(0), findings)], clamps }
+  records = Records { runs: [run_on(1, findings, time: hour(0))], clamps }
   with_tool(() => {
-    expect report_at("speeds --shortest {shortest}", records, hour(24))
+    expect report_on("speeds --shortest {shortest}", records, hour(24))
       == CommandResult { stdout: "{lines}\n" }
   })
 }
@@ -824,7 +807,7 @@ test "--shortest doesn't spread a closure along a row of minor cracks" with scen
 
 test "--shortest starts from the clamped speeds, and counts closed as 0" with scenarios {
   findings = [crack(1000, 42), crack(1150, 42), crack(3000, 42), crack(3150, 12)]
-  clamps = [clamp_at("C1", hour(0), 1000), clamp_at("C2", hour(0), 3000)]
+  clamps = [clamp_on(1, 1000, time: hour(0)), clamp_on(2, 3000, time: hour(0))]
   speeds = """
     from     to  km/h
        0    944   160
@@ -849,7 +832,7 @@ test "--shortest may be longer than the line" with scenarios {
 
 test "--shortest never opens a closed stretch, or lifts a short restriction" with scenarios {
   findings = [crack(1000, 42), crack(3000, 42)]
-  clamps = [clamp_at("C1", hour(0), 3000)]
+  clamps = [clamp_on(1, 3000, time: hour(0))]
   speeds = """
     from     to  km/h
        0    944   160

@@ -1,15 +1,9 @@
-// Follows clamps through a register.
+// Follows clamps through a register. Found on day 0, a crack of 25 is severe and due on day 3, and
+// one of 42 is critical and due on day 1.
 import ./records { Clamp, Finding, Repair, Run }
 import ./refusal { Refusal }
 import ./register { Register }
-import ./samples { clamp_on, crack, day, repair_on, run_on, sample_policy, today, twist }
-
-// A crack of 25 is severe and due on day 3, and one of 42 is critical and due on day 1.
-fn after_run(findings: [Finding]) -> Register {
-  var register = Register(sample_policy())
-  register.record_run(run_on(0, findings), today)
-  register
-}
+import ./samples { after_run, clamp_on, crack, day, repair_on, run_on, today, twist }
 
 fn clamped_until(register: Register) -> List<Moment?> {
   register.defects.map(defect => defect.clamp?.until)
@@ -185,7 +179,7 @@ test "a clamp fails once, after the run's other entries" {
 
 test "a clamp that has lapsed doesn't fail" {
   var register = with_clamped_crack(25)
-  register.record_run(Run { ..run_on(2, [crack(1000, 40)]), time: day(2) + 1us }, today)
+  register.record_run(run_on(2, [crack(1000, 40)], time: day(2) + 1us), today)
   expect events_of(register, "R2") == ["found", "graded"]
 }
 
@@ -206,7 +200,7 @@ test "after a repair a clamp holds until the defect clears, and not when it retu
 
 test "a repair doesn't bring back a clamp that has lapsed" {
   var register = with_clamped_crack(25)
-  register.record_repair(Repair { ..repair_on(2, 1000, 1000), time: day(2) + 1us }, today)
+  register.record_repair(repair_on(2, 1000, 1000, time: day(2) + 1us), today)
   expect not holds(register, day(2) + 1us)
 }
 

@@ -148,21 +148,21 @@ fn random_clamp_rule(edit rng: Rng, grades: [Grade], line_speed: Speed) -> Clamp
 
 fn random_steps(edit rng: Rng, policy: Policy) -> List<Step> {
   line = policy.line
-  var steps = List<Step>(), reported = List<Finding>(), today = 0
+  var steps = List<Step>(), reported = List<Finding>(), elapsed_days = 0
   for number in 0..30 {
     if rng.below(2) == 0 and rng.choice(reported.last_items(6)) is some(finding) {
       at = (finding.at + rng.below(2) * rng.between(-3, 3)).clamp(line.from, line.to)
-      steps.push(:clamp(Clamp { id: "C{number}", time: day(today), kind: finding.kind, at }))
+      steps.push(:clamp(Clamp { id: "C{number}", time: day(elapsed_days), kind: finding.kind, at }))
     }
 
-    today += rng.below(2)
+    elapsed_days += rng.below(2)
     from = rng.between(line.from, line.to)
     to = min(from + rng.below(2) * rng.below(30), line.to)
     if rng.below(2) == 0 {
       kind = random_name(edit rng, policy)
       steps.push(:repair(Repair {
         id: "W{number}",
-        time: day(today),
+        time: day(elapsed_days),
         kind,
         stretch: span(from, to),
       }))
@@ -170,7 +170,14 @@ fn random_steps(edit rng: Rng, policy: Policy) -> List<Step> {
       continue
     }
 
-    var run = Run { id: "R{number}", time: day(today), measures: [], covered: [], findings: [] }
+    var run = Run {
+      id: "R{number}",
+      time: day(elapsed_days),
+      measures: [],
+      covered: [],
+      findings: [],
+    }
+
     run.covered = [span(to + rng.below(2), line.to + 11), span(line.from - 5, from - 1)]
     for _ in 0..2 { run.measures.push(random_name(edit rng, policy)) }
     for _ in 0..rng.below(4) {

@@ -80,7 +80,7 @@ test "a clean run that's dated 2072 by mistake is refused, in a replay or by its
   }
 
   var register = records.replay(sample_policy(), today)
-  misdated = Run { ..run_on(3, []), time: day(37_257) }
+  misdated = run_on(3, [], time: day(16_803))
   records.runs.push(misdated)
 
   expect records.replay(sample_policy(), today) fails Refusal {

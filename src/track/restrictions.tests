@@ -1,13 +1,7 @@
 import ./policy { ClusterRule }
-import ./records { Finding }
 import ./samples {
-  clamp_on, crack, day, repair_on, run_on, sample_policy, span, today, twist, without_clamps,
-}
-
-fn after_run(findings: [Finding]) -> Register {
-  var register = Register(sample_policy())
-  register.record_run(run_on(0, findings), today)
-  register
+  after_run, clamp_on, crack, day, repair_on, run_on, sample_policy, span, today, twist,
+  without_clamps,
 }
 
 fn summary(register: Register, now: Moment = day(2)) -> List<Text> {
