@@ -3,7 +3,7 @@
 import json
 import server/scenarios { CommandResult, run_command, start_command, write_file }
 import ./track/replay { Records }
-import ./track/samples { clamp_on, day }
+import ./track/samples { clamp_on, crack, day, run_on }
 
 pub const policy_json: Str = embed "../example/policy.json"
 pub const autumn_json: Str = embed "../example/autumn.json"
@@ -79,8 +79,11 @@ test "a bad size per meter refuses the policy, and is named" with scenarios {
 
 test "a bad clamp gives a message and no report" with scenarios {
   with_tool(() => {
-    expect report_on("speeds", Records { clamps: [clamp_on(1, 20_001)] })
-      == failure(1, "C1: 20001 m isn't on the line")
+    off_the_line = Records { clamps: [clamp_on(1, 20_001)] }
+    beside_a_crack = Records { ..off_the_line, runs: [run_on(0, [crack(20_000, 42)])] }
+    for records in [off_the_line, beside_a_crack] {
+      expect report_on("speeds", records) == failure(1, "C1: 20001 m isn't on the line")
+    }
 
     write_file("records", json.encode(Records { clamps: [clamp_on(400_000, 1000)] }))
     expect run_command("speeds policy records") == failure(1, "C400000: its time is in the future")

@@ -1,11 +1,37 @@
 // What the command makes of clamps, and how it reports them.
-import json
 import server/scenarios { CommandResult }
 import ../main { report_on, with_tool }
 import ../track/policy { Reading }
 import ../track/records { Run }
 import ../track/replay { Records }
-import ../track/samples { clamp_on, crack, hour, repair_on, run_on, span }
+import ../track/samples { clamp_on, crack, day, hour, repair_on, run_on, span }
+
+test "a clamp picks the nearest defects in tolerance, unless it's midway" with scenarios {
+  pairs = [crack(1000, 25), crack(1008, 25), crack(2000, 25), crack(2008, 25)]
+  records = Records {
+    runs: [run_on(0, pairs + [crack(3000, 25), crack(3000, 42), crack(4000, 25)])],
+    clamps: [
+      clamp_on(1, 1004, time: day(0)),  // It's midway.
+      clamp_on(2, 2005, time: day(0)),  // It's nearer to the second crack.
+      clamp_on(3, 3005, time: day(0)),  // Both cracks are on one meter.
+      clamp_on(4, 4006, time: day(0)),  // It's out of tolerance.
+    ],
+  }
+
+  clamps = """
+    D6 crack at 3000 m: 30 km/h until 2026-01-02T00:00:00Z, then closed
+    D4 crack at 2008 m: 80 km/h until 2026-01-03T00:00:00Z, then 30 km/h
+    D5 crack at 3000 m: 80 km/h until 2026-01-03T00:00:00Z, then 30 km/h
+    """
+  warnings = """
+    trackdefects: warning: C1: the crack at 1000 m is as near as the one at 1008 m, so it counts for neither
+    trackdefects: warning: C4: there was no crack to clamp at 4006 m
+    """
+  with_tool(() => {
+    expect report_on("clamps", records, day(1))
+      == CommandResult { stdout: "{clamps}\n", stderr: "{warnings}\n" }
+  })
+}
 
 test "a clamp lapses after its days or at the deadline, and a later one is left out"
     with scenarios {
@@ -170,6 +196,32 @@ test "a critical crack keeps its clamp while it's no worse than it has been" wit
     """
   with_tool(() => {
     expect report_on("clamps", records, hour(12)) == CommandResult { stdout: "{clamps}\n" }
+  })
+}
+
+test "a cluster fails the clamp of a crack that has returned, though it was once worse"
+    with scenarios {
+  records = Records {
+    runs: [
+      run_on(0, [crack(1000, 42), crack(1020, 1), crack(1040, 1)]),
+      run_on(1, [crack(1000, 45)]),
+      run_on(3, []),
+      run_on(4, [crack(1000, 25)]),
+      run_on(5, [crack(1000, 25), crack(1060, 1), crack(1080, 1)], time: day(4) + 10h),
+    ],
+    repairs: [repair_on(2, 1000, 1040)],
+    clamps: [clamp_on(1, 1000, time: day(4) + 2h)],
+  }
+
+  speeds = """
+    from     to  km/h
+       0    944   160
+     945   1055     0
+    1056   1135   120
+    1136  20000   160
+    """
+  with_tool(() => {
+    expect report_on("speeds", records, day(4) + 12h) == CommandResult { stdout: "{speeds}\n" }
   })
 }
 

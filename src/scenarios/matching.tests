@@ -3,7 +3,7 @@ import json
 import server/scenarios { CommandResult, write_file }
 import ../main { report_on, with_tool }
 import ../track/replay { Records }
-import ../track/samples { crack, policy_with, run_on }
+import ../track/samples { crack, day, policy_with, run_on }
 
 test "the example's cracks are told apart by size, unless the policy leaves that out"
     with scenarios {
@@ -62,5 +62,32 @@ test "two cracks on one meter get the same speed, whichever a run lists first" w
     """
   with_tool(() => {
     expect report_on("speeds", records) == CommandResult { stdout: "{speeds}\n" }
+  })
+}
+
+test "of two tied cracks that different runs found, the newer gets the larger finding"
+    with scenarios {
+  records = Records {
+    runs: [
+      run_on(1, [crack(1000, 6)], time: day(0)),
+      run_on(2, [crack(1000, 8), crack(1000, 8)], time: day(1)),
+      run_on(3, [crack(1000, 10), crack(1000, 8)], time: day(2)),
+    ],
+  }
+
+  history = """
+    D1 crack at 1000 m is open
+      2026-01-01T00:00:00Z R1: found at 1000 m, size 6
+      2026-01-01T00:00:00Z R1: graded minor
+      2026-01-02T00:00:00Z R2: found at 1000 m, size 8
+      2026-01-03T00:00:00Z R3: found at 1000 m, size 8
+    D2 crack at 1000 m is open
+      2026-01-02T00:00:00Z R2: found at 1000 m, size 8
+      2026-01-02T00:00:00Z R2: graded minor
+      2026-01-03T00:00:00Z R3: found at 1000 m, size 10
+      2026-01-03T00:00:00Z R3: graded major
+    """
+  with_tool(() => {
+    expect report_on("history", records, day(3)) == CommandResult { stdout: "{history}\n" }
   })
 }

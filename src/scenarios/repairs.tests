@@ -2,8 +2,9 @@
 import json
 import server/scenarios { CommandResult, run_command, write_file }
 import ../main { autumn_json, example, report_on, with_tool }
+import ../track/records { Run }
 import ../track/replay { Records }
-import ../track/samples { crack, repair_on, run_on }
+import ../track/samples { crack, day, repair_on, run_on, span }
 
 test "a repair of nothing gets a warning" with scenarios {
   with_tool(() => {
@@ -79,5 +80,76 @@ test "warnings of both sorts come in the order that their repairs take effect" w
       trackdefects: warning: W4: there was no crack to repair from 40 to 40 m
       """
     expect report_on("speeds", records).stderr == "{warnings}\n"
+  })
+}
+
+test "a repaired defect is still work until one run covers all of its window" with scenarios {
+  records = Records {
+    runs: [
+      run_on(0, [crack(1000, 12), crack(2000, 12), crack(3000, 12)]),
+      Run { ..run_on(2, []), covered: [span(1000, 2004), span(0, 999), span(2006, 3000)] },
+      Run { ..run_on(3, []), covered: [span(3000, 20_000)] },
+    ],
+    repairs: [repair_on(1, 1000, 3000)],
+  }
+
+  work = """
+    D2 crack at 2000 m is major
+      measure 1995 to 2005 m clean
+    D3 crack at 3000 m is major
+      measure 2995 to 3005 m clean
+    """
+  with_tool(() => {
+    expect report_on("work", records, day(5)) == CommandResult { stdout: "{work}\n" }
+  })
+}
+
+test "a fault recurs until the last moment of the recurrence days, and is then new" with scenarios {
+  records = Records {
+    runs: [
+      run_on(0, [crack(1000, 12), crack(3000, 12)]),
+      run_on(2, []),
+      run_on(367, [crack(1003, 1)]),
+      run_on(368, [crack(3003, 1)], time: day(367) + 1s),
+    ],
+    repairs: [repair_on(1, 1000, 3000)],
+  }
+
+  work = """
+    D1 crack at 1000 m is minor (watch by size, recurring)
+      repair by 2027-03-04T00:00:00Z
+      measure 995 to 1005 m clean
+    D3 crack at 3003 m is watch
+      repair by 2027-07-02T00:00:01Z
+      measure 2998 to 3008 m clean
+    """
+  with_tool(() => {
+    expect report_on("work", records, day(368)) == CommandResult { stdout: "{work}\n" }
+  })
+}
+
+test "of two runs of the same time R10 is before R9, so a defect clears and returns"
+    with scenarios {
+  early = Records {
+    runs: [run_on(1, [crack(1000, 25)], time: day(0))],
+    repairs: [repair_on(2, 1000, 1000, time: day(1))],
+  }
+
+  late = Records { runs: [run_on(9, [crack(1000, 2)], time: day(8)), run_on(10, [], time: day(8))] }
+
+  history = """
+    D1 crack at 1000 m is open
+      2026-01-01T00:00:00Z R1: found at 1000 m, size 25
+      2026-01-01T00:00:00Z R1: graded severe
+      2026-01-02T00:00:00Z W2: repaired
+      2026-01-09T00:00:00Z R10: measured clean
+      2026-01-09T00:00:00Z R9: found at 1000 m, size 2
+      2026-01-09T00:00:00Z R9: graded minor (watch by size, recurring)
+    """
+  with_tool(() => {
+    write_file("early", json.encode(early))
+    write_file("late", json.encode(late))
+    expect run_command("history policy late early --as-of {day(9)}")
+      == CommandResult { stdout: "{history}\n" }
   })
 }

@@ -1,5 +1,4 @@
 // What the command's reports say of the example's records.
-import json
 import server/scenarios { run_command, write_file }
 import ../main { example, expect_report, policy_json, winter_json, with_tool }
 

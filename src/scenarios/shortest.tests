@@ -1,5 +1,4 @@
 // How `speeds --shortest` smooths the speeds.
-import json
 import server/scenarios { CommandResult, run_command }
 import ../main { example, report_on, with_tool }
 import ../track/records { Clamp, Finding }
@@ -144,6 +143,18 @@ test "--shortest never opens a closed stretch, or lifts a short restriction" wit
     3056  20000   160
     """
   expect_smoothed(findings, 200, speeds, clamps)
+}
+
+test "--shortest leaves a lone closure and a lone restriction as they are" with scenarios {
+  speeds = """
+    from     to  km/h
+       0    944   160
+     945   1055     0
+    1056   2944   160
+    2945   3055   120
+    3056  20000   160
+    """
+  expect_smoothed([crack(1000, 42), crack(3000, 6)], 200, speeds)
 }
 
 fn expect_wrong_shortest(arguments: Str) {
