@@ -1,4 +1,4 @@
-// Lemmas for the register's claims.
+// Lemmas for the register's claims. The terms that those claims use are defined beside the code.
 part of register
 
 proof fn same_uncleared_positions(defects: [Defect], earlier: [Defect]) {
@@ -81,57 +81,6 @@ proof fn grades_answer_readings(
     keeps_readings(defects, earlier)
   require all_assessed(defects, policy), has_earned_grades(defects, earlier, policy, time)
   claim all_answer_readings(defects, policy)
-}
-
-// A defect that's new or has returned starts at the mildest grade, and the rest keep theirs.
-spec fn has_starting_grades(
-  defects: [Defect],
-  earlier: [Defect],
-  policy: Policy,
-  time: Moment,
-) -> Bool {
-  every index, defect in defects {
-    if earlier.get(index) is some(was) and (defect.is_cleared() or not was.is_cleared()) {
-      defect.grade == was.grade
-        and defect.uncapped_grade == was.uncapped_grade
-        and defect.due == was.due
-    } else {
-      defect.grade == 0 and defect.uncapped_grade == 0 and defect.due == policy.due_after(0, time)
-    }
-  }
-}
-
-spec fn all_regraded(defects: [Defect], earlier: [Defect], policy: Policy, time: Moment) -> Bool {
-  defects.size == earlier.size and every index, was in earlier {
-    if was.is_cleared() {
-      defects[index] == was
-    } else {
-      defects[index].is_regraded(was, policy, time)
-    }
-  }
-}
-
-// Each defect that's new or has changed has its index in the list.
-spec fn differ_only_at(indexes: [Size], defects: [Defect], earlier: [Defect]) -> Bool {
-  (every index in indexes { index < defects.size }) and every index, defect in defects {
-    indexes.has(index) or (index < earlier.size and defect == earlier[index])
-  }
-}
-
-spec fn is_near_any(at: Int, changes: [Meter], reach: Int) -> Bool {
-  any change in changes { change - reach <= at <= change + reach }
-}
-
-// Each uncleared defect that's too far from the changes to share a cluster is graded as it should
-// be.
-spec fn is_settled_beyond(changes: [Meter], defects: [Defect], policy: Policy) -> Bool {
-  every defect in defects {
-    defect.is_cleared()
-      or is_near_any(defect.at, changes, policy.cluster.within)
-      or (defect.is_up_to_date(policy)
-        and defect.assessment.is_clustered
-          == is_in_cluster(defect.at, uncleared_positions(defects), policy.cluster))
-  }
 }
 
 proof fn same_neighbors(at: Int, defects: [Defect], earlier: [Defect], rule: ClusterRule) {
@@ -236,13 +185,6 @@ proof fn area_shows_cluster(
   clusters.only_neighbors_count(at, whole_line, rule)
   indexes_give_positions(by_position, defects)
   clusters.order_is_ignored(at, whole_line, uncleared_positions(defects), rule)
-}
-
-// Until the run's defects are graded, only those that it cleared have lost their clamps.
-spec fn keeps_clamps(defects: [Defect], earlier: [Defect]) -> Bool {
-  every index, defect in defects {
-    defect.is_cleared() or defect.clamp == earlier.get(index)?.clamp
-  }
 }
 
 proof fn grading_settles_clamps(

@@ -10,6 +10,12 @@ spec fn is_in_position_order(indexes: [Size], defects: [Defect]) -> Bool {
     and indexes.sorted((a, b) => defects[a].at < defects[b].at)
 }
 
+spec fn has_no_repeats(indexes: [Size]) -> Bool {
+  every later in 0..indexes.size {
+    every earlier in 0..later { indexes[earlier] != indexes[later] }
+  }
+}
+
 // Returns the indexes of the defects in an area, in order along the line. A run finds its defects
 // this way, and never visits them all, since a register may hold many years of them.
 fn indexes_in(area: Area, defects: [Defect], by_position: [Size]) -> List<Size> {
@@ -39,31 +45,6 @@ fn indexes_in(area: Area, defects: [Defect], by_position: [Size]) -> List<Size> 
   }
 
   indexes
-}
-
-fn indexes_in_reach(
-  defects: [Defect],
-  by_position: [Size],
-  repair: Repair,
-  tolerance: Distance,
-) -> List<Size> {
-  proved require is_in_position_order(by_position, defects)
-  claim never panics
-  claim has_no_repeats(result)
-  claim every index in result { index < defects.size }
-  claim every index, defect in defects {
-    result.has(index) == defect.is_in_reach_of(repair, tolerance)
-  }
-
-  first = by_position.partition_point(index => defects[index].at < repair.stretch.from - tolerance)
-  end = by_position.partition_point(index => defects[index].at <= repair.stretch.to + tolerance)
-  prove every place, index in by_position {
-    if defects[index].is_in_reach_of(repair, tolerance) {
-      first <= place < end and by_position[first..end][place - first] == index
-    }
-  }
-
-  by_position[first..end].filter(index => defects[index].is_in_reach_of(repair, tolerance))
 }
 
 fn index_new_defects(edit by_position: List<Size>, defects: [Defect]) {

@@ -1,30 +1,6 @@
 // How the register records a clamp.
 part of register
 
-// The clamp picks the defect, as a repair of its one meter would.
-spec fn picks(clamp: Clamp, defect: Defect, defects: [Defect], policy: Policy) -> Bool {
-  policy.kinds.get(clamp.kind) is some(kind)
-    and counts_for(clamp.as_repair(), defect, defects, kind.tolerance)
-}
-
-// It's fitted to the defects that it picks and that can take it. The others are just as they were.
-spec fn has_clamped(defects: [Defect], earlier: [Defect], clamp: Clamp, policy: Policy) -> Bool {
-  defects.size == earlier.size and every index, was in earlier {
-    if picks(clamp, was, earlier, policy) and was.can_take(clamp, policy) {
-      defects[index].is_clamped(was, clamp, policy)
-    } else {
-      defects[index] == was
-    }
-  }
-}
-
-// It picks a defect, and each that it picks can take it.
-spec fn fits_throughout(clamp: Clamp, defects: [Defect], policy: Policy) -> Bool {
-  (any defect in defects { picks(clamp, defect, defects, policy) }) and every defect in defects {
-    if picks(clamp, defect, defects, policy) { defect.can_take(clamp, policy) }
-  }
-}
-
 // A clamp picks its defects as a repair of its one meter would. It's fitted to each that's open,
 // isn't overdue and has a clamp speed for its grade, and the rest are warned of.
 pub fn Register.record_clamp(edit self, clamp: Clamp, now: Moment) {
@@ -62,6 +38,30 @@ pub fn Register.record_clamp(edit self, clamp: Clamp, now: Moment) {
   @warnings.append(clamp_nearest(edit @defects, @by_position, clamp, @policy))
   proof clamping_keeps_the_rest(@defects, old @defects, clamp, @policy)
   proof same_uncleared_positions(@defects, old @defects)
+}
+
+// The clamp picks the defect, as a repair of its one meter would.
+spec fn picks(clamp: Clamp, defect: Defect, defects: [Defect], policy: Policy) -> Bool {
+  policy.kinds.get(clamp.kind) is some(kind)
+    and counts_for(clamp.as_repair(), defect, defects, kind.tolerance)
+}
+
+// It's fitted to the defects that it picks and that can take it. The others are just as they were.
+spec fn has_clamped(defects: [Defect], earlier: [Defect], clamp: Clamp, policy: Policy) -> Bool {
+  defects.size == earlier.size and every index, was in earlier {
+    if picks(clamp, was, earlier, policy) and was.can_take(clamp, policy) {
+      defects[index].is_clamped(was, clamp, policy)
+    } else {
+      defects[index] == was
+    }
+  }
+}
+
+// It picks a defect, and each that it picks can take it.
+spec fn fits_throughout(clamp: Clamp, defects: [Defect], policy: Policy) -> Bool {
+  (any defect in defects { picks(clamp, defect, defects, policy) }) and every defect in defects {
+    if picks(clamp, defect, defects, policy) { defect.can_take(clamp, policy) }
+  }
 }
 
 fn clamp_nearest(
