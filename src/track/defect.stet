@@ -6,6 +6,7 @@ import ./records { Clamp, Finding, Repair, Run }
 import ./stretch { Distance, Meter, Stretch }
 import ./survey { Survey, measured_clean }
 import ./warning { Obstacle }
+import ./worksite { Worksite }
 
 pub type Status =
   | open
@@ -241,13 +242,13 @@ internal fn Defect.add_finding(edit self, policy: Policy, run: Run, index: Size)
   @history.push(entry_for(run, index))
 }
 
-internal fn Defect.is_in_reach_of(self, repair: Repair, tolerance: Distance) -> Bool {
+internal fn Defect.is_in_reach_of(self, site: Worksite, tolerance: Distance) -> Bool {
   claim result
-    == (@kind == repair.kind
+    == (@kind == site.kind
       and @status is not :cleared(_)
-      and repair.stretch.from - tolerance <= @at <= repair.stretch.to + tolerance)
+      and site.stretch.from - tolerance <= @at <= site.stretch.to + tolerance)
 
-  repair.stretch.distance_to(@at) <= tolerance and @kind == repair.kind and not @is_cleared()
+  site.stretch.distance_to(@at) <= tolerance and @kind == site.kind and not @is_cleared()
 }
 
 // Returns its clamp, if that holds at this time.

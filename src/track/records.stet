@@ -2,6 +2,7 @@
 import json { Json }
 import ./policy { Name, Reading }
 import ./stretch { Meter, Stretch }
+import ./worksite { Worksite }
 
 pub data Finding { kind: Name, at: Meter, size: Reading }
 
@@ -29,9 +30,15 @@ pub Run is Json
 pub Repair is Json
 pub Clamp is Json
 
-// A clamp is checked, and picks its defects, as this repair of its one meter would.
-pub fn Clamp.as_repair(self) -> Repair {
+pub fn Repair.site(self) -> Worksite {
+  claim result.kind == @kind and result.stretch == @stretch
+
+  Worksite { kind: @kind, stretch: @stretch }
+}
+
+// A clamp's worksite is its one meter.
+pub fn Clamp.site(self) -> Worksite {
   claim result.kind == @kind and result.stretch.from == @at and result.stretch.to == @at
 
-  Repair { id: @id, time: @time, kind: @kind, stretch: Stretch { from: @at, to: @at } }
+  Worksite { kind: @kind, stretch: Stretch { from: @at, to: @at } }
 }

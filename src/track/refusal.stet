@@ -2,6 +2,7 @@
 import ./policy { Name, Policy }
 import ./records { Clamp, Repair, Run }
 import ./stretch { Meter }
+import ./worksite { Worksite }
 
 pub data Refusal { record: Name, reason: Reason }
 
@@ -57,11 +58,14 @@ internal fn reason_against_run(policy: Policy, run: Run) -> Reason? {
   none
 }
 
-internal fn reason_against_repair(policy: Policy, repair: Repair) -> Reason? {
-  claim (result is none) == is_valid_repair(policy, repair)
+internal fn reason_against_site(policy: Policy, site: Worksite) -> Reason? {
+  claim (result is none)
+    == (policy.kinds.has(site.kind)
+      and policy.line.from <= site.stretch.from
+      and site.stretch.to <= policy.line.to)
 
-  if not policy.kinds.has(repair.kind) { return :unknown_kind(repair.kind) }
-  for end in [repair.stretch.from, repair.stretch.to] {
+  if not policy.kinds.has(site.kind) { return :unknown_kind(site.kind) }
+  for end in [site.stretch.from, site.stretch.to] {
     if not policy.line.has(end) { return :off_the_line(end) }
   }
 

@@ -15,17 +15,19 @@ import ./records { Clamp, Finding, Repair, Run }
 import ./refusal { Refusal, is_valid_clamp, is_valid_repair, is_valid_run }
 import ./stretch { Distance, Meter, Stretch, is_covered }
 import ./survey { Survey }
-import ./unmatched { UnmatchedRepair }
-import ./warning { Warning }
+import ./warning { UnmatchedRepair, Warning }
+import ./worksite { Miss, Worksite }
 
 pub type Register {
   pub readonly policy: Policy,
   // In the order that they were first found. None is ever removed, so an index names a defect.
   pub readonly defects: List<Defect> = [],
-  // The repairs that counted for no defect, in the order that they took effect.
-  pub readonly unmatched_repairs: List<UnmatchedRepair> = [],
-  // Those repairs and the clamps that weren't fitted, in the order that they took effect.
+  // The repairs that counted for no defect and the clamps that weren't fitted, in the order that
+  // they took effect.
   pub readonly warnings: List<Warning> = [],
+  // Just the repairs among those. Nothing here reads it, but README.md gives callers this field,
+  // so that they can list the repairs to correct without taking the warnings apart.
+  pub readonly unmatched_repairs: List<UnmatchedRepair> = [],
   by_position: List<Size> = [],  // The index of every defect, in order along the line.
   repaired: Set<Size> = Set(),   // The indexes of those that are waiting for a clean measurement.
   record_ids: Set<Text> = Set(),

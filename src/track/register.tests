@@ -99,7 +99,7 @@ fn with_repaired_crack() -> Register {
 
 fn Register.statuses(self) -> List<defect.Status> { @defects.map(each => each.status) }
 
-fn Register.unmatched(self) -> List<(Text, unmatched.Reason)> {
+fn Register.unmatched(self) -> List<(Text, Miss)> {
   @unmatched_repairs.map(listed => ("{listed.repair.id}", listed.reason))
 }
 

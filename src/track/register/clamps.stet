@@ -1,8 +1,8 @@
 // How the register records a clamp.
 part of register
 
-// A clamp picks its defects as a repair of its one meter would. It's fitted to each that's open,
-// isn't overdue and has a clamp speed for its grade, and the rest are warned of.
+// Of the defects that its worksite picks, a clamp is fitted to each that's open, isn't overdue and
+// has a clamp speed for its grade. The rest are warned of.
 pub fn Register.record_clamp(edit self, clamp: Clamp, now: Moment) {
   claim never panics
 
@@ -30,7 +30,7 @@ pub fn Register.record_clamp(edit self, clamp: Clamp, now: Moment) {
     @defects[index].is_graded_as(was) and @defects[index].status == was.status
   }
 
-  if refusal.reason_against_repair(@policy, clamp.as_repair()) is some(reason) {
+  if refusal.reason_against_site(@policy, clamp.site()) is some(reason) {
     fail Refusal { record: clamp.id, reason }
   }
 
@@ -40,16 +40,16 @@ pub fn Register.record_clamp(edit self, clamp: Clamp, now: Moment) {
   proof same_uncleared_positions(@defects, old @defects)
 }
 
-// The clamp picks the defect, as a repair of its one meter would.
-spec fn picks(clamp: Clamp, defect: Defect, defects: [Defect], policy: Policy) -> Bool {
+// The clamp's worksite picks the defect.
+spec fn is_clamp_for(clamp: Clamp, defect: Defect, defects: [Defect], policy: Policy) -> Bool {
   policy.kinds.get(clamp.kind) is some(kind)
-    and counts_for(clamp.as_repair(), defect, defects, kind.tolerance)
+    and picks(clamp.site(), defect, defects, kind.tolerance)
 }
 
 // It's fitted to the defects that it picks and that can take it. The others are just as they were.
 spec fn has_clamped(defects: [Defect], earlier: [Defect], clamp: Clamp, policy: Policy) -> Bool {
   defects.size == earlier.size and every index, was in earlier {
-    if picks(clamp, was, earlier, policy) and was.can_take(clamp, policy) {
+    if is_clamp_for(clamp, was, earlier, policy) and was.can_take(clamp, policy) {
       defects[index].is_clamped(was, clamp, policy)
     } else {
       defects[index] == was
@@ -59,9 +59,10 @@ spec fn has_clamped(defects: [Defect], earlier: [Defect], clamp: Clamp, policy: 
 
 // It picks a defect, and each that it picks can take it.
 spec fn fits_throughout(clamp: Clamp, defects: [Defect], policy: Policy) -> Bool {
-  (any defect in defects { picks(clamp, defect, defects, policy) }) and every defect in defects {
-    if picks(clamp, defect, defects, policy) { defect.can_take(clamp, policy) }
-  }
+  (any defect in defects { is_clamp_for(clamp, defect, defects, policy) })
+    and every defect in defects {
+      if is_clamp_for(clamp, defect, defects, policy) { defect.can_take(clamp, policy) }
+    }
 }
 
 fn clamp_nearest(
@@ -77,7 +78,7 @@ fn clamp_nearest(
   claim result.is_empty() == fits_throughout(clamp, old defects, policy)
 
   tolerance = policy.kind(clamp.kind).tolerance
-  picked = match pick_nearest(defects, by_position, clamp.as_repair(), tolerance) {
+  picked = match pick_nearest(defects, by_position, clamp.site(), tolerance) {
     :defects(indexes) => indexes.sorted()
     :unmatched(reason) => return [:unmatched_clamp(clamp, reason)]
   }

@@ -1,9 +1,8 @@
 // How the register records a repair.
 part of register
 
-// A repair counts for each defect of its kind in its stretch. If there's none, it counts for the
-// nearest within tolerance, since a crew's position differs from a train's. If those are on both of
-// its sides it counts for neither, since the crew may have mended just one.
+// A repair counts for the defects that its worksite picks, which then wait for a clean measurement.
+// If there are none, it's still accepted, and is warned of.
 pub fn Register.record_repair(edit self, repair: Repair, now: Moment) {
   claim never panics
 
@@ -24,7 +23,7 @@ pub fn Register.record_repair(edit self, repair: Repair, now: Moment) {
   claim every index, was in old @defects {
     @defects[index].status == was.status
       or (@policy.kinds.get(repair.kind) is some(kind)
-        and was.is_in_reach_of(repair, kind.tolerance)
+        and was.is_in_reach_of(repair.site(), kind.tolerance)
         and @defects[index].status == :repaired(repair.time))
   }
 
@@ -51,18 +50,18 @@ pub fn Register.record_repair(edit self, repair: Repair, now: Moment) {
   claim if succeeds {
     @policy.kinds.get(repair.kind) is some(kind)
       and has_mended(@defects, old @defects, repair, kind.tolerance)
-      and if counts_for_any(repair, old @defects, kind.tolerance) {
+      and if picks_any(repair.site(), old @defects, kind.tolerance) {
         @unmatched_repairs == old @unmatched_repairs and @warnings == old @warnings
       } else {
         @unmatched_repairs.last() is some(listed)
           and @unmatched_repairs == old @unmatched_repairs + [listed]
           and @warnings == old @warnings + [Warning.unmatched_repair(listed)]
           and listed.repair == repair
-          and is_true_reason(listed.reason, repair, old @defects, kind.tolerance)
+          and is_true_reason(listed.reason, repair.site(), old @defects, kind.tolerance)
       }
   }
 
-  if refusal.reason_against_repair(@policy, repair) is some(reason) {
+  if refusal.reason_against_site(@policy, repair.site()) is some(reason) {
     fail Refusal { record: repair.id, reason }
   }
 
@@ -86,7 +85,7 @@ spec fn has_mended(
   tolerance: Distance,
 ) -> Bool {
   defects.size == earlier.size and every index, was in earlier {
-    if counts_for(repair, was, earlier, tolerance) {
+    if picks(repair.site(), was, earlier, tolerance) {
       defects[index].is_mended(was, repair)
     } else {
       defects[index] == was
@@ -101,23 +100,27 @@ fn mend_nearest(
   by_position: [Size],
   repair: Repair,
   tolerance: Distance,
-) -> unmatched.Reason? {
+) -> Miss? {
   proved require is_in_position_order(by_position, defects)
   proved require has_every_repaired(repaired, defects)
   claim never panics
   claim has_every_repaired(repaired, defects)
   claim has_mended(defects, old defects, repair, tolerance)
   claim every index, was in old defects { defects[index].is_graded_as(was) }
-  claim (result is none) == counts_for_any(repair, old defects, tolerance)
-  claim if result is some(reason) { is_true_reason(reason, repair, old defects, tolerance) }
+  claim (result is none) == picks_any(repair.site(), old defects, tolerance)
+  claim if result is some(reason) {
+    is_true_reason(reason, repair.site(), old defects, tolerance)
+  }
+
   claim has_same_findings(defects, old defects)
   claim all_continue(defects, old defects)
   claim every index, was in old defects {
     defects[index].status == was.status
-      or (was.is_in_reach_of(repair, tolerance) and defects[index].status == :repaired(repair.time))
+      or (was.is_in_reach_of(repair.site(), tolerance)
+        and defects[index].status == :repaired(repair.time))
   }
 
-  picked = match pick_nearest(defects, by_position, repair, tolerance) {
+  picked = match pick_nearest(defects, by_position, repair.site(), tolerance) {
     :defects(indexes) => indexes
     :unmatched(reason) => return reason
   }
