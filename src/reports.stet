@@ -30,7 +30,7 @@ pub fn restriction_list(register: Register, now: Moment) -> Text {
     add_line(edit report, "{restriction.stretch}: {speed_text(restriction.speed)}")
     for job in restriction.jobs {
       defect = register.defects[job.defect]
-      grade = grade_text(register.policy, defect.grade, defect.assessment)
+      grade = grade_text(register.policy, defect.grade(register.policy), defect.assessment)
       add_line(edit report, "  {title(job.defect, defect)} is {grade}, and {role_text(job.role)}")
       if defect.clamp_at(now) is some(clamp) { add_line(edit report, "    {clamp_text(clamp)}") }
       for task in job.tasks { add_line(edit report, "    {task_text(task, now)}") }
@@ -47,7 +47,7 @@ pub fn work_list(register: Register, now: Moment) -> Text {
     defect = register.defects[index]
     if defect.is_cleared() { continue }
 
-    grade = grade_text(register.policy, defect.grade, defect.assessment)
+    grade = grade_text(register.policy, defect.grade(register.policy), defect.assessment)
     add_line(edit report, "{title(index, defect)} is {grade}")
     if defect.clamp_at(now) is some(clamp) { add_line(edit report, "  {clamp_text(clamp)}") }
     for task in restrictions.tasks_for(defect) { add_line(edit report, "  {task_text(task, now)}") }
@@ -77,7 +77,7 @@ pub fn clamp_list(register: Register, now: Moment) -> Text {
     clamp = defect.clamp_at(now) else continue
     line = "{title(index, defect)}: {easing_text(clamp)}"
     if clamp.until is some(until) {
-      own = register.policy.grades[defect.grade].speed
+      own = register.policy.grades[defect.grade(register.policy)].speed
         else panic("only a grade with a speed is eased")
       lapsing.push((until, "{line}, then {speed_text(own)}"))
     } else {

@@ -5,7 +5,7 @@ fn first_words(report: Str) -> List<Text> { report.lines().map(line => "{line.cu
 
 // Trains may pass it faster than its grade allows.
 fn is_eased(defect: Defect, register: Register, now: Moment) -> Bool {
-  own = register.policy.grades[defect.grade].speed else return false
+  own = register.policy.grades[defect.grade(register.policy)].speed else return false
   not defect.is_cleared()
     and restrictions.allowed_speeds(register, now)
       .any(section => section.stretch.has(defect.at) and section.speed > own)

@@ -1,6 +1,6 @@
 // One lasting defect, and all that can happen to it.
 import ./fitting { Fitting }
-import ./grading { Assessment }
+import ./grading { Assessment, Level }
 import ./policy { Name, Policy, Rank, Reading }
 import ./records { Clamp, Finding, Repair, Run }
 import ./stretch { Distance, Meter, Stretch }
@@ -30,9 +30,9 @@ pub type Defect {
   // The part of the line that's within tolerance. The fault could be anywhere in it.
   pub readonly window: Stretch,
   pub readonly status: Status = :open,
-  pub readonly grade: Rank = 0,
-  // What its grade would be if the grades went on past the worst. A rise in this fails a clamp.
-  pub readonly uncapped_grade: Int = 0,
+  // The highest that any run has assessed it at, since it last cleared. That gives its `grade`. A
+  // rise fails a clamp, even where there's no worse grade to rise to.
+  pub readonly peak_level: Level = 0,
   pub readonly due: Moment,
   pub readonly size: Reading,  // The latest reading.
   smallest_size: Reading,      // Since it last cleared.
@@ -127,6 +127,14 @@ internal fn Defect.new(policy: Policy, run: Run, index: Size) -> Defect {
   }
 }
 
+pub fn Defect.grade(self, policy: Policy) -> Rank {
+  // It's the peak level, as far as the worst grade.
+  claim result
+    == if @peak_level < policy.grades.size { @peak_level } else { policy.grades.size - 1 }
+
+  min(@peak_level, policy.grades.size - 1)
+}
+
 pub fn Defect.is_cleared(self) -> Bool {
   claim result == (@status is not :open | :repaired(_))
 
@@ -155,7 +163,7 @@ pub spec fn Defect.continues(self, earlier: Defect) -> Bool {
     and @at == earlier.at
     and @window == earlier.window
     and earlier.history.is_prefix_of(@history)
-    and (earlier.is_cleared() or (@grade >= earlier.grade and @due <= earlier.due))
+    and (earlier.is_cleared() or (@peak_level >= earlier.peak_level and @due <= earlier.due))
 }
 
 // Its band, and whether it's growing or recurring, are true of its history.
@@ -168,8 +176,7 @@ pub spec fn Defect.is_assessed(self, policy: Policy) -> Bool {
 
 // It has the same grade and deadline as `earlier`, and for the same reasons.
 pub spec fn Defect.is_graded_as(self, earlier: Defect) -> Bool {
-  @grade == earlier.grade
-    and @uncapped_grade == earlier.uncapped_grade
+  @peak_level == earlier.peak_level
     and @due == earlier.due
     and @assessment == earlier.assessment
     and readings_in(@history) == readings_in(earlier.history)
@@ -179,26 +186,19 @@ pub spec fn Defect.is_graded_as(self, earlier: Defect) -> Bool {
 
 // Its grade is as bad as any that this size calls for.
 pub spec fn Defect.answers(self, size: Reading, policy: Policy) -> Bool {
-  every rank in @grade + 1..policy.grades.size { not policy.calls_for(rank, @kind, size) }
-}
-
-// Its grade is its uncapped one, as far as the worst.
-pub spec fn Defect.is_capped(self, policy: Policy) -> Bool {
-  @grade == min(@uncapped_grade, policy.grades.size - 1)
+  every rank in @grade(policy) + 1..policy.grades.size { not policy.calls_for(rank, @kind, size) }
 }
 
 // It's due no later than its grade's repair days after this time.
 pub spec fn Defect.is_due_in_time(self, policy: Policy, since: Moment) -> Bool {
-  @grade < policy.grades.size and @due <= policy.due_after(@grade, since)
+  @due <= policy.due_after(@grade(policy), since)
 }
 
-// A run at this time has left it with the worse of its old grade and the one that it now earns, and
-// the earlier of their deadlines.
+// A run at this time has left it with the higher of its old level and the one that it now earns,
+// and the earlier of their deadlines.
 pub spec fn Defect.is_raised_from(self, was: Defect, policy: Policy, time: Moment) -> Bool {
-  earned = @assessment.earns(policy)
-  @grade == max(was.grade, earned)
-    and @uncapped_grade == max(was.uncapped_grade, @assessment.earns_uncapped())
-    and @due == min(was.due, policy.due_after(earned, time))
+  @peak_level == max(was.peak_level, @assessment.earns_level())
+    and @due == min(was.due, policy.due_after(@assessment.earns(policy), time))
 }
 
 pub fn Defect.could_be(self, finding: Finding) -> Bool {
@@ -229,8 +229,7 @@ internal fn Defect.add_finding(edit self, policy: Policy, run: Run, index: Size)
   size = run.findings[index].size
   if @is_cleared() {
     // Its grade, its deadline and its growth start again.
-    @grade = 0
-    @uncapped_grade = 0
+    @peak_level = 0
     @due = policy.deadline(0, run.time)
     @smallest_size = size
   }
@@ -266,7 +265,7 @@ pub spec fn Defect.has_outgrown(self, fitting: Fitting, policy: Policy) -> Bool 
 // Any clamp has its grade's clamp speed, isn't outgrown, and if it lapses does so by the deadline.
 pub spec fn Defect.has_sound_clamp(self, policy: Policy) -> Bool {
   fitting = @clamp else return true
-  policy.clamp_allows(@kind, @grade) == fitting.speed
+  policy.clamp_allows(@kind, @grade(policy)) == fitting.speed
     and not @has_outgrown(fitting, policy)
     and (fitting.until else @due) <= @due
 }
@@ -275,7 +274,7 @@ pub spec fn Defect.has_sound_clamp(self, policy: Policy) -> Bool {
 // been raised if the grades went on past the worst.
 pub spec fn Defect.has_clamp_left_from(self, was: Defect, policy: Policy) -> Bool {
   fitting = was.clamp else return @clamp is none
-  if @is_cleared() or @uncapped_grade > was.uncapped_grade or @has_outgrown(fitting, policy) {
+  if @is_cleared() or @peak_level > was.peak_level or @has_outgrown(fitting, policy) {
     @clamp is none
   } else {
     @clamp == fitting and @due == was.due
@@ -284,7 +283,7 @@ pub spec fn Defect.has_clamp_left_from(self, was: Defect, policy: Policy) -> Boo
 
 // It's open, isn't overdue, and has a clamp speed for its grade.
 pub spec fn Defect.can_take(self, clamp: Clamp, policy: Policy) -> Bool {
-  @status is :open and clamp.time <= @due and policy.clamp_allows(@kind, @grade) is not none
+  @status is :open and clamp.time <= @due and policy.clamp_allows(@kind, @grade(policy)) is not none
 }
 
 // It has this clamp, for the clamp's days or until its deadline, and is otherwise as it was.
@@ -296,7 +295,7 @@ pub spec fn Defect.is_clamped(self, was: Defect, clamp: Clamp, policy: Policy) -
     and kind.clamp is some(rule)
     and fitting.since == clamp.time
     and fitting.until == some(min(clamp.time + 24h * rule.days, @due))
-    and policy.clamp_allows(@kind, @grade) == fitting.speed
+    and policy.clamp_allows(@kind, @grade(policy)) == fitting.speed
     and fitting.size == @size
     and @status == was.status
     and @is_graded_as(was)
@@ -307,7 +306,7 @@ pub spec fn Defect.is_clamped(self, was: Defect, clamp: Clamp, policy: Policy) -
 // Replaces any earlier clamp with this one, or else returns why it can't be fitted.
 internal fn Defect.fit(edit self, clamp: Clamp, policy: Policy) -> Obstacle? {
   require not @is_cleared()
-  proved require policy.kinds.has(@kind), @grade < policy.grades.size
+  proved require policy.kinds.has(@kind)
   claim never panics
   claim (result is none) == (old self).can_take(clamp, policy)
   claim if result is none { @is_clamped(old self, clamp, policy) } else { self == old self }
@@ -315,7 +314,7 @@ internal fn Defect.fit(edit self, clamp: Clamp, policy: Policy) -> Obstacle? {
   if @status is :repaired(_) { return :repaired }
   if clamp.time > @due { return :overdue }
 
-  grade = policy.grades[@grade].name
+  grade = policy.grades[@grade(policy)].name
   rule = policy.kind(@kind).clamp else return :grade(grade)
   speed = rule.speeds.get(grade) else return :grade(grade)
 
@@ -359,12 +358,11 @@ internal fn Defect.is_clean_in(self, survey: Survey) -> Bool {
 }
 
 // This run has cleared it, and it's otherwise as it was.
-pub spec fn Defect.is_closed(self, was: Defect, run: Run) -> Bool {
+pub spec fn Defect.is_cleared_from(self, was: Defect, run: Run) -> Bool {
   opaque
 
   @status == :cleared(run.time)
-    and @grade == was.grade
-    and @uncapped_grade == was.uncapped_grade
+    and @peak_level == was.peak_level
     and @due == was.due
     and @continues(was)
     and @finding_count() == was.finding_count()
@@ -373,7 +371,7 @@ pub spec fn Defect.is_closed(self, was: Defect, run: Run) -> Bool {
 
 internal fn Defect.clear(edit self, run: Run) {
   proved require @is_cleared_by(run)
-  claim @is_closed(old self, run)
+  claim @is_cleared_from(old self, run)
 
   @status = :cleared(run.time)
   @clamp = none
@@ -398,22 +396,18 @@ pub spec fn Defect.is_regraded(self, was: Defect, policy: Policy, time: Moment) 
 
 // Its assessment is true, its grade is as bad as that earns, and it hasn't outgrown its clamp.
 pub spec fn Defect.is_up_to_date(self, policy: Policy) -> Bool {
-  @is_assessed(policy)
-    and @uncapped_grade >= @assessment.earns_uncapped()
-    and @has_sound_clamp(policy)
+  @is_assessed(policy) and @peak_level >= @assessment.earns_level() and @has_sound_clamp(policy)
 }
 
 pub proof fn needs_no_regrading(defect: Defect, policy: Policy, time: Moment) {
-  require defect.is_up_to_date(policy),
-    defect.is_capped(policy),
-    defect.is_due_in_time(policy, time)
+  require defect.is_up_to_date(policy), defect.is_due_in_time(policy, time)
   claim defect.is_regraded(defect, policy, time)
 }
 
 // Raises the grade if it's now earned a higher one, and ends a clamp that it has outgrown.
 internal fn Defect.regrade(edit self, policy: Policy, run: Run, is_clustered: Bool) {
   require not @is_cleared()
-  proved require @has_true_window(policy), @is_capped(policy), @is_due_in_time(policy, run.time)
+  proved require @has_true_window(policy), @is_due_in_time(policy, run.time)
   claim never panics
   claim @is_regraded(old self, policy, run.time) and @assessment.is_clustered == is_clustered
 
@@ -426,14 +420,13 @@ internal fn Defect.regrade(edit self, policy: Policy, run: Run, is_clustered: Bo
   }
 
   earned = @assessment.grade(policy)
-  if earned > @grade {
-    @grade = earned
+  if earned > @grade(policy) {
     @due = min(@due, policy.deadline(earned, run.time))
     @history.push(Entry { time: run.time, record: run.id, event: :graded(earned, @assessment) })
   }
 
-  is_worse = @assessment.uncapped_grade() > @uncapped_grade
-  if is_worse { @uncapped_grade = @assessment.uncapped_grade() }
+  is_worse = @assessment.level() > @peak_level
+  if is_worse { @peak_level = @assessment.level() }
 
   fitting = @clamp else return
   is_found_again = fitting.until is none and @status is :open

@@ -1,6 +1,10 @@
 // How a defect earns its grade.
 import ./policy { Kind, Policy, Rank, Reading }
 
+// The rank that a grade would have if the grades went on past the worst.
+pub type Level = Int where it >= 0
+
+// What one run makes of a defect.
 pub data Assessment {
   band: Rank = 0,  // The grade for its size alone.
   is_clustered: Bool = false,
@@ -12,8 +16,8 @@ pub fn Assessment.escalations(self) -> Int {
   [@is_clustered, @is_growing, @is_recurring].count(applies => applies)
 }
 
-// Each escalation adds one grade to the band.
-pub spec fn Assessment.earns_uncapped(self) -> Int {
+// Each escalation adds one to the band.
+pub spec fn Assessment.earns_level(self) -> Int {
   @band
     + (if @is_clustered { 1 } else { 0 })
     + (if @is_growing { 1 } else { 0 })
@@ -22,11 +26,11 @@ pub spec fn Assessment.earns_uncapped(self) -> Int {
 
 // Escalation stops at the worst grade.
 pub spec fn Assessment.earns(self, policy: Policy) -> Int {
-  min(@earns_uncapped(), policy.grades.size - 1)
+  min(@earns_level(), policy.grades.size - 1)
 }
 
-pub fn Assessment.uncapped_grade(self) -> Int {
-  claim result == @earns_uncapped()
+pub fn Assessment.level(self) -> Level {
+  claim result == @earns_level()
 
   @band + @escalations()
 }
@@ -38,7 +42,7 @@ pub fn Assessment.grade(self, policy: Policy) -> Rank {
   claim (result > @band)
     == ((@is_clustered or @is_growing or @is_recurring) and @band < policy.grades.size - 1)
 
-  min(@uncapped_grade(), policy.grades.size - 1)
+  min(@level(), policy.grades.size - 1)
 }
 
 // Comparing with the smallest reading, and not the last one, catches a fault that grows slowly.

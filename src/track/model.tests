@@ -340,7 +340,8 @@ fn expect_same_defects(register: Register, faults: [Fault]) {
   expect register.defects.size == faults.size
   for index, defect in register.defects {
     fault = faults[index]
-    expect defect.grade == fault.grade(register.policy) and fault.deadlines.min() == defect.due
+    expect defect.grade(register.policy) == fault.grade(register.policy)
+      and fault.deadlines.min() == defect.due
     expect defect.history.filter(is_about_a_clamp) == fault.clamp_entries
     match defect.status {
       :open => expect fault.repaired is none and fault.cleared is none
@@ -460,7 +461,7 @@ fn do_repairs(edit register: Register, restriction: restrictions.Restriction) ->
 
 fn limit_at(policy: Policy, defect: Defect, meter: Int) -> Speed? {
   reach = rules_of(policy, defect.kind).tolerance + policy.margin
-  if (meter - defect.at).abs() <= reach { policy.grades[defect.grade].speed } else { none }
+  if (meter - defect.at).abs() <= reach { policy.grades[defect.grade(policy)].speed } else { none }
 }
 
 test "doing the work that's listed for a restriction lifts it" (seed: u64, reads_long: Bool) {
@@ -495,7 +496,8 @@ test "doing the work that's listed for a restriction lifts it" (seed: u64, reads
     owners = owners_in(noisy, run)
     raised = owners.filter(owner => {
       is_mistaken = sources.find(owner) != owners.find(owner)
-      is_mistaken and noisy.defects[owner].grade > before.defects[owner].grade
+      is_mistaken
+        and noisy.defects[owner].grade(history.policy) > before.defects[owner].grade(history.policy)
     })
 
     left = restrictions.current(noisy, run.time)
@@ -535,7 +537,8 @@ fn unnumbered(register: Register) -> List<Text> {
       Entry { ..entry, event: :found(0, at, size) }
     })
 
-    "{(defect.kind, defect.status, defect.grade, defect.due, defect.assessment, history)}"
+    grade = defect.grade(register.policy)
+    "{(defect.kind, defect.status, grade, defect.due, defect.assessment, history)}"
   })
 
   described.sorted()
@@ -573,7 +576,7 @@ test "clamps change no match, grade, deadline or clearing, and no stretch's bein
     expect clamped.defects.size == plain.defects.size
     for index, defect in clamped.defects {
       other = plain.defects[index]
-      expect defect.status == other.status and defect.grade == other.grade
+      expect defect.status == other.status and defect.peak_level == other.peak_level
       expect defect.due == other.due and defect.assessment == other.assessment
       expect defect.history.filter(entry => not is_about_a_clamp(entry)) == other.history
     }

@@ -38,10 +38,9 @@ pub type Register {
   claim has_every_repaired(@repaired, @defects)
   // Each uncleared defect's band and escalations are the true ones.
   claim all_assessed(@defects, @policy)
-  claim all_capped(@defects, @policy)
   // None is graded below what those earn, or has longer than its grade allows from the last record.
   claim every defect in @defects {
-    (defect.is_cleared() or defect.uncapped_grade >= defect.assessment.earns_uncapped())
+    (defect.is_cleared() or defect.peak_level >= defect.assessment.earns_level())
       and @latest is some(time)
       and defect.is_due_in_time(@policy, time)
   }
@@ -102,10 +101,6 @@ spec fn all_assessed(defects: [Defect], policy: Policy) -> Bool {
         and defect.assessment.is_clustered
           == is_in_cluster(defect.at, uncleared_positions(defects), policy.cluster))
   }
-}
-
-spec fn all_capped(defects: [Defect], policy: Policy) -> Bool {
-  every defect in defects { defect.is_capped(policy) }
 }
 
 spec fn all_answer_readings(defects: [Defect], policy: Policy) -> Bool {

@@ -1,7 +1,7 @@
 import ./samples { crack, day, policy_with, repair_on, run_on, sample_policy, span, today, twist }
 
 fn Register.grades(self) -> List<Text> {
-  @defects.map(defect => "{@policy.grades[defect.grade].name}")
+  @defects.map(defect => "{@policy.grades[defect.grade(@policy)].name}")
 }
 
 fn Register.reported_positions(self) -> List<List<Int>> {

@@ -34,7 +34,7 @@ test "of two runs of the same time, the ids decide whether a repaired defect's g
   }
 
   register = records.replay(sample_policy(), today)
-  expect register.policy.grades[register.defects[0].grade].name == grade
+  expect register.policy.grades[register.defects[0].grade(register.policy)].name == grade
 }
 
 test "dropping later records shows the line as it was" {

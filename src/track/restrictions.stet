@@ -29,9 +29,9 @@ spec fn allows(defect: Defect, policy: Policy, now: Moment) -> Speed? {
   opaque
 
   if defect.clamp is some(fitting) and fitting.holds(now) {
-    policy.clamp_allows(defect.kind, defect.grade)
+    policy.clamp_allows(defect.kind, defect.grade(policy))
   } else {
-    policy.grades.get(defect.grade)?.speed
+    policy.grades.get(defect.grade(policy))?.speed
   }
 }
 
@@ -45,14 +45,13 @@ spec fn imposes(defect: Defect, policy: Policy, now: Moment, meter: Int, speed: 
 
 fn limit_for(defect: Defect, policy: Policy, now: Moment) -> Limit? {
   proved require defect.has_sound_clamp(policy), defect.has_true_window(policy)
-  proved require defect.grade < policy.grades.size
   claim never panics
   claim (result is none) == (defect.is_cleared() or allows(defect, policy, now) is none)
   claim if result is some(limit) { is_limit_of(limit, defect, policy, now) }
 
   if defect.is_cleared() { return none }
 
-  speed = try (defect.clamp_at(now)?.speed else policy.grades[defect.grade].speed)
+  speed = try (defect.clamp_at(now)?.speed else policy.grades[defect.grade(policy)].speed)
   Limit { stretch: policy.line.around(defect.window, policy.margin), speed }
 }
 
@@ -159,9 +158,9 @@ pub proof fn speeds_answer_findings(
     }
   }
 
-  prove rank <= defect.grade < register.policy.grades.size
+  prove rank <= defect.grade(register.policy)
 
-  worse_is_clamped_no_faster(register.policy, defect.kind, defect.grade, rank)
+  worse_is_clamped_no_faster(register.policy, defect.kind, defect.grade(register.policy), rank)
   prove if register.policy.grades[rank].speed is not none {
     allows(defect, register.policy, now) is some(speed)
       and imposes(defect, register.policy, now, meter, speed)
@@ -177,7 +176,7 @@ pub proof fn clamps_ease_safely(register: Register, now: Moment, defect: Defect,
     <= defect.window.to + register.policy.margin
   claim every section in allowed_speeds(register, now) {
     if section.stretch.has(meter)
-        and register.policy.grades[defect.grade].speed is some(own)
+        and register.policy.grades[defect.grade(register.policy)].speed is some(own)
         and section.speed > own {
       defect.clamp_at(now) is not none
         and section.speed < register.policy.line_speed
@@ -185,7 +184,7 @@ pub proof fn clamps_ease_safely(register: Register, now: Moment, defect: Defect,
     }
   }
 
-  clamp_is_between(register.policy, defect.kind, defect.grade)
+  clamp_is_between(register.policy, defect.kind, defect.grade(register.policy))
   prove if allows(defect, register.policy, now) is some(speed) {
     imposes(defect, register.policy, now, meter, speed)
   }

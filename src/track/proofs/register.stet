@@ -117,7 +117,7 @@ proof fn the_rest_are_settled(
   require every index in changed { changes.has(defects[index].at) }
   require all_assessed(earlier, policy), have_sound_clamps(earlier, policy)
   require every was in earlier {
-    was.is_cleared() or was.uncapped_grade >= was.assessment.earns_uncapped()
+    was.is_cleared() or was.peak_level >= was.assessment.earns_level()
   }
 
   claim is_settled_beyond(changes, defects, policy)
@@ -194,7 +194,7 @@ proof fn grading_settles_clamps(
   policy: Policy,
   time: Moment,
 ) {
-  require have_sound_clamps(earlier, policy), all_capped(earlier, policy)
+  require have_sound_clamps(earlier, policy)
   require all_continue(ungraded, earlier)
   require keeps_clamps(ungraded, earlier), has_starting_grades(ungraded, earlier, policy, time)
   require all_regraded(defects, ungraded, policy, time)

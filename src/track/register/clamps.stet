@@ -72,7 +72,6 @@ fn clamp_nearest(
   policy: Policy,
 ) -> List<Warning> {
   proved require is_in_position_order(by_position, defects), policy.kinds.has(clamp.kind)
-  proved require every defect in defects { defect.grade < policy.grades.size }
   claim never panics
   claim has_clamped(defects, old defects, clamp, policy)
   claim result.is_empty() == fits_throughout(clamp, old defects, policy)

@@ -30,6 +30,11 @@ pub fn Register.record_run(edit self, run: Run, now: Moment) {
   claim if succeeds { has_earned_grades(@defects, old @defects, @policy, run.time) }
   claim keeps_readings(@defects, old @defects)
 
+  // Until a defect clears, its grade never falls.
+  claim every index, was in old @defects {
+    was.is_cleared() or @defects[index].grade(@policy) >= was.grade(old @policy)
+  }
+
   // A clamp ends just when its defect clears, grows enough or is found after its repair, or would
   // be raised if the grades went on past the worst.
   claim if succeeds { have_clamps_left(@defects, old @defects, @policy) }
@@ -116,15 +121,13 @@ spec fn has_earned_grades(
   time: Moment,
 ) -> Bool {
   every index, defect in defects {
-    earned = defect.assessment.earns(policy)
     if defect.is_cleared() {
       true
     } else if earlier.get(index) is some(was) and not was.is_cleared() {
       defect.is_raised_from(was, policy, time)
     } else {
-      defect.grade == earned
-        and defect.uncapped_grade == defect.assessment.earns_uncapped()
-        and defect.due == policy.due_after(earned, time)
+      defect.peak_level == defect.assessment.earns_level()
+        and defect.due == policy.due_after(defect.assessment.earns(policy), time)
     }
   }
 }
@@ -235,11 +238,9 @@ spec fn has_starting_grades(
 ) -> Bool {
   every index, defect in defects {
     if earlier.get(index) is some(was) and (defect.is_cleared() or not was.is_cleared()) {
-      defect.grade == was.grade
-        and defect.uncapped_grade == was.uncapped_grade
-        and defect.due == was.due
+      defect.peak_level == was.peak_level and defect.due == was.due
     } else {
-      defect.grade == 0 and defect.uncapped_grade == 0 and defect.due == policy.due_after(0, time)
+      defect.peak_level == 0 and defect.due == policy.due_after(0, time)
     }
   }
 }
@@ -342,9 +343,7 @@ fn clear_repaired(edit defects: [Defect], edit repaired: Set<Size>, run: Run) ->
   claim all_continue(defects, old defects)
   claim every index, was in old defects { defects[index].finding_count() == was.finding_count() }
   claim every index, was in old defects {
-    defects[index].grade == was.grade
-      and defects[index].uncapped_grade == was.uncapped_grade
-      and defects[index].due == was.due
+    defects[index].peak_level == was.peak_level and defects[index].due == was.due
   }
 
   claim every index, was in old defects { defects[index].is_cleared() or defects[index] == was }
@@ -358,7 +357,7 @@ fn clear_repaired(edit defects: [Defect], edit repaired: Set<Size>, run: Run) ->
   for done, index in cleared {
     invariant every each, was in old defects {
       if cleared[..done].has(each) {
-        defects[each].is_closed(was, run)
+        defects[each].is_cleared_from(was, run)
       } else {
         defects[each] == was
       }
@@ -382,7 +381,7 @@ fn regrade(
   run: Run,
 ) {
   proved require is_in_position_order(by_position, defects)
-  proved require have_true_windows(defects, policy), all_capped(defects, policy)
+  proved require have_true_windows(defects, policy)
   proved require every defect in defects { defect.is_due_in_time(policy, run.time) }
   proved require is_settled_beyond(changes, defects, policy)
   claim never panics
