@@ -1,7 +1,7 @@
 // One lasting defect, and all that can happen to it.
 import ./fitting { Fitting }
-import ./grading { Assessment, Level }
-import ./policy { Name, Policy, Rank, Reading }
+import ./grading { Assessment, Level, has_grown }
+import ./policy { Kind, Name, Policy, Rank, Reading }
 import ./records { Clamp, Finding, Repair, Run }
 import ./stretch { Distance, Meter, Stretch }
 import ./survey { Survey, measured_clean }
@@ -404,7 +404,7 @@ pub proof fn needs_no_regrading(defect: Defect, policy: Policy, time: Moment) {
   claim defect.is_regraded(defect, policy, time)
 }
 
-// Raises the grade if it's now earned a higher one, and ends a clamp that it has outgrown.
+// Brings its assessment, its grade and its clamp up to date after a run.
 internal fn Defect.regrade(edit self, policy: Policy, run: Run, is_clustered: Bool) {
   require not @is_cleared()
   proved require @has_true_window(policy), @is_due_in_time(policy, run.time)
@@ -412,30 +412,44 @@ internal fn Defect.regrade(edit self, policy: Policy, run: Run, is_clustered: Bo
   claim @is_regraded(old self, policy, run.time) and @assessment.is_clustered == is_clustered
 
   kind = policy.kind(@kind)
-  @assessment = Assessment {
+  @assessment = @assess(policy, kind, is_clustered)
+  has_risen = @assessment.level() > @peak_level
+  if has_risen { @raise(policy, run) }
+  if has_risen or @overloads_clamp(kind) { @end_clamp(run) }
+}
+
+fn Defect.assess(self, policy: Policy, kind: Kind, is_clustered: Bool) -> Assessment {
+  Assessment {
     band: policy.band(kind, @size),
     is_clustered,
-    is_growing: grading.is_growing(kind, @smallest_size, @size),
+    // Comparing with the smallest reading, and not the last one, catches a fault that grows slowly.
+    is_growing: has_grown(kind, @smallest_size, @size),
     is_recurring: @has_returned,
   }
+}
 
+// Raises it to its assessment's level. Past the worst grade, that changes no grade or deadline.
+fn Defect.raise(edit self, policy: Policy, run: Run) {
   earned = @assessment.grade(policy)
   if earned > @grade(policy) {
     @due = min(@due, policy.deadline(earned, run.time))
     @history.push(Entry { time: run.time, record: run.id, event: :graded(earned, @assessment) })
   }
 
-  is_worse = @assessment.level() > @peak_level
-  if is_worse { @peak_level = @assessment.level() }
+  @peak_level = @assessment.level()
+}
 
-  fitting = @clamp else return
-  is_found_again = fitting.until is none and @status is :open
-  if is_worse or is_found_again or grading.is_growing(kind, fitting.size, @size) {
-    @clamp = none
+// It has grown since its clamp was fitted, or been found after the repair that kept that on.
+fn Defect.overloads_clamp(self, kind: Kind) -> Bool {
+  fitting = @clamp else return false
+  has_grown(kind, fitting.size, @size) or (fitting.until is none and @status is :open)
+}
 
-    // One that had already lapsed doesn't fail.
-    if fitting.holds(run.time) {
-      @history.push(Entry { time: run.time, record: run.id, event: :clamp_failed })
-    }
+fn Defect.end_clamp(edit self, run: Run) {
+  // One that had already lapsed doesn't fail.
+  if @clamp_at(run.time) is not none {
+    @history.push(Entry { time: run.time, record: run.id, event: :clamp_failed })
   }
+
+  @clamp = none
 }

@@ -45,7 +45,7 @@ pub fn Assessment.grade(self, policy: Policy) -> Rank {
   min(@level(), policy.grades.size - 1)
 }
 
-// Comparing with the smallest reading, and not the last one, catches a fault that grows slowly.
-internal fn is_growing(kind: Kind, smallest: Reading, latest: Reading) -> Bool {
-  latest - smallest >= kind.growth
+// It has gained its kind's `growth`, or more, between the two readings.
+internal fn has_grown(kind: Kind, earlier: Reading, latest: Reading) -> Bool {
+  latest - earlier >= kind.growth
 }
