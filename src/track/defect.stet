@@ -29,6 +29,10 @@ pub type Defect {
   pub readonly at: Meter,
   // The part of the line that's within tolerance. The fault could be anywhere in it.
   pub readonly window: Stretch,
+  // How many defects earlier runs had found, and its first reading. These only settle a tied match,
+  // in register/lineup.stet.
+  pub readonly older_count: Size,
+  pub readonly first_size: Reading,
   pub readonly status: Status = :open,
   // The highest that any run has assessed it at, since it last cleared. That gives its `grade`. A
   // rise fails a clamp, even where there's no worse grade to rise to.
@@ -108,7 +112,7 @@ pub fn entry_for(run: Run, index: Size) -> Entry {
   Entry { time: run.time, record: run.id, event: :found(index, finding.at, finding.size) }
 }
 
-internal fn Defect.new(policy: Policy, run: Run, index: Size) -> Defect {
+internal fn Defect.new(policy: Policy, run: Run, index: Size, older_count: Size) -> Defect {
   require index < run.findings.size
   proved require policy.kinds.has(run.findings[index].kind), policy.line.has(run.findings[index].at)
   claim never panics
@@ -120,6 +124,8 @@ internal fn Defect.new(policy: Policy, run: Run, index: Size) -> Defect {
     kind: finding.kind,
     at: finding.at,
     window: policy.window(finding.kind, finding.at),
+    older_count,
+    first_size: finding.size,
     due: policy.deadline(0, run.time),
     size: finding.size,
     smallest_size: finding.size,

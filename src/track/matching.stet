@@ -122,7 +122,8 @@ pub spec fn is_pairing(
 // Returns each finding's target, or none if it's a new defect. It pairs as many as it can, then
 // reopens as few cleared defects as it can, then seeks the least misfit if it has a size per meter,
 // and then the least distance. Sizes settle what's still tied, or two faults could swap readings,
-// which would hide or invent growth. Both lists have to be in order of position.
+// which would hide or invent growth. Both lists have to be in order of position. Their order within
+// a meter settles any tie that's left, and is chosen in register/lineup.stet.
 pub fn pair_up(
   findings: [Sighting],
   targets: [Target],

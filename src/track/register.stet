@@ -3,14 +3,14 @@
 //
 // This file has the type, what's always true of it, and what the three sorts of record share. Each
 // sort is recorded by its own part, in register/.
-part register/runs, register/repairs, register/clamps, register/picking, register/positions
-part proofs/register
+part register/runs, register/repairs, register/clamps, register/lineup, register/picking
+part register/positions, proofs/register
 
 import ./area { Area }
 import ./clusters { is_in_cluster, neighbors }
 import ./defect { Defect, Entry, entry_for, needs_no_regrading, readings_in }
 import ./matching { Sighting, Target, shares_none }
-import ./policy { ClusterRule, Name, Policy }
+import ./policy { ClusterRule, Name, Policy, Reading }
 import ./records { Clamp, Finding, Repair, Run }
 import ./refusal { Refusal, is_valid_clamp, is_valid_repair, is_valid_run }
 import ./stretch { Distance, Meter, Stretch, is_covered }

@@ -78,7 +78,7 @@ fn clamp_nearest(
 
   tolerance = policy.kind(clamp.kind).tolerance
   picked = match pick_nearest(defects, by_position, clamp.site(), tolerance) {
-    :defects(indexes) => indexes.sorted()
+    :defects(indexes) => indexes.sorted()  // So that its warnings are in order of defect number.
     :unmatched(reason) => return [:unmatched_clamp(clamp, reason)]
   }
 

@@ -1,4 +1,4 @@
-// The register's index of defects by position.
+// The register's index of defects by position. Nothing relies on its order within one meter.
 part of register
 
 // It has the index of each defect once, in order along the line.
@@ -64,10 +64,7 @@ fn index_new_defects(edit by_position: List<Size>, defects: [Defect]) {
 
   spec all = by_position + new
 
-  // This order settles tied matches later on, so it can't depend on how the run listed its
-  // findings. The smallest is last, where it gets the largest finding of a tie, and so shows the
-  // most growth.
-  new.sort_by(index => (defects[index].at, -defects[index].size.units))
+  new.sort_by_int(index => defects[index].at)
   by_position = merge(by_position, new, defects)
   prove is_permutation(by_position, all)
   proof permutation_map(by_position, all, each => Int(each))
