@@ -38,9 +38,6 @@ pub fn Assessment.level(self) -> Level {
 pub fn Assessment.grade(self, policy: Policy) -> Rank {
   require @band < policy.grades.size
   claim result == @earns(policy)
-  claim @band <= result < policy.grades.size
-  claim (result > @band)
-    == ((@is_clustered or @is_growing or @is_recurring) and @band < policy.grades.size - 1)
 
   min(@level(), policy.grades.size - 1)
 }

@@ -58,17 +58,6 @@ proof fn regrading_keeps_the_rest(
   same_uncleared_positions(defects, earlier)
 }
 
-proof fn mending_keeps_the_rest(
-  defects: [Defect],
-  earlier: [Defect],
-  repair: Repair,
-  tolerance: Distance,
-) {
-  require has_mended(defects, earlier, repair, tolerance)
-  claim has_same_findings(defects, earlier) and all_continue(defects, earlier)
-  claim every index, was in earlier { defects[index].is_graded_as(was) }
-}
-
 // An earlier reading is answered since the grade hasn't fallen, and the latest since it's the band.
 proof fn grades_answer_readings(
   defects: [Defect],
@@ -201,7 +190,7 @@ proof fn grading_settles_clamps(
   claim have_clamps_left(defects, earlier, policy) and have_sound_clamps(defects, policy)
 }
 
-proof fn mending_keeps_clamps_sound(
+proof fn mending_keeps_the_rest(
   defects: [Defect],
   earlier: [Defect],
   repair: Repair,
@@ -209,6 +198,8 @@ proof fn mending_keeps_clamps_sound(
   policy: Policy,
 ) {
   require has_mended(defects, earlier, repair, tolerance), have_sound_clamps(earlier, policy)
+  claim has_same_findings(defects, earlier) and all_continue(defects, earlier)
+  claim every index, was in earlier { defects[index].is_graded_as(was) }
   claim have_sound_clamps(defects, policy)
 }
 

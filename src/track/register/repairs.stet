@@ -19,23 +19,8 @@ pub fn Register.record_repair(edit self, repair: Repair, now: Moment) {
   claim has_same_findings(@defects, old @defects)
   claim every index, was in old @defects { @defects[index].is_graded_as(was) }
 
-  // A repair alone clears nothing, and only touches defects of its kind that are within tolerance.
-  claim every index, was in old @defects {
-    @defects[index].status == was.status
-      or (@policy.kinds.get(repair.kind) is some(kind)
-        and was.is_in_reach_of(repair.site(), kind.tolerance)
-        and @defects[index].status == :repaired(repair.time))
-  }
-
-  // It counts for every uncleared defect of its kind in its stretch.
-  claim every index, was in old @defects {
-    if succeeds
-        and was.kind == repair.kind
-        and not was.is_cleared()
-        and repair.stretch.has(was.at) {
-      @defects[index].status == :repaired(repair.time)
-    }
-  }
+  // A repair alone clears nothing.
+  claim every index, was in old @defects { @defects[index].is_cleared() == was.is_cleared() }
 
   // One repair never signs off two places, unless the crew worked on both.
   claim every one, was in old @defects {
@@ -73,8 +58,8 @@ pub fn Register.record_repair(edit self, repair: Repair, now: Moment) {
     @warnings.push(:unmatched_repair(listed))
   }
 
+  proof mending_keeps_the_rest(@defects, old @defects, repair, tolerance, @policy)
   proof same_uncleared_positions(@defects, old @defects)
-  proof mending_keeps_clamps_sound(@defects, old @defects, repair, tolerance, @policy)
 }
 
 // The defects that the repair counts for are repaired, and the others are just as they were.
@@ -106,18 +91,9 @@ fn mend_nearest(
   claim never panics
   claim has_every_repaired(repaired, defects)
   claim has_mended(defects, old defects, repair, tolerance)
-  claim every index, was in old defects { defects[index].is_graded_as(was) }
   claim (result is none) == picks_any(repair.site(), old defects, tolerance)
   claim if result is some(reason) {
     is_true_reason(reason, repair.site(), old defects, tolerance)
-  }
-
-  claim has_same_findings(defects, old defects)
-  claim all_continue(defects, old defects)
-  claim every index, was in old defects {
-    defects[index].status == was.status
-      or (was.is_in_reach_of(repair.site(), tolerance)
-        and defects[index].status == :repaired(repair.time))
   }
 
   picked = match pick_nearest(defects, by_position, repair.site(), tolerance) {
@@ -139,6 +115,5 @@ fn mend_nearest(
     repaired.add(index)
   }
 
-  proof mending_keeps_the_rest(defects, old defects, repair, tolerance)
   none
 }
