@@ -394,8 +394,12 @@ pub spec fn Defect.is_regraded(self, was: Defect, policy: Policy, time: Moment) 
     and @has_clamp_left_from(was, policy)
     and @continues(was)
     and @status == was.status
-    and readings_in(@history) == readings_in(was.history)
     and @size == was.size
+    and @keeps_findings(was)
+}
+
+spec fn Defect.keeps_findings(self, was: Defect) -> Bool {
+  readings_in(@history) == readings_in(was.history)
     and @finding_count() == was.finding_count()
     and every entry: Entry { @times_found(entry) == was.times_found(entry) }
 }
@@ -436,6 +440,8 @@ fn Defect.assess(self, policy: Policy, kind: Kind, is_clustered: Bool) -> Assess
 
 // Raises it to its assessment's level. Past the worst grade, that changes no grade or deadline.
 fn Defect.raise(edit self, policy: Policy, run: Run) {
+  claim @keeps_findings(old self)
+
   earned = @assessment.grade(policy)
   if earned > @grade(policy) {
     @due = min(@due, policy.deadline(earned, run.time))
@@ -452,6 +458,8 @@ fn Defect.overloads_clamp(self, kind: Kind) -> Bool {
 }
 
 fn Defect.end_clamp(edit self, run: Run) {
+  claim @keeps_findings(old self)
+
   // One that had already lapsed doesn't fail.
   if @clamp_at(run.time) is not none {
     @history.push(Entry { time: run.time, record: run.id, event: :clamp_failed })
