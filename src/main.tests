@@ -3,7 +3,7 @@
 import json
 import server/scenarios { CommandResult, run_command, start_command, write_file }
 import ./track/replay { Records }
-import ./track/samples { clamp_on, crack, day, run_on }
+import ./track/test_helpers/samples { clamp_on, crack, day, run_on }
 
 pub const policy_json: Str = embed "../example/policy.json"
 pub const autumn_json: Str = embed "../example/autumn.json"

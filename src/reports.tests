@@ -1,4 +1,4 @@
-import ./track/histories { apply, each_history }
+import ./track/test_helpers/histories { apply, each_history }
 
 // Returns what each line begins with, which for a defect is its number.
 fn first_words(report: Str) -> List<Text> { report.lines().map(line => "{line.cut(' ').0}") }

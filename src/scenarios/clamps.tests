@@ -4,7 +4,7 @@ import ../main { report_on, with_tool }
 import ../track/policy { Reading }
 import ../track/records { Run }
 import ../track/replay { Records }
-import ../track/samples { clamp_on, crack, day, hour, repair_on, run_on, span }
+import ../track/test_helpers/samples { clamp_on, crack, day, hour, repair_on, run_on, span }
 
 test "a clamp picks the nearest defects in tolerance, unless it's midway" with scenarios {
   pairs = [crack(1000, 25), crack(1008, 25), crack(2000, 25), crack(2008, 25)]

@@ -3,7 +3,7 @@ import json
 import server/scenarios { CommandResult, write_file }
 import ../main { report_on, with_tool }
 import ../track/replay { Records }
-import ../track/samples { crack, day, policy_with, run_on }
+import ../track/test_helpers/samples { crack, day, policy_with, run_on }
 
 test "the example's cracks are told apart by size, unless the policy leaves that out"
     with scenarios {

@@ -4,7 +4,7 @@ import server/scenarios { CommandResult, run_command, write_file }
 import ../main { autumn_json, example, report_on, with_tool }
 import ../track/records { Run }
 import ../track/replay { Records }
-import ../track/samples { crack, day, repair_on, run_on, span }
+import ../track/test_helpers/samples { crack, day, repair_on, run_on, span }
 
 test "a repair of nothing gets a warning" with scenarios {
   with_tool(() => {

@@ -3,7 +3,7 @@ import server/scenarios { CommandResult, run_command }
 import ../main { example, report_on, with_tool }
 import ../track/records { Clamp, Finding }
 import ../track/replay { Records }
-import ../track/samples { clamp_on, crack, hour, run_on }
+import ../track/test_helpers/samples { clamp_on, crack, hour, run_on }
 
 fn expect_smoothed(findings: [Finding], shortest: Int, lines: Str, clamps: [Clamp] = []) {
   records = Records { runs: [run_on(1, findings, time: hour(0))], clamps }

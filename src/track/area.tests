@@ -1,4 +1,4 @@
-import ./samples { span }
+import ./test_helpers/samples { span }
 
 test "pieces that touch leave no gap, and one missing meter is a gap" {
   expect Area.of([span(10, 20), span(0, 9)]).covers(span(5, 15))

@@ -3,7 +3,7 @@
 import ./records { Clamp, Finding, Repair, Run }
 import ./refusal { Refusal }
 import ./register { Register }
-import ./samples { after_run, clamp_on, crack, day, repair_on, run_on, today, twist }
+import ./test_helpers/samples { after_run, clamp_on, crack, day, repair_on, run_on, today, twist }
 
 fn clamped_until(register: Register) -> List<Moment?> {
   register.defects.map(defect => defect.clamp?.until)

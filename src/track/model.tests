@@ -2,22 +2,14 @@
 // The model reads a policy's numbers, and calls none of the library's helpers.
 import random
 import ./defect { Defect, Entry }
-import ./histories { apply, each_history, each_tied_history }
 import ./policy { Grade, Kind, Policy, Reading, Speed }
 import ./records { Clamp, Finding, Repair, Run }
 import ./register { Register }
 import ./replay { Records }
 import ./restrictions
-import ./samples { crack, day, policy_with, run_on, span, today }
-import ./stretch { Stretch }
-
-fn rules_of(policy: Policy, kind: Str) -> Kind {
-  policy.kinds.get(kind) else panic("a history only has its policy's kinds")
-}
-
-fn meters_of(stretch: Stretch) -> List<Int> {
-  List.filled_by(stretch.to - stretch.from + 1, offset => stretch.from + offset)
-}
+import ./test_helpers/histories { apply, each_history, each_tied_history }
+import ./test_helpers/lookups { is_about_a_clamp, meters_of, owners_in, rules_of }
+import ./test_helpers/samples { crack, day, policy_with, run_on, span, today }
 
 data Fault {
   kind: Text,
@@ -74,19 +66,6 @@ fn Fault.speed_at(self, policy: Policy, meter: Int, now: Moment) -> Int {
   }
 
   min(policy.grades[@grade(policy)].speed else policy.line_speed, policy.line_speed)
-}
-
-// Pairings can tie, so the model takes the register's and checks that no other is better.
-fn owners_in(register: Register, run: Run) -> List<Int> {
-  var owners = List.filled(run.findings.size, List<Int>())
-  for owner, defect in register.defects {
-    for entry in defect.history {
-      if entry.record == run.id and entry.event is :found(index, _, _) { owners[index].push(owner) }
-    }
-  }
-
-  expect owners.all(each => each.size == 1)
-  owners.flatten()
 }
 
 // New defects, defects reopened, misfit, meters off and change in size. Less is better.
@@ -334,8 +313,6 @@ fn model_clamp(edit faults: List<Fault>, policy: Policy, clamp: Clamp) -> List<T
   warnings
 }
 
-fn is_about_a_clamp(entry: Entry) -> Bool { entry.event is :clamped(_) | :clamp_failed }
-
 fn expect_same_defects(register: Register, faults: [Fault]) {
   expect register.defects.size == faults.size
   for index, defect in register.defects {
@@ -388,6 +365,8 @@ test "defects, grades, deadlines and speeds agree with the model" (seed: u64) {
       :repair(repair) => model_repair(edit faults, policy, repair)
       :run(run) => {
         before = copy faults
+
+        // Pairings can tie, so the model takes the register's and checks that no other is better.
         owners = owners_in(register, run)
         model_findings(edit faults, policy, run, owners)
         model_clearing(edit faults, policy, run)

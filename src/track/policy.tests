@@ -1,4 +1,4 @@
-import ./samples { policy_json, sample_policy }
+import ./test_helpers/samples { policy_json, sample_policy }
 
 fn band_name(kind: Str, size: Reading) -> Text {
   policy = sample_policy()

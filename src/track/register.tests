@@ -1,4 +1,6 @@
-import ./samples { crack, day, policy_with, repair_on, run_on, sample_policy, span, today, twist }
+import ./test_helpers/samples {
+  crack, day, policy_with, repair_on, run_on, sample_policy, span, today, twist,
+}
 
 fn Register.grades(self) -> List<Text> {
   @defects.map(defect => "{@policy.grades[defect.grade(@policy)].name}")

@@ -1,6 +1,6 @@
 import ./records { Clamp, Run }
 import ./refusal { Refusal }
-import ./samples { clamp_on, crack, day, repair_on, run_on, sample_policy, today }
+import ./test_helpers/samples { clamp_on, crack, day, repair_on, run_on, sample_policy, today }
 
 fn filed_late() -> Records {
   Records {

@@ -1,5 +1,5 @@
 import ./policy { ClusterRule }
-import ./samples {
+import ./test_helpers/samples {
   after_run, clamp_on, crack, day, repair_on, run_on, sample_policy, span, today, twist,
   without_clamps,
 }

@@ -1,6 +1,6 @@
 import random
-import ./samples { span }
 import ./stretch { Meter }
+import ./test_helpers/samples { span }
 
 fn limit(from: Meter, to: Meter, speed: Speed) -> Limit { Limit { stretch: span(from, to), speed } }
 

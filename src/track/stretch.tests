@@ -1,4 +1,4 @@
-import ./samples { span }
+import ./test_helpers/samples { span }
 
 test "the track around a place stops at the ends of the line" {
   expect span(0, 100).around(span(50, 52), 5) == span(45, 57)

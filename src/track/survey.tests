@@ -1,4 +1,4 @@
-import ./samples { crack, run_on, span, twist }
+import ./test_helpers/samples { crack, run_on, span, twist }
 
 fn is_clean_of_cracks(run: Run) -> Bool { Survey(run).is_clean("crack", span(95, 105)) }
 

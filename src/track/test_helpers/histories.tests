@@ -1,9 +1,10 @@
-// Makes random policies for a short line, and long, random histories that crowd it with faults.
+// Helpers that make random policies for a short line, and long, random histories that crowd it with
+// faults. The tests that use them are beside what they test.
 import json
 import random { Rng }
-import ./policy { ClampRule, ClusterRule, Grade, Kind, Policy, Reading, SizePerMeter, Speed }
-import ./records { Clamp, Finding, Repair, Run }
-import ./register { Register }
+import ../policy { ClampRule, ClusterRule, Grade, Kind, Policy, Reading, SizePerMeter, Speed }
+import ../records { Clamp, Finding, Repair, Run }
+import ../register { Register }
 import ./samples { day, span }
 
 pub type Step = run(Run) | clamp(Clamp) | repair(Repair)

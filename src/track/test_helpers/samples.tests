@@ -1,11 +1,11 @@
-// Values that the library's tests share.
+// Helpers that make the policy, times and records of the hand-written tests.
 import json
-import ./policy { Policy, Reading, SizePerMeter }
-import ./records { Clamp, Finding, Repair, Run }
-import ./register { Register }
-import ./stretch { Meter, Stretch }
+import ../policy { Policy, Reading, SizePerMeter }
+import ../records { Clamp, Finding, Repair, Run }
+import ../register { Register }
+import ../stretch { Meter, Stretch }
 
-pub const policy_json: Str = embed "../../example/policy.json"
+pub const policy_json: Str = embed "../../../example/policy.json"
 
 pub fn sample_policy() -> Policy { json.decode_strict<Policy>(policy_json) }
 
