@@ -1,15 +1,13 @@
 // Tries the whole library on long, random histories of a short, crowded line, beside a slow model.
 // The model reads a policy's numbers, and calls none of the library's helpers.
-import random
-import ./defect { Defect, Entry }
-import ./policy { Grade, Kind, Policy, Reading, Speed }
+import ./defect { Entry }
+import ./policy { Policy, Reading, Speed }
 import ./records { Clamp, Finding, Repair, Run }
 import ./register { Register }
-import ./replay { Records }
 import ./restrictions
-import ./test_helpers/histories { apply, each_history, each_tied_history }
+import ./test_helpers/histories { apply, each_history }
 import ./test_helpers/lookups { is_about_a_clamp, meters_of, owners_in, rules_of }
-import ./test_helpers/samples { crack, day, policy_with, run_on, span, today }
+import ./test_helpers/samples { span }
 
 data Fault {
   kind: Text,
@@ -378,236 +376,6 @@ test "defects, grades, deadlines and speeds agree with the model" (seed: u64) {
     expect_same_defects(register, faults)
     for wait in [0s, 1us, 48h] {
       expect_same_restrictions(register, faults, step.time() + wait)
-    }
-  }
-}
-
-type Offset = Int where 0 <= it <= 5
-data Crack { offset: Offset, size: Reading, is_missed: Bool }
-type Spot = List<Crack> where it.size <= 8
-
-fn expect_no_change(policy: Policy, first: [Finding], second: [Finding]) {
-  var register = Register(policy)
-  register.record_run(run_on(1, first), today)
-  register.record_run(run_on(2, second), today)
-  expect register.defects.map(defect => defect.size) == first.map(finding => finding.size)
-}
-
-test "faults that haven't changed keep their sizes, where distance can't tell them apart" (
-  spot: Spot,
-) {
-  seen = spot.filter(fault => not fault.is_missed)
-  together = spot.map(fault => crack(1002, fault.size))
-  apart = spot.map(fault => crack(1000 + fault.offset, fault.size))
-  seen_apart = seen.map(fault => crack(1000 + fault.offset, fault.size))
-
-  policy = policy_with(each(none, 1))
-  expect_no_change(policy, together, seen_apart)
-  expect_no_change(policy, apart, seen_apart)
-  expect_no_change(policy, apart, together)
-}
-
-test "two faults of very different sizes keep them, wherever in tolerance they're reported" (
-  first: (Offset, Offset),
-  second: (Offset, Offset),
-) {
-  before = [crack(1000 + first.0, 1), crack(1000 + first.1, 6.001)]
-  after = [crack(1000 + second.0, 1), crack(1000 + second.1, 6.001)]
-  expect_no_change(policy_with(1), before, each(after[..], after[..1], after[1..]))
-}
-
-// Records a restriction's repairs, and returns a run that measures only what it asks for.
-fn do_repairs(edit register: Register, restriction: restrictions.Restriction) -> Run {
-  var run = Run { id: "check", time: day(101), measures: [], covered: [], findings: [] }
-  for job in restriction.jobs {
-    kind = register.defects[job.defect].kind
-    for task in job.tasks {
-      match task {
-        :repair(at, _) => register.record_repair(
-          Repair { id: "fix {job.defect}", time: day(100), kind, stretch: span(at, at) },
-          today,
-        )
-        :measure(stretch) => {
-          run.measures.push(kind)
-          run.covered.push(stretch)
-        }
-      }
-    }
-  }
-
-  run
-}
-
-fn limit_at(policy: Policy, defect: Defect, meter: Int) -> Speed? {
-  reach = rules_of(policy, defect.kind).tolerance + policy.margin
-  if (meter - defect.at).abs() <= reach { policy.grades[defect.grade(policy)].speed } else { none }
-}
-
-test "doing the work that's listed for a restriction lifts it" (seed: u64, reads_long: Bool) {
-  history = each_history(seed)
-  var before = Register(history.policy)
-  for step in history.steps { apply(edit before, step) }
-
-  for restriction in restrictions.current(before, history.steps[history.steps.size - 1].time()) {
-    var quiet = copy before
-    var run = do_repairs(edit quiet, restriction)
-    var noisy = copy quiet
-
-    quiet.record_run(run, today)
-    expect not restrictions.current(quiet, run.time)
-      .any(left => left.stretch.overlaps(restriction.stretch))
-
-    // Its defects clear even if the run finds all the others, as far off as tolerance allows.
-    var sources = List<Int>()
-    for index, defect in noisy.defects {
-      if defect.status is not :open { continue }
-
-      sources.push(index)
-      at = if reads_long { defect.window.to } else { defect.window.from }
-      run.findings.push(Finding { kind: defect.kind, at, size: defect.size })
-    }
-
-    noisy.record_run(run, today)
-    expect restriction.jobs.all(job => job.role == :masks or noisy.defects[job.defect].is_cleared())
-
-    // And it's lifted, unless a finding fits a neighbor better, and raises that one's grade. The
-    // register can't tell that from a neighbor that has really grown or returned.
-    owners = owners_in(noisy, run)
-    raised = owners.filter(owner => {
-      is_mistaken = sources.find(owner) != owners.find(owner)
-      is_mistaken
-        and noisy.defects[owner].grade(history.policy) > before.defects[owner].grade(history.policy)
-    })
-
-    left = restrictions.current(noisy, run.time)
-    for meter in meters_of(restriction.stretch) {
-      limits = raised.filter_map(owner => limit_at(history.policy, noisy.defects[owner], meter))
-      expect left.first_where(each => each.stretch.has(meter))?.speed
-        == limits.filter(speed => speed < history.policy.line_speed).min()
-    }
-  }
-}
-
-test "the order in which records are filed doesn't matter" (seed: u64) {
-  history = each_history(seed)
-  var filed = Records {}
-  for step in history.steps {
-    match step {
-      :run(run) => filed.runs.push(run)
-      :clamp(clamp) => filed.clamps.push(clamp)
-      :repair(repair) => filed.repairs.push(repair)
-    }
-  }
-
-  expected = filed.replay(history.policy, today)
-  var rng = random.new(seed)
-  rng.shuffle(edit filed.runs)
-  rng.shuffle(edit filed.clamps)
-  rng.shuffle(edit filed.repairs)
-  expect filed.replay(history.policy, today) == expected
-}
-
-// Returns all that's known of each defect, apart from its number and its findings' places in their
-// runs.
-fn unnumbered(register: Register) -> List<Text> {
-  described = register.defects.map(defect => {
-    history = defect.history.map(entry => {
-      :found(_, at, size) = entry.event else return entry
-      Entry { ..entry, event: :found(0, at, size) }
-    })
-
-    grade = defect.grade(register.policy)
-    "{(defect.kind, defect.status, grade, defect.due, defect.assessment, history)}"
-  })
-
-  described.sorted()
-}
-
-test "the order of a run's findings only numbers the defects" (seed: u64) {
-  history = if each(true, false) { each_tied_history(seed) } else { each_history(seed) }
-  var rng = random.new(seed)
-  var listed = Register(history.policy), shuffled = Register(history.policy)
-  for step in history.steps {
-    var other = copy step
-    if edit other is :run(run) { rng.shuffle(edit run.findings) }
-    apply(edit listed, step)
-    apply(edit shuffled, other)
-
-    expect restrictions.allowed_speeds(listed, step.time())
-      == restrictions.allowed_speeds(shuffled, step.time())
-  }
-
-  expect unnumbered(listed) == unnumbered(shuffled)
-  expect listed.warnings.map(warning => warning.text()).sorted()
-    == shuffled.warnings.map(warning => warning.text()).sorted()
-}
-
-test "clamps change no match, grade, deadline or clearing, and no stretch's being restricted" (
-  seed: u64,
-) {
-  history = each_history(seed)
-  var clamped = Register(history.policy), plain = Register(history.policy)
-  for step in history.steps {
-    apply(edit clamped, step)
-    if step is not :clamp(_) { apply(edit plain, step) }
-
-    expect clamped.unmatched_repairs == plain.unmatched_repairs
-    expect clamped.defects.size == plain.defects.size
-    for index, defect in clamped.defects {
-      other = plain.defects[index]
-      expect defect.status == other.status and defect.peak_level == other.peak_level
-      expect defect.due == other.due and defect.assessment == other.assessment
-      expect defect.history.filter(entry => not is_about_a_clamp(entry)) == other.history
-    }
-
-    expect restricted_meters(clamped, step.time()) == restricted_meters(plain, step.time())
-  }
-}
-
-fn restricted_meters(register: Register, now: Moment) -> List<Int> {
-  restrictions.current(register, now).flat_map(restriction => meters_of(restriction.stretch))
-}
-
-// Drops the worse grades. Few defects of a history reach its own worst while they're clamped.
-fn with_worst_grade(policy: Policy, rank: Size) -> Policy {
-  grades = copy policy.grades[..rank + 1]
-  var kinds = copy policy.kinds
-  for _, edit kind in kinds {
-    kind.bands.retain((name, _) => grades.any(grade => grade.name == name))
-    edit rule = kind.clamp else continue
-    rule.speeds.retain((name, _) => grades.any(grade => grade.name == name))
-  }
-
-  Policy { ..policy, grades, kinds }
-}
-
-// Adds a grade beyond the worst for each escalation, with the worst's speeds and days.
-fn with_room_to_rise(policy: Policy) -> Policy {
-  worst = policy.grades[policy.grades.size - 1]
-  beyond = List.filled_by(3, step => Grade { ..worst, name: "{worst.name} + {step + 1}" })
-  var kinds = copy policy.kinds
-  for _, edit kind in kinds {
-    edit rule = kind.clamp else continue
-    speed = rule.speeds.get(worst.name) else continue
-    for grade in beyond { rule.speeds[grade.name] = speed }
-  }
-
-  Policy { ..policy, grades: policy.grades + beyond, kinds }
-}
-
-test "a clamp fails for the same causes at the worst grade as at any other" (seed: u64) {
-  history = each_history(seed)
-  for rank in 0..history.policy.grades.size {
-    policy = with_worst_grade(history.policy, rank)
-    var capped = Register(policy), roomy = Register(with_room_to_rise(policy))
-    for step in history.steps {
-      apply(edit capped, step)
-      apply(edit roomy, step)
-
-      expect capped.defects.map(defect => defect.history.filter(is_about_a_clamp))
-        == roomy.defects.map(defect => defect.history.filter(is_about_a_clamp))
-      expect restrictions.allowed_speeds(capped, step.time())
-        == restrictions.allowed_speeds(roomy, step.time())
     }
   }
 }

@@ -1,5 +1,7 @@
+import random
 import ./records { Clamp, Run }
 import ./refusal { Refusal }
+import ./test_helpers/histories { each_history }
 import ./test_helpers/samples { clamp_on, crack, day, repair_on, run_on, sample_policy, today }
 
 fn filed_late() -> Records {
@@ -109,4 +111,23 @@ test "each sort of record is accepted at its own time, and not a moment before" 
   register.record_repair(repair, day(1))
   records = Records { runs: [run], clamps: [clamp], repairs: [repair] }
   expect records.replay(sample_policy(), day(1)) == register
+}
+
+test "the order in which records are filed doesn't matter" (seed: u64) {
+  history = each_history(seed)
+  var filed = Records {}
+  for step in history.steps {
+    match step {
+      :run(run) => filed.runs.push(run)
+      :clamp(clamp) => filed.clamps.push(clamp)
+      :repair(repair) => filed.repairs.push(repair)
+    }
+  }
+
+  expected = filed.replay(history.policy, today)
+  var rng = random.new(seed)
+  rng.shuffle(edit filed.runs)
+  rng.shuffle(edit filed.clamps)
+  rng.shuffle(edit filed.repairs)
+  expect filed.replay(history.policy, today) == expected
 }

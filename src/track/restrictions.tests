@@ -1,4 +1,7 @@
 import ./policy { ClusterRule }
+import ./records { Finding, Repair, Run }
+import ./test_helpers/histories { apply, each_history }
+import ./test_helpers/lookups { meters_of, owners_in, rules_of }
 import ./test_helpers/samples {
   after_run, clamp_on, crack, day, repair_on, run_on, sample_policy, span, today, twist,
   without_clamps,
@@ -76,4 +79,75 @@ test "a clamp can leave a milder defect to set the speed" {
   register.record_clamp(clamp_on(0, 1000), today)
   expect summary(register, day(2)) == ["940 to 1060 m at 30: 1 governs, 0 underlies"]
   expect summary(register, day(3)) == ["940 to 1060 m at 30: 0 governs, 1 governs"]
+}
+
+// Records a restriction's repairs, and returns a run that measures only what it asks for.
+fn do_repairs(edit register: Register, restriction: Restriction) -> Run {
+  var run = Run { id: "check", time: day(101), measures: [], covered: [], findings: [] }
+  for job in restriction.jobs {
+    kind = register.defects[job.defect].kind
+    for task in job.tasks {
+      match task {
+        :repair(at, _) => register.record_repair(
+          Repair { id: "fix {job.defect}", time: day(100), kind, stretch: span(at, at) },
+          today,
+        )
+        :measure(stretch) => {
+          run.measures.push(kind)
+          run.covered.push(stretch)
+        }
+      }
+    }
+  }
+
+  run
+}
+
+fn limit_at(policy: Policy, defect: Defect, meter: Int) -> Speed? {
+  reach = rules_of(policy, defect.kind).tolerance + policy.margin
+  if (meter - defect.at).abs() <= reach { policy.grades[defect.grade(policy)].speed } else { none }
+}
+
+test "doing the work that's listed for a restriction lifts it" (seed: u64, reads_long: Bool) {
+  history = each_history(seed)
+  var before = Register(history.policy)
+  for step in history.steps { apply(edit before, step) }
+
+  for restriction in current(before, history.steps[history.steps.size - 1].time()) {
+    var quiet = copy before
+    var run = do_repairs(edit quiet, restriction)
+    var noisy = copy quiet
+
+    quiet.record_run(run, today)
+    expect not current(quiet, run.time).any(left => left.stretch.overlaps(restriction.stretch))
+
+    // Its defects clear even if the run finds all the others, as far off as tolerance allows.
+    var sources = List<Int>()
+    for index, defect in noisy.defects {
+      if defect.status is not :open { continue }
+
+      sources.push(index)
+      at = if reads_long { defect.window.to } else { defect.window.from }
+      run.findings.push(Finding { kind: defect.kind, at, size: defect.size })
+    }
+
+    noisy.record_run(run, today)
+    expect restriction.jobs.all(job => job.role == :masks or noisy.defects[job.defect].is_cleared())
+
+    // And it's lifted, unless a finding fits a neighbor better, and raises that one's grade. The
+    // register can't tell that from a neighbor that has really grown or returned.
+    owners = owners_in(noisy, run)
+    raised = owners.filter(owner => {
+      is_mistaken = sources.find(owner) != owners.find(owner)
+      is_mistaken
+        and noisy.defects[owner].grade(history.policy) > before.defects[owner].grade(history.policy)
+    })
+
+    left = current(noisy, run.time)
+    for meter in meters_of(restriction.stretch) {
+      limits = raised.filter_map(owner => limit_at(history.policy, noisy.defects[owner], meter))
+      expect left.first_where(each => each.stretch.has(meter))?.speed
+        == limits.filter(speed => speed < history.policy.line_speed).min()
+    }
+  }
 }

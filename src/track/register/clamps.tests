@@ -1,9 +1,11 @@
 // Follows clamps through a register. Found on day 0, a crack of 25 is severe and due on day 3, and
 // one of 42 is critical and due on day 1.
-import ./records { Clamp, Finding, Repair, Run }
-import ./refusal { Refusal }
-import ./register { Register }
-import ./test_helpers/samples { after_run, clamp_on, crack, day, repair_on, run_on, today, twist }
+import ../fitting { Fitting }
+import ../policy { Grade }
+import ../restrictions
+import ../test_helpers/histories { apply, each_history }
+import ../test_helpers/lookups { is_about_a_clamp, meters_of }
+import ../test_helpers/samples { after_run, clamp_on, crack, day, repair_on, run_on, today, twist }
 
 fn clamped_until(register: Register) -> List<Moment?> {
   register.defects.map(defect => defect.clamp?.until)
@@ -210,4 +212,74 @@ test "a clamp fails if its defect is found after the repair, however small" {
   register.record_run(run_on(1, [crack(1000, 1)]), today)
   register.record_repair(repair_on(1, 1000, 1000), today)
   expect not holds(register, day(1)) and events_of(register, "R1") == ["found", "clamp_failed"]
+}
+
+test "clamps change no match, grade, deadline or clearing, and no stretch's being restricted" (
+  seed: u64,
+) {
+  history = each_history(seed)
+  var clamped = Register(history.policy), plain = Register(history.policy)
+  for step in history.steps {
+    apply(edit clamped, step)
+    if step is not :clamp(_) { apply(edit plain, step) }
+
+    expect clamped.unmatched_repairs == plain.unmatched_repairs
+    expect clamped.defects.size == plain.defects.size
+    for index, defect in clamped.defects {
+      other = plain.defects[index]
+      expect defect.status == other.status and defect.peak_level == other.peak_level
+      expect defect.due == other.due and defect.assessment == other.assessment
+      expect defect.history.filter(entry => not is_about_a_clamp(entry)) == other.history
+    }
+
+    expect restricted_meters(clamped, step.time()) == restricted_meters(plain, step.time())
+  }
+}
+
+fn restricted_meters(register: Register, now: Moment) -> List<Int> {
+  restrictions.current(register, now).flat_map(restriction => meters_of(restriction.stretch))
+}
+
+// Drops the worse grades. Few defects of a history reach its own worst while they're clamped.
+fn with_worst_grade(policy: Policy, rank: Size) -> Policy {
+  grades = copy policy.grades[..rank + 1]
+  var kinds = copy policy.kinds
+  for _, edit kind in kinds {
+    kind.bands.retain((name, _) => grades.any(grade => grade.name == name))
+    edit rule = kind.clamp else continue
+    rule.speeds.retain((name, _) => grades.any(grade => grade.name == name))
+  }
+
+  Policy { ..policy, grades, kinds }
+}
+
+// Adds a grade beyond the worst for each escalation, with the worst's speeds and days.
+fn with_room_to_rise(policy: Policy) -> Policy {
+  worst = policy.grades[policy.grades.size - 1]
+  beyond = List.filled_by(3, step => Grade { ..worst, name: "{worst.name} + {step + 1}" })
+  var kinds = copy policy.kinds
+  for _, edit kind in kinds {
+    edit rule = kind.clamp else continue
+    speed = rule.speeds.get(worst.name) else continue
+    for grade in beyond { rule.speeds[grade.name] = speed }
+  }
+
+  Policy { ..policy, grades: policy.grades + beyond, kinds }
+}
+
+test "a clamp fails for the same causes at the worst grade as at any other" (seed: u64) {
+  history = each_history(seed)
+  for rank in 0..history.policy.grades.size {
+    policy = with_worst_grade(history.policy, rank)
+    var capped = Register(policy), roomy = Register(with_room_to_rise(policy))
+    for step in history.steps {
+      apply(edit capped, step)
+      apply(edit roomy, step)
+
+      expect capped.defects.map(defect => defect.history.filter(is_about_a_clamp))
+        == roomy.defects.map(defect => defect.history.filter(is_about_a_clamp))
+      expect restrictions.allowed_speeds(capped, step.time())
+        == restrictions.allowed_speeds(roomy, step.time())
+    }
+  }
 }
