@@ -31,6 +31,7 @@ Matching
 - A fault that one run reports twice is two defects, which both count toward a cluster.
 - Where sizes settle a tie, findings go to the defects whose latest sizes are closest. A cleared
   defect's is taken as 0.
+- An open defect isn't preferred to a repaired one, since that could hide a repair that failed.
 - A finding below every band is still a defect, of the mildest grade.
 - A finding counts even if it's outside what its run covered or measures.
 - Defects are numbered in the order that they were found, so filing an earlier run late renumbers them.
@@ -50,10 +51,6 @@ Repairs and work
   the site visit as a repair.
 - A finding in a defect's window spoils its measurement even if it's matched to the defect next door.
   So the defects that could spoil one are the open ones of that kind whose windows overlap it.
-- The run that checks the work can restrict the stretch anew (rule 5), even if nothing has changed on
-  the track. If an open defect is reported so that it fits its neighbor better, the neighbor seems to
-  have grown or returned. An open defect isn't preferred to a repaired one, since that could hide a
-  repair that failed.
 
 Clamps
 - A clamp doesn't pass over a nearer defect that it can't be fitted to.
@@ -69,7 +66,6 @@ Clamps
 
 Records and the command
 - Records that a caller adds one by one take effect as they're added, even if they have the same time.
-- A line has one track and one line speed. For several, keep a policy and records for each.
 - A run may cover track beyond the line's ends.
 - A file with an unknown field is refused. After any refusal, the command prints no report.
 - The refusal of a run with several bad findings names the first that it lists.
