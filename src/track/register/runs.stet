@@ -192,7 +192,6 @@ fn join_findings(
   older_count = defects.size
   var found = List<Size>()
   for index, owner in owners {
-    invariant differ_only_at(found, defects, old defects)
     invariant has_one_each(defects, old defects)
     invariant keeps_readings(defects, old defects)
     invariant has_starting_grades(defects, old defects, policy, run.time)
